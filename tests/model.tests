@@ -2,6 +2,7 @@
 // code, so that a slip there can't change them too.
 
 import /src/geometry { Point }
+import /src/land { Ground }
 
 pub fn at(x: Int, y: Int) -> Point { Point { x, y } }
 
@@ -25,4 +26,66 @@ pub fn meet_badly(a: Point, b: Point, c: Point, d: Point) -> Bool {
   i = (wx * vy - wy * vx) * determinant.sign()
   j = (wx * uy - wy * ux) * determinant.sign()
   0 <= i <= n and 0 <= j <= n and (0 < i < n or 0 < j < n)
+}
+
+// The ground of a map, a row at a time.
+pub data Terrain { columns: Int, cell_size: Int, grounds: List<Ground> }
+
+pub fn Terrain.is_dry(self, point: Point) -> Bool {
+  (column, row) = (point.x / @cell_size, point.y / @cell_size)
+  point.x >= 0
+    and point.y >= 0
+    and column < @columns
+    and @grounds.get(row * @columns + column) is some(ground)
+    and ground != :water
+}
+
+// Says whether the road ab is steeper than the limit anywhere.
+pub fn Terrain.is_steeper(self, a: Point, b: Point, limit: Int) -> Bool {
+  (dx, dy) = (i128(b.x - a.x), i128(b.y - a.y))
+  for i, ground in @grounds {
+    is_steep = match ground {
+      :water => false
+      :slope(grade) => grade > limit
+      :tilt(x, y) => (x * dx + y * dy) * (x * dx + y * dy) > (dx * dx + dy * dy) * limit * limit
+    }
+
+    if is_steep and @share_in_cell(a, b, i) is not none { return true }
+  }
+
+  false
+}
+
+// Says whether the road ab has more than this length of water under it.
+pub fn Terrain.is_wetter(self, a: Point, b: Point, limit: Int) -> Bool {
+  var wet: i128 = 0
+  for i, ground in @grounds {
+    if ground == :water and @share_in_cell(a, b, i) is some(share) { wet += share }
+  }
+
+  (dx, dy) = (b.x - a.x, b.y - a.y)
+  whole = i128(shares(a, b))
+  wet * wet * (dx * dx + dy * dy) > whole * whole * limit * limit
+}
+
+fn shares(a: Point, b: Point) -> Int { 2 * max((b.x - a.x).abs(), 1) * max((b.y - a.y).abs(), 1) }
+
+// Clips the road to one cell, and returns how many of its shares are left, or none if it misses.
+fn Terrain.share_in_cell(self, a: Point, b: Point, index: Int) -> Int? {
+  whole = shares(a, b)
+  var enters = 0, leaves = whole
+  for (from, to, cell) in [(a.x, b.x, index % @columns), (a.y, b.y, index / @columns)] {
+    // The cell's two edges, in half units from the road's start.
+    low = 2 * (cell * @cell_size - from) - 1
+    high = low + 2 * @cell_size
+    if from == to {
+      if not (low <= 0 <= high) { return none }
+    } else {
+      per_half_unit = whole / (2 * (to - from))
+      enters = max(enters, min(low * per_half_unit, high * per_half_unit))
+      leaves = min(leaves, max(low * per_half_unit, high * per_half_unit))
+    }
+  }
+
+  if enters <= leaves { leaves - enters } else { none }
 }

@@ -1,0 +1,143 @@
+// The map that a town grows on, and exact measurements of the ground under a road.
+
+import ./geometry { Point, Segment, max_side }
+
+pub type Length = Int where 0 <= it <= 2 * max_side
+
+// A slope, as the percent that the ground rises over a distance. 100 is 45 degrees.
+pub type Grade = Int where 0 <= it <= max_side
+pub type SignedGrade = Int where -max_side <= it <= max_side
+
+// A `slope` is equally steep whichever way a road crosses it. A `tilt` says how fast the ground
+// rises along x and along y, so a road can follow a hillside that it couldn't climb.
+pub type Ground = water | slope(Grade) | tilt(SignedGrade, SignedGrade)
+
+// The density is of people, in any unit.
+pub data Cell { density: Size = 0, ground: Ground = :slope(0) }
+
+// A grid of square cells. The point (x, y) is in column x / cell_size and row y / cell_size. Each
+// point stands for the unit square around it, so the edges of cells run halfway between points, and
+// it's never in doubt which cell a junction is in.
+pub type Land {
+  pub readonly width: Int,
+  pub readonly height: Int,
+  pub readonly cell_size: Int,
+  columns: Int,
+  cells: List<Cell>,
+} where 1 <= width <= max_side and 1 <= height <= max_side and 1 <= cell_size <= max_side
+
+pub type LandError = empty | too_large
+
+LandError is Shown {
+  fn text(self) -> Text {
+    match self {
+      :empty => "a map's columns, rows and cell size must each be at least 1"
+      :too_large => "a map can be at most {max_side} units on a side"
+    }
+  }
+}
+
+// Makes a map by calling `cell_at(column, row)` once for each cell.
+pub fn Land.new(columns: Int, rows: Int, cell_size: Int, cell_at: fn(Int, Int) -> Cell) -> Land
+    fails LandError {
+  if min(columns, rows) < 1 or cell_size < 1 { fail :empty }
+  if max(columns, rows) > max_side / cell_size { fail :too_large }
+
+  cells = List.filled_by(columns * rows, i => cell_at(i % columns, i / columns))
+  Land { width: columns * cell_size, height: rows * cell_size, cell_size, columns, cells }
+}
+
+pub fn Land.has(self, point: Point) -> Bool { 0 <= point.x < @width and 0 <= point.y < @height }
+
+// Returns the cell that a point is in, or none if it's off the map.
+pub fn Land.cell_at(self, point: Point) -> Cell? {
+  if @has(point) { @cell(point.x / @cell_size, point.y / @cell_size) } else { none }
+}
+
+pub fn Land.is_dry(self, point: Point) -> Bool {
+  @cell_at(point) is some(cell) and cell.ground is not :water
+}
+
+fn Land.cell(self, column: Int, row: Int) -> Cell { @cells[row * @columns + column] }
+
+// The steepest grade along a road, and the total length of the water under it. Both are exact
+// amounts rounded up, so rounding never lets a road past a limit.
+pub data Survey { grade: Int, water: Int }
+
+// Follows a segment through each cell that it touches. Returns none if an end is off the map.
+pub fn Land.survey(self, segment: Segment) -> Survey? {
+  Segment { a, b } = segment
+  if not (@has(a) and @has(b)) { return none }
+
+  // Progress from a to b is counted in ticks, so that every edge of a cell falls on a whole tick.
+  (dx, dy) = (b.x - a.x, b.y - a.y)
+  ticks = 2 * max(dx.abs(), 1) * max(dy.abs(), 1)
+  var x = Walk.new(a.x, dx, @cell_size, ticks), y = Walk.new(a.y, dy, @cell_size, ticks)
+  var now = 0, wet = 0, steepest = Steepest { dx, dy }
+  while now < ticks {
+    decreases ticks - now
+
+    next = min(min(x.next_edge, y.next_edge), ticks)
+    ground = @cell(x.cell, y.cell).ground
+    steepest.add(ground)
+    if ground is :water { wet += next - now }
+
+    // At a corner, the cells on both sides count, or a road could slip through a diagonal cliff.
+    if x.next_edge == next and y.next_edge == next and next < ticks {
+      steepest.add(@cell(x.cell + x.step, y.cell).ground)
+      steepest.add(@cell(x.cell, y.cell + y.step).ground)
+    }
+
+    if x.next_edge == next { x.advance() }
+    if y.next_edge == next { y.advance() }
+    now = next
+  }
+
+  water = root_rounded_up(i128(wet) * wet * a.distance_squared(b), i128(ticks) * ticks)
+  Survey { grade: steepest.grade(), water }
+}
+
+// A segment's progress through the columns, or through the rows.
+type Walk { cell: Int, step: Int, next_edge: Int, ticks_per_cell: Int }
+
+fn Walk.new(start: Int, change: Int, cell_size: Int, ticks: Int) -> Walk {
+  cell = start / cell_size
+  if change == 0 {
+    return Walk { cell, step: 0, next_edge: ticks, ticks_per_cell: 0 }
+  }
+
+  ticks_per_unit = ticks / change.abs()
+  points_ahead = if change > 0 { cell_size - 1 - start % cell_size } else { start % cell_size }
+  Walk {
+    cell,
+    step: change.sign(),
+    next_edge: points_ahead * ticks_per_unit + ticks_per_unit / 2,
+    ticks_per_cell: cell_size * ticks_per_unit,
+  }
+}
+
+fn Walk.advance(edit self) {
+  @cell += @step
+  @next_edge += @ticks_per_cell
+}
+
+// The steepest ground so far along (dx, dy). `rise` is a tilt's grade times the length of (dx, dy),
+// which is a whole number.
+type Steepest { dx: Int, dy: Int, slope: Int = 0, rise: Int = 0 }
+
+fn Steepest.add(edit self, ground: Ground) {
+  match ground {
+    :water => {}  // A bridge's deck is level.
+    :slope(grade) => @slope = max(@slope, grade)
+    :tilt(x, y) => @rise = max(@rise, (x * @dx + y * @dy).abs())
+  }
+}
+
+fn Steepest.grade(self) -> Int {
+  max(@slope, root_rounded_up(i128(@rise) * @rise, @dx * @dx + @dy * @dy))
+}
+
+// Returns the square root of a fraction, rounded up.
+fn root_rounded_up(numerator: i128, denominator: i128) -> Int {
+  if numerator == 0 { 0 } else { Int((numerator - 1) / denominator).isqrt() + 1 }
+}
