@@ -1,17 +1,6 @@
 import random
-import /tests/model { Terrain, at }
-
-// Makes a map of 10-unit cells, where ~ is water, ^ is a cliff, and / rises along x.
-fn drawn(rows: [Str]) -> Land {
-  Land.new(rows[0].size, rows.size, 10, (column, row) => Cell {
-    ground: match rows[row][column] {
-      '~' => :water
-      '^' => :slope(80)
-      '/' => :tilt(50, 0)
-      else => :slope(0)
-    },
-  })
-}
+import /tests/maps { drawn, land_of, random_terrain }
+import /tests/model { at }
 
 fn Land.between(self, a: Point, b: Point) -> Survey? { @survey(Segment { a, b }) }
 
@@ -60,15 +49,8 @@ test "the longest road on the largest map is measured exactly" {
 
 test "a survey gives the lowest limits that the model says a road meets" (seed: Int) {
   var rng = random.new(seed)
-  cell_size = each(1, 2, 7, 200_000)
-  grounds = List.filled_by(20, _ => match rng.below(3) {
-    0 => Ground.water
-    1 => Ground.slope(rng.below(40))
-    else => Ground.tilt(rng.between(-40, 40), rng.between(-40, 40))
-  })
-
-  terrain = Terrain { columns: 5, cell_size, grounds }
-  land = Land.new(5, 4, cell_size, (column, row) => Cell { ground: grounds[row * 5 + column] })
+  terrain = random_terrain(edit rng, 5, each(1, 2, 7, 200_000), 0.9)
+  land = land_of(terrain)
   for _ in 0..30 {
     a = at(rng.below(land.width), rng.below(land.height))
     b = at(rng.below(land.width), rng.below(land.height))

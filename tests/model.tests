@@ -3,6 +3,7 @@
 
 import /src/geometry { Point }
 import /src/land { Ground }
+import /src/network { Limits, Road }
 
 pub fn at(x: Int, y: Int) -> Point { Point { x, y } }
 
@@ -88,4 +89,43 @@ fn Terrain.share_in_cell(self, a: Point, b: Point, index: Int) -> Int? {
   }
 
   if enters <= leaves { leaves - enters } else { none }
+}
+
+// Names a rule that a road graph breaks, or returns none if it keeps them all.
+pub fn broken_rule(junctions: [Point], roads: [Road], terrain: Terrain, limits: Limits) -> Text? {
+  if Set.of(junctions).size < junctions.size { return "two junctions coincide" }
+  if not junctions.all(point => terrain.is_dry(point)) { return "a junction isn't on dry land" }
+  if not is_connected(junctions.size, roads) { return "a junction is cut off from the start" }
+
+  for i, road in roads {
+    (a, b) = (junctions[road.from], junctions[road.to])
+    if a == b { return "road {i} has no length" }
+    if terrain.is_steeper(a, b, limits.max_grade) { return "road {i} is too steep" }
+    if terrain.is_wetter(a, b, limits.longest_bridge) { return "road {i} is too long a bridge" }
+    if road.kind == :side and terrain.is_wetter(a, b, limits.longest_side_bridge) {
+      return "road {i} is too long a bridge for a side street"
+    }
+
+    if terrain.is_wetter(a, b, 0) != (road.water > 0) { return "road {i} has the wrong water" }
+    for j, other in roads[..i] {
+      if meet_badly(a, b, junctions[other.from], junctions[other.to]) {
+        return "roads {j} and {i} meet away from a junction"
+      }
+    }
+  }
+
+  none
+}
+
+fn is_connected(junction_count: Size, roads: [Road]) -> Bool {
+  var reached = Set<Size>(), before = 0
+  reached.add(0)
+  while reached.size > before {
+    before = reached.size
+    for road in roads {
+      if reached.has(road.from) or reached.has(road.to) { reached.extend([road.from, road.to]) }
+    }
+  }
+
+  reached.size == junction_count
 }

@@ -1,0 +1,152 @@
+// The road graph. Only this module can change it, and it refuses any road that would break a rule,
+// so the code that proposes roads is free to guess and to round.
+
+import ./geometry { Bounds, Point, Segment, clash }
+import ./index { BucketSize, Index }
+import ./land { Grade, Land, Length }
+import ./reason { Reason }
+
+pub type Kind = main | side
+
+// A straight, two-way road. `from` and `to` are positions in the list of junctions, and `water` is
+// the length of the water under it, rounded up.
+pub data Road { from: Size, to: Size, kind: Kind, water: Int }
+
+pub fn Road.is_bridge(self) -> Bool { @water > 0 }
+
+pub data Limits {
+  max_grade: Grade = 12,
+  longest_bridge: Length = 300,
+  // Side streets are held to this as well, since a bridge at every block would look absurd.
+  longest_side_bridge: Length = 0,
+}
+
+pub fn Limits.bridge_for(self, kind: Kind) -> Length {
+  match kind {
+    :main => @longest_bridge
+    :side => min(@longest_side_bridge, @longest_bridge)
+  }
+}
+
+// Where a new road ends: at a new junction in the open, at an existing junction, or at a new
+// junction that splits a road. That point needn't be exactly on the road, which bends to meet it.
+pub type End = open(Point) | junction(Size) | road(Size, Point)
+
+pub type StartError = off_map | in_water
+
+StartError is Shown {
+  fn text(self) -> Text {
+    match self {
+      :off_map => "the starting point is off the map"
+      :in_water => "the starting point is in water"
+    }
+  }
+}
+
+pub type Network {
+  pub readonly land: read Land,
+  pub readonly limits: Limits,
+  pub readonly junctions: List<Point>,  // The first is the starting point.
+  pub readonly roads: List<Road>,
+  taken: Set<Point>,
+  index: Index,
+}
+
+pub fn Network.new(land: Land, limits: Limits, start: Point, bucket_size: BucketSize) -> Network
+    fails StartError {
+  if not land.has(start) { fail :off_map }
+  if not land.is_dry(start) { fail :in_water }
+
+  var taken = Set<Point>()
+  taken.add(start)
+  Network { land, limits, junctions: [start], roads: [], taken, index: Index.new(bucket_size) }
+}
+
+pub fn Network.segment(self, id: Size) -> Segment {
+  Segment { a: @junctions[@roads[id].from], b: @junctions[@roads[id].to] }
+}
+
+pub fn Network.point_of(self, end: End) -> Point {
+  match end {
+    :open(point) | :road(_, point) => point
+    :junction(id) => @junctions[id]
+  }
+}
+
+// Lists the roads that may pass through a rectangle.
+pub fn Network.roads_near(self, bounds: Bounds) -> List<Size> { @index.overlapping(bounds) }
+
+// Returns the length of the water under a road, or fails if the ground doesn't allow that road.
+pub fn Network.check_ground(self, segment: Segment, kind: Kind) -> Int fails Reason {
+  survey = @land.survey(segment) else fail :off_map
+  if not (@land.is_dry(segment.a) and @land.is_dry(segment.b)) { fail :too_much_water }
+  if survey.water > @limits.bridge_for(kind) { fail :too_much_water }
+  if survey.grade > @limits.max_grade { fail :too_steep }
+  survey.water
+}
+
+// Builds a road, and returns the junction that it ends at. A failure changes nothing.
+pub fn Network.build(edit self, from: Size, end: End, kind: Kind) -> Size fails Reason {
+  match end {
+    :open(point) => @extend(from, point, kind)
+    :junction(to) => @connect(from, to, kind)
+    :road(id, point) => @join(from, id, point, kind)
+  }
+}
+
+fn Network.extend(edit self, from: Size, point: Point, kind: Kind) -> Size fails Reason {
+  if @taken.has(point) { fail :blocked }
+  segment = Segment { a: @junctions[from], b: point }
+  water = @check_road(segment, kind, none)
+
+  to = @junctions.size
+  @junctions.push(point)
+  @taken.add(point)
+  @index.put(@roads.size, segment.bounds())
+  @roads.push(Road { from, to, kind, water })
+  to
+}
+
+fn Network.connect(edit self, from: Size, to: Size, kind: Kind) -> Size fails Reason {
+  if from == to { fail :blocked }
+  segment = Segment { a: @junctions[from], b: @junctions[to] }
+  water = @check_road(segment, kind, none)
+
+  @index.put(@roads.size, segment.bounds())
+  @roads.push(Road { from, to, kind, water })
+  to
+}
+
+// The two halves of the old road are checked like new roads, since they may have moved a little.
+fn Network.join(edit self, from: Size, id: Size, point: Point, kind: Kind) -> Size fails Reason {
+  if @taken.has(point) { fail :blocked }
+  whole = @roads[id]
+  spur = Segment { a: @junctions[from], b: point }
+  first = Segment { a: @junctions[whole.from], b: point }
+  second = Segment { a: point, b: @junctions[whole.to] }
+  water = @check_road(spur, kind, id)
+  first_water = @check_road(first, whole.kind, id)
+  second_water = @check_road(second, whole.kind, id)
+  if clash(first, second) or clash(spur, first) or clash(spur, second) { fail :blocked }
+
+  to = @junctions.size
+  @junctions.push(point)
+  @taken.add(point)
+  @index.put(id, first.bounds())
+  @roads[id] = Road { ..whole, to, water: first_water }
+  @index.put(@roads.size, second.bounds())
+  @roads.push(Road { ..whole, from: to, water: second_water })
+  @index.put(@roads.size, spur.bounds())
+  @roads.push(Road { from, to, kind, water })
+  to
+}
+
+// Like check_ground, but it also fails if the road would clash with any but the one being replaced.
+fn Network.check_road(self, segment: Segment, kind: Kind, replaced: Size?) -> Int fails Reason {
+  water = @check_ground(segment, kind)
+  for id in @roads_near(segment.bounds()) {
+    if replaced != id and clash(segment, @segment(id)) { fail :blocked }
+  }
+
+  water
+}

@@ -1,0 +1,38 @@
+// Maps for the tests to build on.
+
+import random
+import /src/land { Cell, Ground, Land }
+import ./model { Terrain }
+
+// Makes a map of 10-unit cells, where ~ is water, ^ is a cliff, and / rises along x.
+pub fn drawn(rows: [Str]) -> Land {
+  Land.new(rows[0].size, rows.size, 10, (column, row) => Cell {
+    ground: match rows[row][column] {
+      '~' => :water
+      '^' => :slope(80)
+      '/' => :tilt(50, 0)
+      else => :slope(0)
+    },
+  })
+}
+
+// Makes a square map, where `roughness` is the share of the cells that aren't level land.
+pub fn random_terrain(edit rng: random.Rng, side: Int, cell_size: Int, roughness: F64) -> Terrain {
+  grounds = List.filled_by(side * side, _ => {
+    if not rng.chance(roughness) { return Ground.slope(0) }
+    match rng.below(3) {
+      0 => Ground.water
+      1 => Ground.slope(rng.below(40))
+      else => Ground.tilt(rng.between(-40, 40), rng.between(-40, 40))
+    }
+  })
+
+  Terrain { columns: side, cell_size, grounds }
+}
+
+pub fn land_of(terrain: Terrain) -> Land {
+  side = terrain.columns
+  Land.new(side, side, terrain.cell_size, (column, row) => {
+    Cell { density: 100, ground: terrain.grounds[row * side + column] }
+  })
+}
