@@ -1,6 +1,7 @@
 // Slow, plain versions of the rules, written from the spec's words. They call none of the package's
 // code, so that a slip there can't change them too.
 
+import /src/blocks { Block }
 import /src/geometry { Point }
 import /src/land { Ground }
 import /src/network { Limits, Road }
@@ -128,4 +129,48 @@ fn is_connected(junction_count: Size, roads: [Road]) -> Bool {
   }
 
   reached.size == junction_count
+}
+
+// Names something that's wrong with a connected road graph's blocks, or returns none.
+pub fn block_fault(junctions: [Point], roads: [Road], blocks: [Block]) -> Text? {
+  // This is Euler's formula.
+  if blocks.size != roads.size - junctions.size + 1 { return "the number of blocks is wrong" }
+
+  var unused_sides = Set.of(roads.flat_map(road => [(road.from, road.to), (road.to, road.from)]))
+  for block in blocks {
+    var area = 0
+    for i, corners in [block.outline] + block.holes {
+      if Set.of(corners).size < corners.size { return "a loop passes a junction twice" }
+      var loop_area = 0
+      for (from, to) in edges(corners) {
+        if not unused_sides.swap_remove((from, to)) { return "an edge isn't a free side of a road" }
+        loop_area += junctions[from].x * junctions[to].y - junctions[to].x * junctions[from].y
+      }
+
+      if loop_area.sign() != (if i == 0 { 1 } else { -1 }) { return "a loop turns the wrong way" }
+      area += loop_area
+    }
+
+    if area <= 0 or F64(area) != 2.0 * block.area { return "an area is wrong" }
+  }
+
+  none
+}
+
+// Counts the blocks that have a spot just beside this point, which can't be on any short road.
+pub fn blocks_at(point: Point, junctions: [Point], blocks: [Block]) -> Int {
+  (x, y) = (F64(point.x) + 0.5772156649, F64(point.y) + 0.3183098862)
+  blocks.count(block => {
+    crossings = ([block.outline] + block.holes).flat_map(corners => edges(corners)).count(edge => {
+      (a, b) = (junctions[edge.0], junctions[edge.1])
+      (F64(a.y) < y) != (F64(b.y) < y)
+        and x < F64(a.x) + (y - F64(a.y)) * F64(b.x - a.x) / F64(b.y - a.y)
+    })
+
+    crossings % 2 == 1
+  })
+}
+
+fn edges(corners: [Size]) -> List<(Size, Size)> {
+  List.filled_by(corners.size, i => (corners[i], corners[(i + 1) % corners.size]))
 }
