@@ -76,6 +76,15 @@ pub fn Network.point_of(self, end: End) -> Point {
 // Lists the roads that may pass through a rectangle.
 pub fn Network.roads_near(self, bounds: Bounds) -> List<Size> { @index.overlapping(bounds) }
 
+// Lists the points that are one road away from a junction.
+pub fn Network.neighbors(self, junction: Size) -> List<Point> {
+  point = @junctions[junction]
+  @roads_near(Bounds { low: point, high: point }).filter_map(id => {
+    Segment { a, b } = @segment(id)
+    if a == point { some(b) } else if b == point { some(a) } else { none }
+  })
+}
+
 // Returns the length of the water under a road, or fails if the ground doesn't allow that road.
 pub fn Network.check_ground(self, segment: Segment, kind: Kind) -> Int fails Reason {
   survey = @land.survey(segment) else fail :off_map
