@@ -86,7 +86,7 @@ pub fn Network.neighbors(self, junction: Size) -> List<Point> {
 }
 
 // Returns the length of the water under a road, or fails if the ground doesn't allow that road.
-pub fn Network.check_ground(self, segment: Segment, kind: Kind) -> Int fails Reason {
+fn Network.check_ground(self, segment: Segment, kind: Kind) -> Int fails Reason {
   survey = @land.survey(segment) else fail :off_map
   if not (@land.is_dry(segment.a) and @land.is_dry(segment.b)) { fail :too_much_water }
   if survey.water > @limits.bridge_for(kind) { fail :too_much_water }
@@ -94,7 +94,8 @@ pub fn Network.check_ground(self, segment: Segment, kind: Kind) -> Int fails Rea
   survey.water
 }
 
-// Builds a road, and returns the junction that it ends at. A failure changes nothing.
+// Builds a road, which goes last in `roads`, and returns the junction that it ends at. A failure
+// changes nothing.
 pub fn Network.build(edit self, from: Size, end: End, kind: Kind) -> Size fails Reason {
   match end {
     :open(point) => @extend(from, point, kind)

@@ -32,6 +32,6 @@ pub fn widened(bounds: Bounds, margin: F64) -> Bounds {
   }
 }
 
-fn whole(x: F64) -> Int {
+pub fn whole(x: F64) -> Int {
   x.round().to_int() else panic("a position near the map is finite")
 }

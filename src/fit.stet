@@ -1,0 +1,109 @@
+// Adjusts a proposed stretch until it suits the land and the roads around it, and builds it.
+
+import ./geometry { Point }
+import ./network { Kind, Network }
+import ./reason { Reason }
+import ./snap
+import ./vector { Vector }
+
+// A stretch as it was first wanted. `from` is a position in the list of junctions.
+pub data Proposal { from: Size, toward: Point, kind: Kind }
+
+pub type Adjustment = bent | shortened | snapped | bridged
+
+// A proposal that was built, and the junction that it ended at.
+pub data Accepted { proposal: Proposal, to: Size, adjustments: List<Adjustment> }
+
+// These are tried in order, so the smallest change that works is the one that's made.
+const bend_degrees: List<F64> = [15.0, -15.0, 30.0, -30.0, 45.0, -45.0, 60.0, -60.0]
+const shortened_shares: List<F64> = [0.75, 0.5]
+
+// If no adjustment helps, this fails with what was wrong with the first try, and changes nothing.
+pub fn fit(edit network: Network, proposal: Proposal, reach: F64) -> Accepted fails Reason {
+  attempt(
+    edit network,
+    proposal,
+    Aim { point: proposal.toward, adjustment: none },
+    reach,
+  ) catch reason {
+    for aim in alternatives(network, proposal, reason) {
+      return attempt(edit network, proposal, aim, reach) catch _ { continue }
+    }
+
+    fail reason
+  }
+}
+
+// A point to try for, and how it differs from the proposal.
+data Aim { point: Point, adjustment: Adjustment? }
+
+fn attempt(edit network: Network, proposal: Proposal, aim: Aim, reach: F64) -> Accepted
+    fails Reason {
+  end = snap.find_end(network, proposal.from, aim.point, reach)
+  snap.check_shape(network, proposal.from, end, reach)
+  to = network.build(proposal.from, end, proposal.kind)
+
+  var adjustments = List<Adjustment>()
+  if aim.adjustment is some(adjustment) { adjustments.push(adjustment) }
+  if end is not :open(_) { adjustments.push(:snapped) }
+  if network.roads[network.roads.size - 1].is_bridge() { adjustments.push(:bridged) }
+  Accepted { proposal, to, adjustments }
+}
+
+fn alternatives(network: Network, proposal: Proposal, reason: Reason) -> List<Aim> {
+  start = network.junctions[proposal.from]
+  along = vector.between(start, proposal.toward)
+  match reason {
+    :off_map => shortenings(start, along)
+    :too_steep => bends(start, along) + shortenings(start, along)
+    :too_much_water => {
+      bridges(network, start, along, proposal.kind)
+        + bends(start, along)
+        + shortenings(start, along)
+    }
+    // There are roads here already, and dodging them would only add clutter.
+    :blocked | :too_short | :already_linked | :sharp_angle => []
+  }
+}
+
+fn bends(start: Point, along: Vector) -> List<Aim> {
+  bend_degrees.map(degrees => Aim {
+    point: vector.nearest_point(vector.of(start) + along.rotate(vector.heading(degrees))),
+    adjustment: :bent,
+  })
+}
+
+fn shortenings(start: Point, along: Vector) -> List<Aim> {
+  shortened_shares.map(share => Aim {
+    point: vector.nearest_point(vector.of(start) + along.scale(share)),
+    adjustment: :shortened,
+  })
+}
+
+// Aims for the far bank, straight ahead and then at each bend.
+fn bridges(network: Network, start: Point, along: Vector, kind: Kind) -> List<Aim> {
+  longest = network.limits.bridge_for(kind)
+  if longest == 0 { return [] }
+
+  ([0.0] + bend_degrees).filter_map(degrees => {
+    point = try far_bank(network, start, along.rotate(vector.heading(degrees)), longest)
+    some(Aim { point, adjustment: if degrees == 0.0 { none } else { :bent } })
+  })
+}
+
+// Returns the first dry point past a stretch's end, or none if that end is dry already, or the
+// water goes on for longer than any bridge could.
+fn far_bank(network: Network, start: Point, along: Vector, longest: Int) -> Point? {
+  heading = try along.normalize()
+  length = along.length()
+  if network.land.is_dry(vector.step(start, heading, length)) { return none }
+
+  stride = max(min(network.land.cell_size, vector.whole(length)) / 2, 1)
+  for extra in stride..=longest + stride by stride {
+    point = vector.step(start, heading, length + F64(extra))
+    if not network.land.has(point) { return none }
+    if network.land.is_dry(point) { return point }
+  }
+
+  none
+}
