@@ -12,8 +12,10 @@ pub type SignedGrade = Int where -max_side <= it <= max_side
 // rises along x and along y, so a road can follow a hillside that it couldn't climb.
 pub type Ground = water | slope(Grade) | tilt(SignedGrade, SignedGrade)
 
-// The density is of people, in any unit.
-pub data Cell { density: Size = 0, ground: Ground = :slope(0) }
+// The density is of people, in any unit. The default options suit people per hectare.
+pub type Density = Int where 0 <= it <= u32.max_value()
+
+pub data Cell { density: Density = 0, ground: Ground = :slope(0) }
 
 // A grid of square cells. The point (x, y) is in column x / cell_size and row y / cell_size. Each
 // point stands for the unit square around it, so the edges of cells run halfway between points, and
@@ -22,7 +24,8 @@ pub type Land {
   pub readonly width: Int,
   pub readonly height: Int,
   pub readonly cell_size: Int,
-  columns: Int,
+  pub readonly columns: Int,
+  pub readonly rows: Int,
   cells: List<Cell>,
 } where 1 <= width <= max_side and 1 <= height <= max_side and 1 <= cell_size <= max_side
 
@@ -44,7 +47,7 @@ pub fn Land.new(columns: Int, rows: Int, cell_size: Int, cell_at: fn(Int, Int) -
   if max(columns, rows) > max_side / cell_size { fail :too_large }
 
   cells = List.filled_by(columns * rows, i => cell_at(i % columns, i / columns))
-  Land { width: columns * cell_size, height: rows * cell_size, cell_size, columns, cells }
+  Land { width: columns * cell_size, height: rows * cell_size, cell_size, columns, rows, cells }
 }
 
 pub fn Land.has(self, point: Point) -> Bool { 0 <= point.x < @width and 0 <= point.y < @height }
@@ -58,7 +61,7 @@ pub fn Land.is_dry(self, point: Point) -> Bool {
   @cell_at(point) is some(cell) and cell.ground is not :water
 }
 
-fn Land.cell(self, column: Int, row: Int) -> Cell { @cells[row * @columns + column] }
+pub fn Land.cell(self, column: Int, row: Int) -> Cell { @cells[row * @columns + column] }
 
 // The steepest grade along a road, and the total length of the water under it. Both are exact
 // amounts rounded up, so rounding never lets a road past a limit.
