@@ -2,3 +2,54 @@
 // between its roads.
 
 pub module
+
+import random { Rng }
+import ./src/blocks
+import ./src/fit
+import ./src/geometry
+import ./src/growth
+import ./src/land as ground
+import ./src/network
+import ./src/reason
+import ./src/style
+
+// What goes in.
+pub type Point = geometry.Point
+pub type Land = ground.Land
+pub type Cell = ground.Cell
+pub type Ground = ground.Ground
+pub type Options = growth.Options
+pub type Limits = network.Limits
+pub type Style = style.Style
+
+// The ranges of the numbers in those.
+pub type Coordinate = geometry.Coordinate
+pub type Density = ground.Density
+pub type Grade = ground.Grade
+pub type SignedGrade = ground.SignedGrade
+pub type Length = ground.Length
+pub type BlockSize = growth.BlockSize
+pub type Count = growth.Count
+pub type Degrees = style.Degrees
+
+// What comes out.
+pub type Town = growth.Town
+pub type Road = network.Road
+pub type Kind = network.Kind
+pub type Block = blocks.Block
+pub type Proposal = fit.Proposal
+pub type Accepted = fit.Accepted
+pub type Adjustment = fit.Adjustment
+pub type Rejected = growth.Rejected
+pub type Reason = reason.Reason
+
+// What can go wrong.
+pub type LandError = ground.LandError
+pub type StartError = network.StartError
+
+// Grows roads from a starting point until there's nowhere left for them to go. The same arguments
+// always give the same town.
+pub fn grow(land: Land, start: Point, edit rng: Rng, options: Options = Options {}) -> Town
+    fails StartError {
+  growth.grow(land, start, edit rng, options)
+}

@@ -1,4 +1,3 @@
-import ./land { Land }
 import ./network { Limits }
 import /tests/maps { drawn }
 import /tests/model { at }

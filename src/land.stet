@@ -61,14 +61,14 @@ pub fn Land.is_dry(self, point: Point) -> Bool {
   @cell_at(point) is some(cell) and cell.ground is not :water
 }
 
-pub fn Land.cell(self, column: Int, row: Int) -> Cell { @cells[row * @columns + column] }
+internal fn Land.cell(self, column: Int, row: Int) -> Cell { @cells[row * @columns + column] }
 
 // The steepest grade along a road, and the total length of the water under it. Both are exact
 // amounts rounded up, so rounding never lets a road past a limit.
 pub data Survey { grade: Int, water: Int }
 
 // Follows a segment through each cell that it touches. Returns none if an end is off the map.
-pub fn Land.survey(self, segment: Segment) -> Survey? {
+internal fn Land.survey(self, segment: Segment) -> Survey? {
   Segment { a, b } = segment
   if not (@has(a) and @has(b)) { return none }
 

@@ -21,7 +21,7 @@ pub data Limits {
   longest_side_bridge: Length = 0,
 }
 
-pub fn Limits.bridge_for(self, kind: Kind) -> Length {
+internal fn Limits.bridge_for(self, kind: Kind) -> Length {
   match kind {
     :main => @longest_bridge
     :side => min(@longest_side_bridge, @longest_bridge)

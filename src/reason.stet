@@ -8,4 +8,6 @@ pub table Reason | explanation: Str {
   too_short      | "it would meet another road almost at once"
   already_linked | "a road already links the same two junctions"
   sharp_angle    | "it would meet another road at a sharp angle"
+  no_people      | "too few people live that way"
+  town_full      | "the town has as many junctions as are allowed"
 }

@@ -10,7 +10,7 @@ pub type Style = grid(Degrees) | radial(Point)
 
 // A style allows four headings at each point. This returns the one that's closest to `heading`, for
 // a stretch of the given length.
-pub fn Style.align(self, from: Point, heading: Vector, length: F64) -> Vector {
+internal fn Style.align(self, from: Point, heading: Vector, length: F64) -> Vector {
   match self {
     :grid(degrees) => closest_of_four(vector.heading(degrees), heading)
     :radial(center) => {

@@ -1,0 +1,106 @@
+import random
+import /tests/maps { land_of, random_terrain }
+import /tests/model { at }
+
+fn town_on(land: Land, start: Point, options: Options = Options {}, seed: Int = 1) -> Town {
+  var rng = random.new(seed)
+  grow(land, start, edit rng, options)
+}
+
+// A square map of 2,000 units. `cell_at` is given a point, and not a column and a row.
+fn map_of(cell_at: fn(Int, Int) -> Cell) -> Land {
+  Land.new(100, 100, 20, (column, row) => cell_at(column * 20, row * 20))
+}
+
+fn crowded_plain() -> Land { map_of((_, _) => Cell { density: 100 }) }
+
+const middle: Point = at(1000, 1000)
+
+fn has_reason(town: Town, reason: Reason) -> Bool {
+  town.rejected.any(each => each.reason == reason)
+}
+
+test "a town can't start off the map or in water" {
+  expect town_on(crowded_plain(), at(2000, 0)) fails :off_map
+  expect town_on(map_of((_, _) => Cell { ground: :water }), middle) fails :in_water
+}
+
+test "where nobody lives, nothing is built" {
+  town = town_on(map_of((_, _) => Cell {}), middle)
+  expect town.junctions == [middle] and town.roads.is_empty() and town.blocks.is_empty()
+  expect town.rejected.map(each => each.reason) == List.filled(4, Reason.no_people)
+}
+
+test "a main road crosses empty country to reach a village, and none heads away" (seed: Int) {
+  (x, y) = each((1800, 1300), (300, 200), (900, 1700), (1750, 250))
+  land = map_of((cx, cy) => Cell {
+    density: if (cx - x).abs() < 100 and (cy - y).abs() < 100 { 30 } else { 0 },
+  })
+
+  town = town_on(land, middle, Options { style: each(Style.grid(0.0), :radial(middle)) }, seed)
+  expect town.junctions.any(point => land.cell_at(point)?.density == 30)
+  expect town.junctions.all(
+    point => point.distance_squared(at(x, y)) <= middle.distance_squared(at(x, y))
+  )
+}
+
+test "a river is crossed only if a bridge may be that long" {
+  land =
+    map_of((x, _) => if 1200 <= x < 1400 { Cell { ground: :water } } else { Cell { density: 100 } })
+  bridged = town_on(land, middle, Options { limits: Limits { longest_bridge: 220 } })
+  expect bridged.junctions.any(point => point.x >= 1400)
+  expect bridged.roads.any(road => road.is_bridge())
+  expect bridged.roads.all(road => road.kind == :main or not road.is_bridge())
+
+  stranded = town_on(land, middle, Options { limits: Limits { longest_bridge: 199 } })
+  expect stranded.junctions.all(point => point.x < 1200) and has_reason(stranded, :too_much_water)
+}
+
+test "a ridge is crossed only if a road may be that steep" {
+  land = map_of((x, _) => Cell { density: 100, ground: :slope(if x == 1200 { 20 } else { 0 }) })
+  over = town_on(land, middle, Options { limits: Limits { max_grade: 20 } })
+  expect over.junctions.any(point => point.x > 1220) and not has_reason(over, :too_steep)
+
+  stopped = town_on(land, middle, Options { limits: Limits { max_grade: 19 } })
+  expect stopped.junctions.all(point => point.x < 1200) and has_reason(stopped, :too_steep)
+}
+
+test "a town stops at its limit of junctions, and says so" {
+  most = each(1, 2, 40)
+  town = town_on(crowded_plain(), middle, Options { max_junctions: most })
+  expect town.junctions.size == most and has_reason(town, :town_full)
+}
+
+test "the same random numbers give the same town, and others give another" {
+  land = crowded_plain()
+  expect town_on(land, middle, seed: 1) == town_on(land, middle, seed: 1)
+  expect town_on(land, middle, seed: 1) != town_on(land, middle, seed: 2)
+}
+
+test "a town on any land, at any scale, keeps every rule" (seed: Int) {
+  var rng = random.new(seed)
+  cell_size = each(1, 9, 100_000)
+  terrain = random_terrain(edit rng, 10, cell_size, 0.5 * rng.float())
+  land = land_of(terrain)
+  start = at(rng.below(land.width), rng.below(land.height))
+  if not terrain.is_dry(start) { return }
+
+  limits = Limits {
+    max_grade: rng.below(40),
+    longest_bridge: rng.below(4 * cell_size),
+    longest_side_bridge: rng.below(2 * cell_size),
+  }
+
+  center = at(rng.between(-land.width, 2 * land.width), rng.below(land.height))
+  options = Options {
+    style: if rng.chance(0.5) { :grid(360.0 * rng.float()) } else { :radial(center) },
+    limits,
+    block_size: rng.between(cell_size, 3 * cell_size),
+    main_spacing: rng.between(1, 6),
+  }
+
+  town = grow(land, start, edit rng, options)
+  expect town.junctions[0] == start
+  expect model.broken_rule(town.junctions, town.roads, terrain, limits) is none
+  expect model.block_fault(town.junctions, town.roads, town.blocks) is none
+}
