@@ -1,7 +1,7 @@
 // Says how strongly people draw a main road in each direction, however far away they are.
 
 import ./geometry { Bounds, Point }
-import ./land { Density, Land }
+import ./land { Land }
 import ./vector { Vector }
 
 // The angle between neighboring lines of sight. With the next two constants, it leaves no gaps
@@ -19,7 +19,7 @@ pub type Census { land: read Land, totals: List<Int> }
 
 // Leaves out people who are too sparse for a road, or in the water. A cell counts for no more than
 // `highest`, or every road would circle the busiest spot.
-pub fn Census.new(land: Land, lowest: Density, highest: Density) -> Census {
+pub fn Census.new(land: Land, lowest: Int, highest: Int) -> Census {
   stride = land.columns + 1
   var totals = List.filled(stride * (land.rows + 1), 0)
   for row in 0..land.rows {

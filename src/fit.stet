@@ -63,7 +63,7 @@ fn alternatives(network: Network, proposal: Proposal, reason: Reason) -> List<Ai
     }
     // There are roads here already, and dodging them would only add clutter.
     :blocked | :too_short | :already_linked | :sharp_angle => []
-    :no_people | :town_full => []
+    :no_people | :already_served | :town_full => []
   }
 }
 

@@ -5,9 +5,10 @@ import ./blocks { Block, find_blocks }
 import ./census { Census }
 import ./fit { Accepted, Proposal }
 import ./geometry { Point, max_side }
-import ./land { Density, Land }
+import ./land { Land }
 import ./network { Kind, Limits, Network, Road, StartError }
 import ./reason { Reason }
+import ./steering
 import ./style { Style }
 import ./vector { Vector }
 
@@ -22,9 +23,9 @@ pub data Options {
   // About how many stretches a main road runs before another branches off it.
   main_spacing: Count = 8,
   // Ground with fewer people than this counts as empty.
-  min_density: Density = 1,
+  min_density: Count = 1,
   // With this many people, every block is built. With fewer, side streets thin out.
-  urban_density: Density = 50,
+  urban_density: Count = 50,
   max_junctions: Count? = none,
 }
 
@@ -67,8 +68,19 @@ pub fn grow(land: Land, start: Point, edit rng: Rng, options: Options) -> Town f
 // A stretch goes up to this share of a block out of its way to meet a road.
 const snap_share = 0.4
 
-// A place where a road may grow. `until_branch` counts down the stretches of a main road.
-data Bud { from: Size, heading: Vector, kind: Kind, time: F64, until_branch: Int = 0 }
+// A place where a road may grow. Earlier times go first, so the town spreads outward.
+data Bud {
+  from: Size,
+  kind: Kind,
+  time: F64,
+  // In town, the one of the style's four directions that the road follows. It strays only so far
+  // from that, or it would curl back toward the crowds. In empty country, the way it last aimed.
+  course: Vector,
+  // The way that the road's last stretch went, or none if this is its first.
+  heading: Vector? = none,
+  // How many more stretches a main road runs before it branches.
+  until_branch: Int = 0,
+}
 
 fn is_sooner(a: Bud, b: Bud) -> Bool { a.time < b.time }
 
@@ -76,17 +88,12 @@ type Growth { options: Options, census: Census, buds: Heap<Bud> }
 
 // Main roads set out in each of the style's four directions.
 fn Growth.new(land: Land, start: Point, options: Options) -> Growth {
-  census = Census.new(land, max(options.min_density, 1), max(options.urban_density, 1))
+  census = Census.new(land, options.min_density, options.urban_density)
   var growth = Growth { options, census, buds: Heap() }
   ahead = options.style.align(start, vector.heading(0.0), 0.0)
-  for heading in [ahead, -ahead, ahead.perpendicular(), -ahead.perpendicular()] {
-    growth.add(Bud {
-      from: 0,
-      heading,
-      kind: :main,
-      time: 0.0,
-      until_branch: options.main_spacing / 2,
-    })
+  until_branch = options.main_spacing / 2
+  for course in [ahead, -ahead, ahead.perpendicular(), -ahead.perpendicular()] {
+    growth.add(Bud { from: 0, kind: :main, time: 0.0, course, heading: course, until_branch })
   }
 
   growth
@@ -94,68 +101,79 @@ fn Growth.new(land: Land, start: Point, options: Options) -> Growth {
 
 fn Growth.add(edit self, bud: Bud) { @buds.push(bud, is_sooner) }
 
-// Returns a bud's proposal, and any reason not to build it that doesn't depend on how it's
-// adjusted.
+// Returns a bud's proposal, and any objection to it that no adjustment could meet.
 fn Growth.propose(self, bud: Bud, network: Network, edit rng: Rng) -> (Proposal, Reason?) {
   start = network.junctions[bud.from]
   length = F64(@options.block_size)
-  preferred = @options.style.align(start, bud.heading, length)
-  heading = @steer(start, bud.heading, preferred, edit rng)
-  proposal = Proposal {
-    from: bud.from,
-    toward: vector.step(start, heading else preferred, length),
-    kind: bud.kind,
+  is_in_town = @urban_share(network.land, start) > 0.0
+  course = if is_in_town { @options.style.align(start, bud.course, length) } else { bud.course }
+  heading = steering.steer(@census, start, course, bud.heading else course, length, edit rng)
+  toward = vector.step(start, heading else course, length)
+
+  district = F64(@options.main_spacing) * length
+  objection: Reason? = if @options.max_junctions is some(most) and network.junctions.size >= most {
+    :town_full
+  } else if heading is none {
+    :no_people
+  } else if bud.heading is none and steering.is_served(network, start, course, district) {
+    :already_served
+  } else {
+    none
   }
 
-  is_full = @options.max_junctions is some(most) and network.junctions.size >= most
-  (proposal, if is_full { :town_full } else if heading is none { :no_people } else { none })
+  (Proposal { from: bud.from, toward, kind: bud.kind }, objection)
 }
-
-// Turns a main road toward the people who pull hardest. Returns none if nobody lives ahead.
-fn Growth.steer(self, start: Point, heading: Vector, preferred: Vector, edit rng: Rng) -> Vector? {
-  nearest = max(F64(@options.block_size) / 2.0, 1.0)
-  var best = preferred, best_pull = style_bonus * @census.pull(start, preferred, nearest)
-  for looks in -3..=3 {
-    look = heading.rotate(vector.heading(F64(looks) * census.degrees_between_looks))
-    pull = @census.pull(start, look, nearest) * look.dot(heading) * (1.0 + whim * rng.float())
-    if pull > best_pull { (best, best_pull) = (look, pull) }
-  }
-
-  if best_pull == 0.0 { return none }
-  if best.dot(heading) >= widest_turn.x { return best }
-  heading.rotate(vector.heading(widest_degrees * heading.cross(best).sign()))
-}
-
-// A heading has to pull this many times as hard as the style's own to be chosen over it.
-const style_bonus = 1.4
-const whim = 0.15
-const widest_degrees = 20.0
-const widest_turn: Vector = vector.heading(widest_degrees)
 
 // Leaves buds at the end of a stretch that has just been built.
 fn Growth.sprout(edit self, bud: Bud, stretch: Accepted, network: Network, edit rng: Rng) {
   if stretch.adjustments.has(:snapped) { return }
-  along = vector.between(network.junctions[bud.from], network.junctions[stretch.to])
-  heading = along.normalize() else panic("a road has two different ends")
-  next = Bud {
+
+  (start, end) = (network.junctions[bud.from], network.junctions[stretch.to])
+  urban_share = @urban_share(network.land, end)
+  course = if urban_share > 0.0 {
+    @options.style.align(end, bud.course, 0.0)
+  } else {
+    vector.direction(start, stretch.proposal.toward)
+  }
+
+  var next = Bud {
     ..bud,
     from: stretch.to,
-    heading,
     time: bud.time + 1.0 + 0.1 * rng.float(),
+    course,
+    heading: vector.direction(start, end),
     until_branch: bud.until_branch - 1,
   }
 
-  if next.until_branch > 0 or not @is_populated(network.land, network.junctions[stretch.to]) {
-    @add(next)
-    return
+  if next.until_branch <= 0 and urban_share >= least_share_to_branch {
+    next.until_branch = @branch_gap(edit rng)
+    for way in [course.perpendicular(), -course.perpendicular()] {
+      time = next.time + rng.float()
+      @add(Bud {
+        from: next.from,
+        kind: :main,
+        time,
+        course: way,
+        until_branch: @branch_gap(edit rng),
+      })
+    }
   }
 
-  for way in [heading, heading.perpendicular(), -heading.perpendicular()] {
-    until_branch = @options.main_spacing - rng.below(@options.main_spacing / 3 + 1)
-    @add(Bud { ..next, heading: way, until_branch, time: next.time + rng.float() })
-  }
+  @add(next)
 }
 
-fn Growth.is_populated(self, land: Land, point: Point) -> Bool {
-  land.cell_at(point) is some(cell) and cell.density >= max(@options.min_density, 1)
+// Main roads pass through places that are less urban than this without branching.
+const least_share_to_branch = 0.2
+
+fn Growth.branch_gap(self, edit rng: Rng) -> Int {
+  @options.main_spacing - rng.below(@options.main_spacing / 3 + 1)
+}
+
+// Returns the density at a point as a share of the urban density. It's 0 for empty ground.
+fn Growth.urban_share(self, land: Land, point: Point) -> F64 {
+  if land.cell_at(point) is some(cell) and cell.density >= @options.min_density {
+    F64(cell.density) / F64(@options.urban_density)
+  } else {
+    0.0
+  }
 }

@@ -9,5 +9,6 @@ pub table Reason | explanation: Str {
   already_linked | "a road already links the same two junctions"
   sharp_angle    | "it would meet another road at a sharp angle"
   no_people      | "too few people live that way"
+  already_served | "another main road already runs the same way nearby"
   town_full      | "the town has as many junctions as are allowed"
 }

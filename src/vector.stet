@@ -10,6 +10,10 @@ pub fn of(point: Point) -> Vector { vec2(F64(point.x), F64(point.y)) }
 
 pub fn between(from: Point, to: Point) -> Vector { of(to) - of(from) }
 
+pub fn direction(from: Point, to: Point) -> Vector {
+  between(from, to).normalize() else panic("a stretch has two different ends")
+}
+
 pub fn nearest_point(position: Vector) -> Point {
   Point { x: whole(position.x), y: whole(position.y) }
 }

@@ -1,0 +1,61 @@
+// Decides which way a main road goes next, and whether a new one is needed at all.
+
+import random { Rng }
+import ./census { Census, degrees_between_looks }
+import ./geometry { Bounds, Point, Segment }
+import ./network { Network }
+import ./vector { Vector }
+
+// A road looks this many times to each side of its course.
+const looks_per_side = 3
+
+// Another way has to pull this many times as hard as the course to be chosen over it.
+const course_bonus = 1.3
+
+// Each look's pull is raised at random by up to this share.
+const whim = 0.15
+
+const widest_turn_degrees = 20.0
+const widest_turn: Vector = vector.heading(widest_turn_degrees)
+
+// Turns a road from its last heading toward the people who pull hardest. Returns none if nobody
+// lives anywhere near its course.
+pub fn steer(
+  census: Census,
+  start: Point,
+  course: Vector,
+  heading: Vector,
+  length: F64,
+  edit rng: Rng,
+) -> Vector? {
+  nearest = max(length / 2.0, 1.0)
+  var best = course, best_pull = course_bonus * census.pull(start, course, nearest)
+  for looks in -looks_per_side..=looks_per_side {
+    look = course.rotate(vector.heading(F64(looks) * degrees_between_looks))
+    pull = census.pull(start, look, nearest) * look.dot(course) * (1.0 + whim * rng.float())
+    if pull > best_pull { (best, best_pull) = (look, pull) }
+  }
+
+  if best_pull == 0.0 { return none }
+  if best.dot(heading) >= widest_turn.x { return best }
+  degrees = if heading.cross(best) > 0.0 { widest_turn_degrees } else { -widest_turn_degrees }
+  heading.rotate(vector.heading(degrees))
+}
+
+// Roads whose directions have a larger cosine than this count as parallel.
+const parallel_cosine = 0.8
+
+// Says whether a main road already runs through the area that a new branch would serve. `district`
+// is the distance that's wanted between main roads.
+pub fn is_served(network: Network, start: Point, course: Vector, district: F64) -> Bool {
+  // A larger circle would only add ground that's off the map.
+  radius = min(0.35 * district, F64(max(network.land.width, network.land.height)))
+  center = vector.step(start, course, radius)
+  network.roads_near(vector.widened(Bounds { low: center, high: center }, radius)).any(id => {
+    Segment { a, b } = network.segment(id)
+    along = vector.between(a, b)
+    network.roads[id].kind == :main
+      and along.dot(course).abs() > parallel_cosine * along.length()
+      and (vector.between(center, a) + along.scale(0.5)).length() < radius
+  })
+}
