@@ -104,3 +104,42 @@ test "a town on any land, at any scale, keeps every rule" (seed: Int) {
   expect model.broken_rule(town.junctions, town.roads, terrain, limits) is none
   expect model.block_fault(town.junctions, town.roads, town.blocks) is none
 }
+
+// Counts the side streets that run within two degrees of a style's directions, and all of them.
+fn count_aligned(town: Town, axis_degrees: fn(F64, F64) -> F64) -> (Int, Int) {
+  streets = town.roads.filter(road => road.kind == :side)
+  aligned = streets.count(road => {
+    (a, b) = (town.junctions[road.from], town.junctions[road.to])
+    degrees = F64(b.y - a.y).atan2(F64(b.x - a.x)).to_degrees()
+    off = degrees - axis_degrees(F64(a.x + b.x) / 2.0, F64(a.y + b.y) / 2.0)
+    (off - 90.0 * (off / 90.0).round()).abs() < 2.0
+  })
+
+  (aligned, streets.size)
+}
+
+test "most side streets follow the style" {
+  grid = town_on(crowded_plain(), middle, Options { style: :grid(25.0) })
+  (on_grid, in_grid) = count_aligned(grid, (_, _) => 25.0)
+  expect in_grid > 500 and on_grid > in_grid * 3 / 4
+
+  radial = town_on(crowded_plain(), middle, Options { style: :radial(middle) })
+  (on_web, in_web) = count_aligned(radial, (x, y) => (y - 1000.0).atan2(x - 1000.0).to_degrees())
+  expect in_web > 500 and on_web > in_web / 2
+}
+
+test "a crowded plain is filled with blocks of about the size that was asked for" {
+  town = town_on(crowded_plain(), middle, Options { block_size: 100 })
+  expect town.blocks.sum(block => block.area) > 0.85 * 2000.0 * 2000.0
+  expect town.blocks.all(block => 2000.0 < block.area < 25_000.0)
+}
+
+test "side streets thin out with the people, and stop where they do" {
+  land = map_of((x, _) => Cell { density: if x < 800 { 100 } else if x < 1600 { 8 } else { 2 } })
+  town = town_on(land, at(800, 1000), Options { min_density: 3 })
+  xs = town.roads.filter(road => road.kind == :side).map(road => town.junctions[road.to].x)
+
+  // In the thin part, a street has a chance of 0.4 from each of its ends, and so 0.64 in all.
+  expect xs.count(x => x < 800) * 3 / 4 > xs.count(x => x >= 800) > 0
+  expect xs.all(x => x < 1600 + 80) and has_reason(town, :no_people)
+}

@@ -46,7 +46,7 @@ pub fn grow(land: Land, start: Point, edit rng: Rng, options: Options) -> Town f
   var growth = Growth.new(land, start, options)
   var accepted = List<Accepted>(), rejected = List<Rejected>()
   while growth.buds.pop(is_sooner) is some(bud) {
-    (proposal, objection) = growth.propose(bud, network, edit rng)
+    Plan { proposal, objection } = growth.plan(bud, network, edit rng)
     if objection is some(reason) {
       rejected.push(Rejected { proposal, reason })
       continue
@@ -82,6 +82,8 @@ data Bud {
   until_branch: Int = 0,
 }
 
+fn Bud.turns(self) -> [Vector; 2] { [@course.perpendicular(), -@course.perpendicular()] }
+
 fn is_sooner(a: Bud, b: Bud) -> Bool { a.time < b.time }
 
 type Growth { options: Options, census: Census, buds: Heap<Bud> }
@@ -101,8 +103,20 @@ fn Growth.new(land: Land, start: Point, options: Options) -> Growth {
 
 fn Growth.add(edit self, bud: Bud) { @buds.push(bud, is_sooner) }
 
-// Returns a bud's proposal, and any objection to it that no adjustment could meet.
-fn Growth.propose(self, bud: Bud, network: Network, edit rng: Rng) -> (Proposal, Reason?) {
+// A proposal, and any objection to it that no adjustment could meet.
+data Plan { proposal: Proposal, objection: Reason? }
+
+fn Growth.plan(self, bud: Bud, network: Network, edit rng: Rng) -> Plan {
+  plan = match bud.kind {
+    :main => @plan_main_road(bud, network, edit rng)
+    :side => @plan_side_street(bud, network)
+  }
+
+  is_full = @options.max_junctions is some(most) and network.junctions.size >= most
+  if is_full { Plan { ..plan, objection: :town_full } } else { plan }
+}
+
+fn Growth.plan_main_road(self, bud: Bud, network: Network, edit rng: Rng) -> Plan {
   start = network.junctions[bud.from]
   length = F64(@options.block_size)
   is_in_town = @urban_share(network.land, start) > 0.0
@@ -111,9 +125,7 @@ fn Growth.propose(self, bud: Bud, network: Network, edit rng: Rng) -> (Proposal,
   toward = vector.step(start, heading else course, length)
 
   district = F64(@options.main_spacing) * length
-  objection: Reason? = if @options.max_junctions is some(most) and network.junctions.size >= most {
-    :town_full
-  } else if heading is none {
+  objection: Reason? = if heading is none {
     :no_people
   } else if bud.heading is none and steering.is_served(network, start, course, district) {
     :already_served
@@ -121,13 +133,23 @@ fn Growth.propose(self, bud: Bud, network: Network, edit rng: Rng) -> (Proposal,
     none
   }
 
-  (Proposal { from: bud.from, toward, kind: bud.kind }, objection)
+  Plan { proposal: Proposal { from: bud.from, toward, kind: :main }, objection }
+}
+
+fn Growth.plan_side_street(self, bud: Bud, network: Network) -> Plan {
+  start = network.junctions[bud.from]
+  length = F64(@options.block_size)
+  course = @options.style.align(start, bud.course, length)
+  toward = vector.step(start, course, length)
+
+  // A street that points into water or off the map may yet be adjusted to serve its own bank.
+  served = if network.land.is_dry(toward) { toward } else { start }
+  objection: Reason? = if @urban_share(network.land, served) > 0.0 { none } else { :no_people }
+  Plan { proposal: Proposal { from: bud.from, toward, kind: :side }, objection }
 }
 
 // Leaves buds at the end of a stretch that has just been built.
 fn Growth.sprout(edit self, bud: Bud, stretch: Accepted, network: Network, edit rng: Rng) {
-  if stretch.adjustments.has(:snapped) { return }
-
   (start, end) = (network.junctions[bud.from], network.junctions[stretch.to])
   urban_share = @urban_share(network.land, end)
   course = if urban_share > 0.0 {
@@ -136,30 +158,77 @@ fn Growth.sprout(edit self, bud: Bud, stretch: Accepted, network: Network, edit 
     vector.direction(start, stretch.proposal.toward)
   }
 
+  next = Bud { ..bud, from: stretch.to, course, heading: vector.direction(start, end) }
+  match bud.kind {
+    :main => @sprout_from_main_road(next, network, urban_share, edit rng)
+    :side => @sprout_from_side_street(next, stretch, urban_share, edit rng)
+  }
+}
+
+fn Growth.sprout_from_main_road(
+  edit self,
+  tip: Bud,
+  network: Network,
+  urban_share: F64,
+  edit rng: Rng,
+) {
+  // Side streets wait, so that main roads have divided up the ground before they fill it.
+  streets_time = tip.time + 2.0 * F64(@options.main_spacing)
+  for course in tip.turns() {
+    @add_side_street(tip.from, course, streets_time, urban_share, edit rng)
+  }
+
+  // A main road carries on across side streets, and ends where it meets another main road.
+  if network.roads_at(tip.from).count(id => network.roads[id].kind == :main) > 1 {
+    @add_side_street(tip.from, tip.course, streets_time, urban_share, edit rng)
+    return
+  }
+
   var next = Bud {
-    ..bud,
-    from: stretch.to,
-    time: bud.time + 1.0 + 0.1 * rng.float(),
-    course,
-    heading: vector.direction(start, end),
-    until_branch: bud.until_branch - 1,
+    ..tip,
+    time: tip.time + 1.0 + 0.1 * rng.float(),
+    until_branch: tip.until_branch - 1,
   }
 
   if next.until_branch <= 0 and urban_share >= least_share_to_branch {
     next.until_branch = @branch_gap(edit rng)
-    for way in [course.perpendicular(), -course.perpendicular()] {
+    for course in tip.turns() {
       time = next.time + rng.float()
-      @add(Bud {
-        from: next.from,
-        kind: :main,
-        time,
-        course: way,
-        until_branch: @branch_gap(edit rng),
-      })
+      @add(Bud { from: tip.from, kind: :main, time, course, until_branch: @branch_gap(edit rng) })
     }
   }
 
   @add(next)
+}
+
+fn Growth.sprout_from_side_street(
+  edit self,
+  tip: Bud,
+  stretch: Accepted,
+  urban_share: F64,
+  edit rng: Rng,
+) {
+  @add_side_street(tip.from, tip.course, tip.time + 1.0, urban_share, edit rng)
+  if stretch.adjustments.has(:snapped) { return }
+
+  // Turnings are slower, so that a street usually runs a long way before another cuts it off.
+  for course in tip.turns() {
+    @add_side_street(tip.from, course, tip.time + 4.0, urban_share, edit rng)
+  }
+}
+
+// The fewer the people, the likelier a street is to be left out.
+fn Growth.add_side_street(
+  edit self,
+  from: Size,
+  course: Vector,
+  time: F64,
+  urban_share: F64,
+  edit rng: Rng,
+) {
+  if rng.float() < urban_share.sqrt() {
+    @add(Bud { from, kind: :side, time: time + rng.float(), course })
+  }
 }
 
 // Main roads pass through places that are less urban than this without branching.

@@ -76,12 +76,18 @@ pub fn Network.point_of(self, end: End) -> Point {
 // Lists the roads that may pass through a rectangle.
 pub fn Network.roads_near(self, bounds: Bounds) -> List<Size> { @index.overlapping(bounds) }
 
+// Lists the roads that end at a junction.
+pub fn Network.roads_at(self, junction: Size) -> List<Size> {
+  point = @junctions[junction]
+  near = @roads_near(Bounds { low: point, high: point })
+  near.filter(id => @roads[id].from == junction or @roads[id].to == junction)
+}
+
 // Lists the points that are one road away from a junction.
 pub fn Network.neighbors(self, junction: Size) -> List<Point> {
-  point = @junctions[junction]
-  @roads_near(Bounds { low: point, high: point }).filter_map(id => {
-    Segment { a, b } = @segment(id)
-    if a == point { some(b) } else if b == point { some(a) } else { none }
+  @roads_at(junction).map(id => {
+    road = @roads[id]
+    @junctions[if road.from == junction { road.to } else { road.from }]
   })
 }
 
