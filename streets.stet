@@ -10,6 +10,7 @@ import ./src/geometry
 import ./src/growth
 import ./src/land as ground
 import ./src/network
+import ./src/options as choices
 import ./src/reason
 import ./src/style
 
@@ -18,7 +19,7 @@ pub type Point = geometry.Point
 pub type Land = ground.Land
 pub type Cell = ground.Cell
 pub type Ground = ground.Ground
-pub type Options = growth.Options
+pub type Options = choices.Options
 pub type Limits = network.Limits
 pub type Style = style.Style
 
@@ -28,8 +29,8 @@ pub type Density = ground.Density
 pub type Grade = ground.Grade
 pub type SignedGrade = ground.SignedGrade
 pub type Length = ground.Length
-pub type BlockSize = growth.BlockSize
-pub type Count = growth.Count
+pub type BlockSize = choices.BlockSize
+pub type Count = choices.Count
 pub type Degrees = style.Degrees
 
 // What comes out.

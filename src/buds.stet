@@ -1,0 +1,134 @@
+// The places where roads are waiting to grow, and the rules for which ones a new stretch leaves.
+
+import random { Rng }
+import ./fit { Accepted }
+import ./geometry { Point }
+import ./network { Kind, Network }
+import ./options { Options }
+import ./vector { Vector }
+
+// A place where a road may grow. Earlier times go first, so the town spreads outward.
+pub data Bud {
+  from: Size,
+  kind: Kind,
+  time: F64,
+  // In town, the one of the style's four directions that the road follows. It strays only so far
+  // from that, or it would curl back toward the crowds. In empty country, the way it last aimed.
+  course: Vector,
+  // The way that the road's last stretch went, or none if this is its first.
+  heading: Vector? = none,
+  // How many more stretches a main road runs before it branches.
+  until_branch: Int = 0,
+}
+
+fn Bud.turns(self) -> [Vector; 2] { [@course.perpendicular(), -@course.perpendicular()] }
+
+fn is_sooner(a: Bud, b: Bud) -> Bool { a.time < b.time }
+
+pub type Buds { options: Options, waiting: Heap<Bud> }
+
+// Main roads set out in each of the style's four directions.
+pub fn Buds.new(start: Point, options: Options) -> Buds {
+  var buds = Buds { options, waiting: Heap() }
+  ahead = options.style.align(start, vector.heading(0.0), 0.0)
+  until_branch = options.main_spacing / 2
+  for course in [ahead, -ahead, ahead.perpendicular(), -ahead.perpendicular()] {
+    buds.add(Bud { from: 0, kind: :main, time: 0.0, course, heading: course, until_branch })
+  }
+
+  buds
+}
+
+fn Buds.add(edit self, bud: Bud) { @waiting.push(bud, is_sooner) }
+
+pub fn Buds.pop(edit self) -> Bud? { @waiting.pop(is_sooner) }
+
+// Leaves buds at the end of a stretch that has just been built.
+pub fn Buds.sprout(edit self, bud: Bud, stretch: Accepted, network: Network, edit rng: Rng) {
+  (start, end) = (network.junctions[bud.from], network.junctions[stretch.to])
+  urban_share = @options.urban_share(network.land, end)
+  course = if urban_share > 0.0 {
+    @options.style.align(end, bud.course, 0.0)
+  } else {
+    vector.direction(start, stretch.proposal.toward)
+  }
+
+  next = Bud { ..bud, from: stretch.to, course, heading: vector.direction(start, end) }
+  match bud.kind {
+    :main => @sprout_from_main_road(next, network, urban_share, edit rng)
+    :side => @sprout_from_side_street(next, stretch, urban_share, edit rng)
+  }
+}
+
+fn Buds.sprout_from_main_road(
+  edit self,
+  tip: Bud,
+  network: Network,
+  urban_share: F64,
+  edit rng: Rng,
+) {
+  // Side streets wait, so that main roads have divided up the ground before they fill it.
+  streets_time = tip.time + 2.0 * F64(@options.main_spacing)
+  for course in tip.turns() {
+    @add_side_street(tip.from, course, streets_time, urban_share, edit rng)
+  }
+
+  // A main road carries on across side streets, and ends where it meets another main road.
+  if network.roads_at(tip.from).count(id => network.roads[id].kind == :main) > 1 {
+    @add_side_street(tip.from, tip.course, streets_time, urban_share, edit rng)
+    return
+  }
+
+  var next = Bud {
+    ..tip,
+    time: tip.time + 1.0 + 0.1 * rng.float(),
+    until_branch: tip.until_branch - 1,
+  }
+
+  if next.until_branch <= 0 and urban_share >= least_share_to_branch {
+    next.until_branch = @branch_gap(edit rng)
+    for course in tip.turns() {
+      time = next.time + rng.float()
+      @add(Bud { from: tip.from, kind: :main, time, course, until_branch: @branch_gap(edit rng) })
+    }
+  }
+
+  @add(next)
+}
+
+fn Buds.sprout_from_side_street(
+  edit self,
+  tip: Bud,
+  stretch: Accepted,
+  urban_share: F64,
+  edit rng: Rng,
+) {
+  @add_side_street(tip.from, tip.course, tip.time + 1.0, urban_share, edit rng)
+  if stretch.adjustments.has(:snapped) { return }
+
+  // Turnings are slower, so that a street usually runs a long way before another cuts it off.
+  for course in tip.turns() {
+    @add_side_street(tip.from, course, tip.time + 4.0, urban_share, edit rng)
+  }
+}
+
+// The fewer the people, the likelier a street is to be left out.
+fn Buds.add_side_street(
+  edit self,
+  from: Size,
+  course: Vector,
+  time: F64,
+  urban_share: F64,
+  edit rng: Rng,
+) {
+  if rng.float() < urban_share.sqrt() {
+    @add(Bud { from, kind: :side, time: time + rng.float(), course })
+  }
+}
+
+// Main roads pass through places that are less urban than this without branching.
+const least_share_to_branch = 0.2
+
+fn Buds.branch_gap(self, edit rng: Rng) -> Int {
+  @options.main_spacing - rng.below(@options.main_spacing / 3 + 1)
+}

@@ -1,0 +1,32 @@
+// What a user can choose about a town.
+
+import ./geometry { Point, max_side }
+import ./land { Land }
+import ./network { Limits }
+import ./style { Style }
+
+pub type BlockSize = Int where 1 <= it <= max_side
+pub type Count = Int where it >= 1
+
+pub data Options {
+  style: Style = :grid(0.0),
+  limits: Limits = Limits {},
+  // The length of a stretch as it's proposed, and so the side of a typical block.
+  block_size: BlockSize = 80,
+  // About how many stretches a main road runs before another branches off it.
+  main_spacing: Count = 8,
+  // Ground with fewer people than this counts as empty.
+  min_density: Count = 1,
+  // With this many people, every block is built. With fewer, side streets thin out.
+  urban_density: Count = 50,
+  max_junctions: Count? = none,
+}
+
+// Returns the density at a point as a share of the urban density. It's 0 for empty ground.
+internal fn Options.urban_share(self, land: Land, point: Point) -> F64 {
+  if land.cell_at(point) is some(cell) and cell.density >= @min_density {
+    F64(cell.density) / F64(@urban_density)
+  } else {
+    0.0
+  }
+}
