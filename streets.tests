@@ -143,3 +143,33 @@ test "side streets thin out with the people, and stop where they do" {
   expect xs.count(x => x < 800) * 3 / 4 > xs.count(x => x >= 800) > 0
   expect xs.all(x => x < 1600 + 80) and has_reason(town, :no_people)
 }
+
+test "hamlets of one cell all get a road, whichever side of the town they're on" (seed: Int) {
+  hamlets = [at(40, 60), at(1900, 700), at(700, 1940), at(1960, 1960)]
+  land = map_of((x, y) => {
+    is_town = (x - 1000).abs() < 200 and (y - 1000).abs() < 200
+    Cell { density: if is_town { 100 } else if hamlets.has(at(x, y)) { 1 } else { 0 } }
+  })
+
+  options = Options { block_size: 40, limits: Limits { longest_bridge: 0 } }
+  town = town_on(land, middle, options, seed)
+  for hamlet in hamlets {
+    expect town.junctions.any(point => point.distance_squared(hamlet) < 60 * 60)
+  }
+}
+
+test "the road to an island that's too far out ends at the shore" (seed: Int) {
+  land = map_of((x, _) => {
+    if x < 1000 {
+      Cell {}
+    } else if x < 1800 {
+      Cell { ground: :water }
+    } else {
+      Cell { density: 100 }
+    }
+  })
+
+  town = town_on(land, at(100, 1000), seed: seed)
+  expect town.junctions.any(point => point.x > 900) and town.junctions.all(point => point.x < 1000)
+  expect has_reason(town, :too_much_water)
+}

@@ -6,19 +6,22 @@ import ./geometry { Point }
 import ./network { Kind, Network }
 import ./options { Options }
 import ./vector { Vector }
+import ./villages { Link }
 
 // A place where a road may grow. Earlier times go first, so the town spreads outward.
 pub data Bud {
   from: Size,
   kind: Kind,
   time: F64,
-  // In town, the one of the style's four directions that the road follows. It strays only so far
-  // from that, or it would curl back toward the crowds. In empty country, the way it last aimed.
+  // The one of the style's four directions that the road follows. It strays only so far from that,
+  // or it would curl back toward the crowds at the edge of town.
   course: Vector,
   // The way that the road's last stretch went, or none if this is its first.
   heading: Vector? = none,
   // How many more stretches a main road runs before it branches.
   until_branch: Int = 0,
+  // Where a country road is going. It's an ordinary main road once it gets there.
+  village: Point? = none,
 }
 
 fn Bud.turns(self) -> [Vector; 2] { [@course.perpendicular(), -@course.perpendicular()] }
@@ -41,19 +44,25 @@ pub fn Buds.new(start: Point, options: Options) -> Buds {
 
 fn Buds.add(edit self, bud: Bud) { @waiting.push(bud, is_sooner) }
 
+pub fn Buds.add_country_road(edit self, link: Link, network: Network) {
+  course = vector.direction(network.junctions[link.from], link.village)
+  @add(Bud { from: link.from, kind: :main, time: 0.0, course, village: link.village })
+}
+
+pub fn Buds.is_empty(self) -> Bool { @waiting.is_empty() }
+
 pub fn Buds.pop(edit self) -> Bud? { @waiting.pop(is_sooner) }
 
 // Leaves buds at the end of a stretch that has just been built.
 pub fn Buds.sprout(edit self, bud: Bud, stretch: Accepted, network: Network, edit rng: Rng) {
   (start, end) = (network.junctions[bud.from], network.junctions[stretch.to])
   urban_share = @options.urban_share(network.land, end)
-  course = if urban_share > 0.0 {
-    @options.style.align(end, bud.course, 0.0)
-  } else {
-    vector.direction(start, stretch.proposal.toward)
-  }
-
-  next = Bud { ..bud, from: stretch.to, course, heading: vector.direction(start, end) }
+  heading = vector.direction(start, end)
+  course = @options.style.align(end, if bud.village is none { bud.course } else { heading }, 0.0)
+  has_arrived = bud.village is some(village)
+    and 2.0 * vector.between(end, village).length() <= F64(@options.block_size)
+  village = if has_arrived { none } else { bud.village }
+  next = Bud { ..bud, from: stretch.to, course, heading, village }
   match bud.kind {
     :main => @sprout_from_main_road(next, network, urban_share, edit rng)
     :side => @sprout_from_side_street(next, stretch, urban_share, edit rng)
@@ -85,7 +94,7 @@ fn Buds.sprout_from_main_road(
     until_branch: tip.until_branch - 1,
   }
 
-  if next.until_branch <= 0 and urban_share >= least_share_to_branch {
+  if next.until_branch <= 0 and next.village is none and urban_share >= least_share_to_branch {
     next.until_branch = @branch_gap(edit rng)
     for course in tip.turns() {
       time = next.time + rng.float()

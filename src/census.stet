@@ -1,4 +1,4 @@
-// Says how strongly people draw a main road in each direction, however far away they are.
+// Says how strongly people draw a main road in each direction.
 
 import ./geometry { Bounds, Point }
 import ./land { Land }
@@ -15,11 +15,11 @@ const fading = 0.75
 
 // `totals` has an entry for each corner of the grid, with the sum of all the cells before it in
 // both directions. Any rectangle's sum then takes four lookups.
-pub type Census { land: read Land, totals: List<Int> }
+pub type Census { land: read Land, sight: Int, totals: List<Int> }
 
 // Leaves out people who are too sparse for a road, or in the water. A cell counts for no more than
 // `highest`, or every road would circle the busiest spot.
-pub fn Census.new(land: Land, lowest: Int, highest: Int) -> Census {
+pub fn Census.new(land: Land, lowest: Int, highest: Int, sight: Int) -> Census {
   stride = land.columns + 1
   var totals = List.filled(stride * (land.rows + 1), 0)
   for row in 0..land.rows {
@@ -34,15 +34,15 @@ pub fn Census.new(land: Land, lowest: Int, highest: Int) -> Census {
     }
   }
 
-  Census { land, totals }
+  Census { land, sight, totals }
 }
 
-// Adds up the density along a line of sight, from `nearest` away to the edge of the map. It's zero
-// only if nobody lives that way.
+// Adds up the density along a line of sight, from `nearest` away to as far as a road can see. It's
+// zero only if nobody lives that way.
 pub fn Census.pull(self, from: Point, heading: Vector, nearest: F64) -> F64 {
   require nearest >= 1.0
 
-  farthest = F64(@land.width + @land.height)
+  farthest = F64(min(@sight, @land.width + @land.height))
   var pull = 0.0, weight = 1.0, distance = nearest
   while distance <= farthest {
     center = vector.step(from, heading, distance)

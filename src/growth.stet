@@ -3,7 +3,6 @@
 import random { Rng }
 import ./blocks { Block, find_blocks }
 import ./buds { Buds }
-import ./census { Census }
 import ./fit { Accepted, Proposal }
 import ./geometry { Point }
 import ./land { Land }
@@ -11,6 +10,7 @@ import ./network { Network, Road, StartError }
 import ./options { Options }
 import ./planner { Plan, Planner }
 import ./reason { Reason }
+import ./villages { Villages }
 
 // A stretch goes up to this share of a block out of its way to meet a road.
 const snap_share = 0.4
@@ -29,13 +29,16 @@ pub data Town {
 // Grows roads from a starting point until there's nowhere left for them to go.
 pub fn grow(land: Land, start: Point, edit rng: Rng, options: Options) -> Town fails StartError {
   var network = Network.new(land, options.limits, start, 2 * options.block_size)
-  planner = Planner {
-    options,
-    census: Census.new(land, options.min_density, options.urban_density),
-  }
+  planner = Planner.new(land, options)
+  var buds = Buds.new(start, options), villages = Villages.new(land, options)
+  var accepted = List<Accepted>(), rejected = List<Rejected>()
+  loop {
+    // Once the town has stopped growing, a road sets out for the people it missed.
+    if buds.is_empty() and not options.is_full(network.junctions.size) {
+      if villages.next_link(network) is some(link) { buds.add_country_road(link, network) }
+    }
 
-  var buds = Buds.new(start, options), accepted = List<Accepted>(), rejected = List<Rejected>()
-  while buds.pop() is some(bud) {
+    bud = buds.pop() else break
     Plan { proposal, objection } = planner.plan(bud, network, edit rng)
     if objection is some(reason) {
       rejected.push(Rejected { proposal, reason })

@@ -30,3 +30,7 @@ internal fn Options.urban_share(self, land: Land, point: Point) -> F64 {
     0.0
   }
 }
+
+internal fn Options.is_full(self, junction_count: Size) -> Bool {
+  @max_junctions is some(most) and junction_count >= most
+}

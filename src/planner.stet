@@ -4,32 +4,45 @@ import random { Rng }
 import ./buds { Bud }
 import ./census { Census }
 import ./fit { Proposal }
+import ./geometry { Point }
+import ./land { Land }
 import ./network { Network }
 import ./options { Options }
 import ./reason { Reason }
 import ./steering
 import ./vector
 
-pub data Planner { options: Options, census: Census }
+// A main road sees people this many blocks ahead, and further by the length of a bridge.
+const sight_blocks = 4
+
+pub type Planner { options: Options, census: Census }
+
+pub fn Planner.new(land: Land, options: Options) -> Planner {
+  sight = sight_blocks * options.block_size + options.limits.longest_bridge
+  Planner { options, census: Census.new(land, options.min_density, options.urban_density, sight) }
+}
 
 // A proposal, and any objection to it that no adjustment could meet.
 pub data Plan { proposal: Proposal, objection: Reason? }
 
 pub fn Planner.plan(self, bud: Bud, network: Network, edit rng: Rng) -> Plan {
   plan = match bud.kind {
+    :main if bud.village is some(village) => @plan_country_road(bud, village, network, edit rng)
     :main => @plan_main_road(bud, network, edit rng)
     :side => @plan_side_street(bud, network)
   }
 
-  is_full = @options.max_junctions is some(most) and network.junctions.size >= most
-  if is_full { Plan { ..plan, objection: :town_full } } else { plan }
+  if @options.is_full(network.junctions.size) {
+    Plan { ..plan, objection: :town_full }
+  } else {
+    plan
+  }
 }
 
 fn Planner.plan_main_road(self, bud: Bud, network: Network, edit rng: Rng) -> Plan {
   start = network.junctions[bud.from]
   length = F64(@options.block_size)
-  is_in_town = @options.urban_share(network.land, start) > 0.0
-  course = if is_in_town { @options.style.align(start, bud.course, length) } else { bud.course }
+  course = @options.style.align(start, bud.course, length)
   heading = steering.steer(@census, start, course, bud.heading else course, length, edit rng)
   toward = vector.step(start, heading else course, length)
 
@@ -43,6 +56,19 @@ fn Planner.plan_main_road(self, bud: Bud, network: Network, edit rng: Rng) -> Pl
   }
 
   Plan { proposal: Proposal { from: bud.from, toward, kind: :main }, objection }
+}
+
+fn Planner.plan_country_road(
+  self,
+  bud: Bud,
+  village: Point,
+  network: Network,
+  edit rng: Rng,
+) -> Plan {
+  start = network.junctions[bud.from]
+  length = F64(@options.block_size)
+  toward = steering.approach(start, village, bud.heading else bud.course, length, edit rng)
+  Plan { proposal: Proposal { from: bud.from, toward, kind: :main }, objection: none }
 }
 
 fn Planner.plan_side_street(self, bud: Bud, network: Network) -> Plan {

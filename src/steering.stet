@@ -19,7 +19,7 @@ const widest_turn_degrees = 20.0
 const widest_turn: Vector = vector.heading(widest_turn_degrees)
 
 // Turns a road from its last heading toward the people who pull hardest. Returns none if nobody
-// lives anywhere near its course.
+// lives in sight of its course.
 pub fn steer(
   census: Census,
   start: Point,
@@ -36,9 +36,37 @@ pub fn steer(
     if pull > best_pull { (best, best_pull) = (look, pull) }
   }
 
-  if best_pull == 0.0 { return none }
-  if best.dot(heading) >= widest_turn.x { return best }
-  degrees = if heading.cross(best) > 0.0 { widest_turn_degrees } else { -widest_turn_degrees }
+  if best_pull > 0.0 { turn(heading, best) } else { none }
+}
+
+// A country road wanders up to this far from the straight way.
+const wander_degrees = 25.0
+
+// A country road goes straight for its village from this many stretches away. A gentle turn from
+// nearer than that could circle it.
+const approach_stretches = 4.0
+
+// Returns where a country road's next stretch should end.
+pub fn approach(
+  start: Point,
+  village: Point,
+  heading: Vector,
+  length: F64,
+  edit rng: Rng,
+) -> Point {
+  stretches = vector.between(start, village).length() / length
+  if stretches < 1.5 { return village }
+
+  straight = vector.direction(start, village)
+  if stretches < approach_stretches { return vector.step(start, straight, length) }
+
+  wanted = straight.rotate(vector.heading(wander_degrees * (2.0 * rng.float() - 1.0)))
+  vector.step(start, turn(heading, heading.mix(wanted, 0.5).normalize() else wanted), length)
+}
+
+fn turn(heading: Vector, wanted: Vector) -> Vector {
+  if wanted.dot(heading) >= widest_turn.x { return wanted }
+  degrees = if heading.cross(wanted) > 0.0 { widest_turn_degrees } else { -widest_turn_degrees }
   heading.rotate(vector.heading(degrees))
 }
 

@@ -8,7 +8,7 @@ fn new_angle(is_populated: fn(Int, Int) -> Bool) -> Int? {
   land = Land.new(100, 100, 10, (x, y) => Cell { density: if is_populated(x, y) { 50 } else { 0 } })
   var rng = random.new(1)
   east = vector.heading(0.0)
-  heading = try steer(Census.new(land, 1, 50), at(500, 500), east, east, 40.0, edit rng)
+  heading = try steer(Census.new(land, 1, 50, 1000), at(500, 500), east, east, 40.0, edit rng)
   vector.whole(heading.y.atan2(heading.x).to_degrees())
 }
 

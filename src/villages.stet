@@ -1,0 +1,92 @@
+// Finds the people whom the town didn't reach as it grew, and where a road to them should begin.
+
+import ./geometry { Bounds, Point }
+import ./land { Land }
+import ./network { Network }
+import ./options { Options }
+import ./vector
+
+// The map is divided into squares this many blocks wide, and each has at most one village.
+const square_blocks = 8
+
+// A village with a junction within this many blocks doesn't need a road of its own.
+const served_blocks = 3
+
+// A country road that's wanted, from a junction to the middle of a village.
+pub data Link { from: Size, village: Point }
+
+// Each village gets a try from the nearest main road, and then one from the nearest road of any
+// kind, since side streets may hem the first one in.
+data Try { village: Point, is_from_main_road: Bool }
+
+// The tries are taken from the end, where the densest villages are.
+pub type Villages { tries: List<Try>, served_distance: F64 }
+
+pub fn Villages.new(land: Land, options: Options) -> Villages {
+  side = max(square_blocks * options.block_size / land.cell_size, 1)
+  var found = List<Village>()
+  for top in 0..land.rows by side {
+    for left in 0..land.columns by side {
+      village = densest_dry_cell(land, left, top, side) else continue
+      if village.density >= options.min_density { found.push(village) }
+    }
+  }
+
+  found.sort_by_int(village => village.density)
+  tries = found.flat_map(village => {
+    [false, true].map(is_from_main_road => Try { village: village.middle, is_from_main_road })
+  })
+
+  Villages { tries, served_distance: F64(served_blocks * options.block_size) }
+}
+
+data Village { middle: Point, density: Int }
+
+fn densest_dry_cell(land: Land, left: Int, top: Int, side: Int) -> Village? {
+  var best: Village? = none
+  for row in top..min(top + side, land.rows) {
+    for column in left..min(left + side, land.columns) {
+      cell = land.cell(column, row)
+      if cell.ground is not :water and cell.density > (best?.density else 0) {
+        size = land.cell_size
+        middle = Point { x: column * size + size / 2, y: row * size + size / 2 }
+        best = Village { middle, density: cell.density }
+      }
+    }
+  }
+
+  best
+}
+
+// Returns the next road to try, or none once each village has a road or has used up its tries.
+pub fn Villages.next_link(edit self, network: Network) -> Link? {
+  while @tries.pop() is some(Try { village, is_from_main_road }) {
+    decreases @tries.size
+
+    if not has_junction_near(network, village, @served_distance) {
+      return Link { from: nearest_junction(network, village, is_from_main_road), village }
+    }
+  }
+
+  none
+}
+
+fn has_junction_near(network: Network, point: Point, distance: F64) -> Bool {
+  near = network.roads_near(vector.widened(Bounds { low: point, high: point }, distance))
+
+  // The start is a junction even when it has no roads.
+  ends = near.flat_map(id => [network.roads[id].from, network.roads[id].to]) + [0]
+  ends.any(id => vector.between(point, network.junctions[id]).length() <= distance)
+}
+
+fn nearest_junction(network: Network, point: Point, is_on_main_road: Bool) -> Size {
+  // Every junction but the start is the far end of some road.
+  var nearest: Size = 0, least = point.distance_squared(network.junctions[0])
+  for road in network.roads {
+    if is_on_main_road and road.kind != :main { continue }
+    distance = point.distance_squared(network.junctions[road.to])
+    if distance < least { (nearest, least) = (road.to, distance) }
+  }
+
+  nearest
+}
