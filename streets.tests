@@ -1,6 +1,6 @@
 import random
 import /tests/maps { land_of, random_terrain }
-import /tests/model { at }
+import /tests/model { Terrain, at }
 
 fn town_on(land: Land, start: Point, options: Options = Options {}, seed: Int = 1) -> Town {
   var rng = random.new(seed)
@@ -95,7 +95,8 @@ test "a town on any land, at any scale, keeps every rule" (seed: Int) {
   options = Options {
     style: if rng.chance(0.5) { :grid(360.0 * rng.float()) } else { :radial(center) },
     limits,
-    block_size: rng.between(cell_size, 3 * cell_size),
+    block_size: rng.between(cell_size / 2 + 1, 3 * cell_size),
+    urban_density: rng.between(1, 600),
     main_spacing: rng.between(1, 6),
   }
 
@@ -103,6 +104,21 @@ test "a town on any land, at any scale, keeps every rule" (seed: Int) {
   expect town.junctions[0] == start
   expect model.broken_rule(town.junctions, town.roads, terrain, limits) is none
   expect model.block_fault(town.junctions, town.roads, town.blocks) is none
+  expect_accounts_to_balance(town)
+}
+
+// Each accepted proposal adds a road, and one more if it snaps to a new junction on an old road.
+fn expect_accounts_to_balance(town: Town) {
+  var junctions = 1, roads = 0
+  for Accepted { proposal, to, adjustments } in town.accepted {
+    expect proposal.from < junctions and to <= junctions
+    expect town.junctions[to] == proposal.toward or not adjustments.is_empty()
+    roads += if to == junctions and adjustments.has(:snapped) { 2 } else { 1 }
+    if to == junctions { junctions += 1 }
+  }
+
+  expect junctions == town.junctions.size and roads == town.roads.size
+  expect town.rejected.all(each => each.proposal.from < junctions)
 }
 
 // Counts the side streets that run within two degrees of a style's directions, and all of them.
@@ -172,4 +188,22 @@ test "the road to an island that's too far out ends at the shore" (seed: Int) {
   town = town_on(land, at(100, 1000), seed: seed)
   expect town.junctions.any(point => point.x > 900) and town.junctions.all(point => point.x < 1000)
   expect has_reason(town, :too_much_water)
+}
+
+test "options at the ends of their ranges still give a sound town" {
+  side = each(1, 7, 1_000_000)
+  terrain = Terrain { columns: 1, cell_size: side, grounds: [:slope(0)] }
+  limits = Limits { max_grade: 0, longest_bridge: each(0, 2_000_000) }
+  options = Options {
+    style: each(Style.grid(1.0e300), :radial(at(0, 0)), :radial(at(-4_000_000, 4_000_000))),
+    limits,
+    block_size: each(1, 999_999),
+    main_spacing: each(1, Int.max_value()),
+    urban_density: each(1, Int.max_value()),
+    max_junctions: 30,
+  }
+
+  town = town_on(land_of(terrain), each(at(0, 0), at(side - 1, side - 1)), options)
+  expect model.broken_rule(town.junctions, town.roads, terrain, limits) is none
+  expect model.block_fault(town.junctions, town.roads, town.blocks) is none
 }

@@ -25,7 +25,9 @@ pub fn step(from: Point, heading: Vector, distance: F64) -> Point {
 
 // Returns the heading at an angle from the x axis, toward the y axis.
 pub fn heading(degrees: F64) -> Vector {
-  vec2(degrees.to_radians().cos(), degrees.to_radians().sin())
+  // Whole turns are dropped first, since sin and cos give NaN for a huge angle.
+  radians = (degrees % 360.0).to_radians()
+  vec2(radians.cos(), radians.sin())
 }
 
 pub fn widened(bounds: Bounds, margin: F64) -> Bounds {
