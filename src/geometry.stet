@@ -1,6 +1,8 @@
 // Exact geometry on whole-number points. Nothing here rounds, so its answers never contradict
 // each other.
 
+part meeting
+
 // The longest side that a map can have. Up to here, the water under a road can be measured exactly
 // in 128 bits.
 pub const max_side = 1_000_000
@@ -39,6 +41,26 @@ pub fn Segment.bounds(self) -> Bounds {
   Bounds {
     low: Point { x: min(@a.x, @b.x), y: min(@a.y, @b.y) },
     high: Point { x: max(@a.x, @b.x), y: max(@a.y, @b.y) },
+  }
+}
+
+// Says that the point i / n of the way along s is the point j / n of the way along t.
+pub spec fn meet_at(s: Segment, t: Segment, i: Int, j: Int, n: Int) -> Bool {
+  n > 0
+    and 0 <= i <= n
+    and 0 <= j <= n
+    and n * s.a.x + i * (s.b.x - s.a.x) == n * t.a.x + j * (t.b.x - t.a.x)
+    and n * s.a.y + i * (s.b.y - s.a.y) == n * t.a.y + j * (t.b.y - t.a.y)
+}
+
+// Says that wherever two segments meet, even between whole numbers, it's at an end of both.
+pub spec fn share_only_ends(s: Segment, t: Segment) -> Bool {
+  every n: Int {
+    every i: Int {
+      every j: Int {
+        if meet_at(s, t, i, j, n) { (i == 0 or i == n) and (j == 0 or j == n) }
+      }
+    }
   }
 }
 

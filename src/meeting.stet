@@ -1,0 +1,111 @@
+// Proves that `clash` misses nothing, against a plain definition of where two segments meet.
+
+part of geometry
+
+pub proof fn meet_only_at_ends(s: Segment, t: Segment) {
+  require s.a != s.b, t.a != t.b, not clash(s, t)
+  claim share_only_ends(s, t)
+
+  prove every n: Int {
+    every i: Int {
+      every j: Int {
+        if meet_at(s, t, i, j, n) { (i == 0 or i == n) and (j == 0 or j == n) }
+      }
+    }
+  } by {
+    meeting_is_at_ends(s, t, i, j, n)
+  }
+}
+
+proof fn meeting_is_at_ends(s: Segment, t: Segment, i: Int, j: Int, n: Int) {
+  require s.a != s.b, t.a != t.b, not clash(s, t)
+  claim if meet_at(s, t, i, j, n) { (i == 0 or i == n) and (j == 0 or j == n) }
+
+  if not meet_at(s, t, i, j, n) { return }
+  is_between(s.a.x, s.b.x, i, n)
+  is_between(s.a.y, s.b.y, i, n)
+  is_between(t.a.x, t.b.x, j, n)
+  is_between(t.a.y, t.b.y, j, n)
+  prove s.bounds().overlaps(t.bounds())
+  if 0 < i < n and 0 < j < n {
+    middles_meet(s, t, i, j, n)
+  } else if 0 < i < n {
+    is_in_middle(s, if j == 0 { t.a } else { t.b }, i, n)
+  } else if 0 < j < n {
+    is_in_middle(t, if i == 0 { s.a } else { s.b }, j, n)
+  }
+}
+
+proof fn is_between(a: Int, b: Int, i: Int, n: Int) {
+  require n > 0, 0 <= i <= n
+  claim n * min(a, b) <= n * a + i * (b - a) <= n * max(a, b)
+  claim if a != b and 0 < i < n { n * min(a, b) < n * a + i * (b - a) < n * max(a, b) }
+}
+
+proof fn is_in_middle(s: Segment, point: Point, i: Int, n: Int) {
+  require s.a != s.b, 0 < i < n
+  require n * s.a.x + i * (s.b.x - s.a.x) == n * point.x
+  require n * s.a.y + i * (s.b.y - s.a.y) == n * point.y
+  claim runs_through(s, point)
+
+  is_between(s.a.x, s.b.x, i, n)
+  is_between(s.a.y, s.b.y, i, n)
+  prove n * turn(s.a, s.b, point) == 0
+}
+
+// Two segments that meet in the middle of both either cross, or are on one line and overlap.
+proof fn middles_meet(s: Segment, t: Segment, i: Int, j: Int, n: Int) {
+  require s.a != s.b, t.a != t.b, 0 < i < n, 0 < j < n, meet_at(s, t, i, j, n)
+  claim cross(s, t) or covers_part(s, t) or covers_part(t, s)
+
+  spec across = (s.b.x - s.a.x) * (t.b.y - t.a.y) - (s.b.y - s.a.y) * (t.b.x - t.a.x)
+  prove n * turn(s.a, s.b, t.a) == -j * across
+  prove n * turn(s.a, s.b, t.b) == (n - j) * across
+  prove n * turn(t.a, t.b, s.a) == i * across
+  prove n * turn(t.a, t.b, s.b) == (i - n) * across
+  same_sign(n, turn(s.a, s.b, t.a), j, -across)
+  same_sign(n, turn(s.a, s.b, t.b), n - j, across)
+  same_sign(n, turn(t.a, t.b, s.a), i, across)
+  same_sign(n, turn(t.a, t.b, s.b), n - i, -across)
+  if across == 0 {
+    if s.a.x != s.b.x {
+      prove t.a.x != t.b.x
+      ranges_overlap(s.a.x, s.b.x, t.a.x, t.b.x, i, j, n)
+    } else {
+      prove t.a.y != t.b.y
+      ranges_overlap(s.a.y, s.b.y, t.a.y, t.b.y, i, j, n)
+    }
+
+    is_in_line(s, t.a)
+    is_in_line(s, t.b)
+    is_in_line(t, s.a)
+    is_in_line(t, s.b)
+  }
+}
+
+proof fn same_sign(m: Int, a: Int, n: Int, b: Int) {
+  require m > 0, n > 0, m * a == n * b
+  claim (a > 0) == (b > 0) and (a < 0) == (b < 0)
+}
+
+proof fn ranges_overlap(a: Int, b: Int, c: Int, d: Int, i: Int, j: Int, n: Int) {
+  require a != b, c != d, 0 < i < n, 0 < j < n, n * a + i * (b - a) == n * c + j * (d - c)
+  claim min(a, b) < max(c, d) and min(c, d) < max(a, b)
+
+  is_between(a, b, i, n)
+  is_between(c, d, j, n)
+}
+
+// On a segment's line, one coordinate says where a point is.
+proof fn is_in_line(s: Segment, point: Point) {
+  require turn(s.a, s.b, point) == 0
+  claim if min(s.a.x, s.b.x) < point.x < max(s.a.x, s.b.x) { runs_through(s, point) }
+  claim if min(s.a.y, s.b.y) < point.y < max(s.a.y, s.b.y) { runs_through(s, point) }
+  claim if s.a.x != s.b.x {
+    (point.x == s.a.x) == (point == s.a) and (point.x == s.b.x) == (point == s.b)
+  }
+
+  claim if s.a.y != s.b.y {
+    (point.y == s.a.y) == (point == s.a) and (point.y == s.b.y) == (point == s.b)
+  }
+}
