@@ -12,6 +12,7 @@ import ./src/land as ground
 import ./src/network
 import ./src/options as choices
 import ./src/reason
+import ./src/rules
 import ./src/style
 
 // What goes in.
@@ -52,5 +53,15 @@ pub type StartError = network.StartError
 // always give the same town.
 pub fn grow(land: Land, start: Point, edit rng: Rng, options: Options = Options {}) -> Town
     fails StartError {
+  claim fails == not land.is_dry(start)
+  claim if succeeds {
+    result.junctions.first() == start
+      and rules.are_distinct(result.junctions)
+      and rules.are_on_dry_land(result.junctions, land)
+      and rules.meet_only_at_junctions(result.roads, result.junctions)
+      and rules.are_connected(result.roads, result.junctions.size)
+      and rules.are_within_limits(result.roads, result.junctions, land, options.limits)
+  }
+
   growth.grow(land, start, edit rng, options)
 }

@@ -55,6 +55,8 @@ pub spec fn meet_at(s: Segment, t: Segment, i: Int, j: Int, n: Int) -> Bool {
 
 // Says that wherever two segments meet, even between whole numbers, it's at an end of both.
 pub spec fn share_only_ends(s: Segment, t: Segment) -> Bool {
+  opaque
+
   every n: Int {
     every i: Int {
       every j: Int {

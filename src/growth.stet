@@ -10,6 +10,7 @@ import ./network { Network, Road, StartError }
 import ./options { Options }
 import ./planner { Plan, Planner }
 import ./reason { Reason }
+import ./rules
 import ./villages { Villages }
 
 // A stretch goes up to this share of a block out of its way to meet a road.
@@ -28,6 +29,16 @@ pub data Town {
 
 // Grows roads from a starting point until there's nowhere left for them to go.
 pub fn grow(land: Land, start: Point, edit rng: Rng, options: Options) -> Town fails StartError {
+  claim fails == not land.is_dry(start)
+  claim if succeeds {
+    result.junctions.first() == start
+      and rules.are_distinct(result.junctions)
+      and rules.are_on_dry_land(result.junctions, land)
+      and rules.meet_only_at_junctions(result.roads, result.junctions)
+      and rules.are_connected(result.roads, result.junctions.size)
+      and rules.are_within_limits(result.roads, result.junctions, land, options.limits)
+  }
+
   var network = Network.new(land, options.limits, start, 2 * options.block_size)
   planner = Planner.new(land, options)
   var buds = Buds.new(start, options), villages = Villages.new(land, options)

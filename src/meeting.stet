@@ -3,6 +3,17 @@
 part of geometry
 
 pub proof fn meet_only_at_ends(s: Segment, t: Segment) {
+  claim if s.a != s.b and t.a != t.b and not clash(s, t) {
+    share_only_ends(s, t) and share_only_ends(t, s)
+  }
+
+  if s.a != s.b and t.a != t.b and not clash(s, t) {
+    every_meeting_is_at_ends(s, t)
+    every_meeting_is_at_ends(t, s)
+  }
+}
+
+proof fn every_meeting_is_at_ends(s: Segment, t: Segment) {
   require s.a != s.b, t.a != t.b, not clash(s, t)
   claim share_only_ends(s, t)
 

@@ -1,10 +1,11 @@
 // The road graph. Only this module can change it, and it refuses any road that would break a rule,
 // so the code that proposes roads is free to guess and to round.
 
-import ./geometry { Bounds, Point, Segment, clash }
+import ./geometry { Bounds, Point, Segment, clash, meet_only_at_ends, share_only_ends }
 import ./index { BucketSize, Index }
 import ./land { Grade, Land, Length }
 import ./reason { Reason }
+import ./rules
 
 pub type Kind = main | side
 
@@ -51,6 +52,14 @@ pub type Network {
   taken: Set<Point>,
   index: Index,
 }
+  claim @junctions.size >= 1 and rules.link_two_junctions(@roads, @junctions.size)
+  claim rules.are_distinct(@junctions) and every point in @junctions { @taken.has(point) }
+  claim rules.are_on_dry_land(@junctions, @land)
+  claim rules.are_within_limits(@roads, @junctions, @land, @limits)
+  claim rules.are_connected(@roads, @junctions.size)
+  claim rules.meet_only_at_junctions(@roads, @junctions)
+  claim @index.items.size == @roads.size
+  claim every id, road in @roads { @index.items[id] == rules.line_of(road, @junctions).bounds() }
 
 pub fn Network.new(land: Land, limits: Limits, start: Point, bucket_size: BucketSize) -> Network
     fails StartError {
@@ -144,6 +153,9 @@ fn Network.join(edit self, from: Size, id: Size, point: Point, kind: Kind) -> Si
   first_water = @check_road(first, whole.kind, id)
   second_water = @check_road(second, whole.kind, id)
   if clash(first, second) or clash(spur, first) or clash(spur, second) { fail :blocked }
+  proof meet_only_at_ends(first, second)
+  proof meet_only_at_ends(spur, first)
+  proof meet_only_at_ends(spur, second)
 
   to = @junctions.size
   @junctions.push(point)
@@ -159,10 +171,36 @@ fn Network.join(edit self, from: Size, id: Size, point: Point, kind: Kind) -> Si
 
 // Like check_ground, but it also fails if the road would clash with any but the one being replaced.
 fn Network.check_road(self, segment: Segment, kind: Kind, replaced: Size?) -> Int fails Reason {
+  require segment.a != segment.b
+  claim if succeeds {
+    @land.is_dry(segment.b) and rules.is_within_limits(segment, @land, @limits)
+  }
+
+  claim if succeeds {
+    every id in 0..@roads.size { replaced == id or @keeps_off(segment, id) }
+  }
+
   water = @check_ground(segment, kind)
-  for id in @roads_near(segment.bounds()) {
+  near = @roads_near(segment.bounds())
+  for at, id in near {
+    invariant every done in near[..at] { replaced == done or @keeps_off(segment, done) }
+
     if replaced != id and clash(segment, @segment(id)) { fail :blocked }
+    proof if replaced != id { meet_only_at_ends(segment, @segment(id)) }
+  }
+
+  // A road that the index didn't list is too far away to clash.
+  prove every id in 0..@roads.size {
+    segment.bounds().overlaps(@segment(id).bounds()) or @keeps_off(segment, id)
+  } by {
+    meet_only_at_ends(segment, @segment(id))
   }
 
   water
+}
+
+spec fn Network.keeps_off(self, segment: Segment, id: Size) -> Bool {
+  id < @roads.size
+    and share_only_ends(segment, rules.line_of(@roads[id], @junctions))
+    and share_only_ends(rules.line_of(@roads[id], @junctions), segment)
 }

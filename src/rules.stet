@@ -1,0 +1,66 @@
+// The rules that every town keeps, as the claims on `Network` and `grow` state them.
+
+import ./geometry { Point, Segment, share_only_ends }
+import ./land { Land }
+import ./network { Limits, Road }
+
+pub spec fn are_distinct(junctions: [Point]) -> Bool {
+  every j in 0..junctions.size {
+    every i in 0..j { junctions[i] != junctions[j] }
+  }
+}
+
+pub spec fn are_on_dry_land(junctions: [Point], land: Land) -> Bool {
+  every point in junctions { land.is_dry(point) }
+}
+
+pub spec fn link_two_junctions(roads: [Road], junction_count: Int) -> Bool {
+  every road in roads {
+    road.from < junction_count and road.to < junction_count and road.from != road.to
+  }
+}
+
+// However the junctions are divided in two, some road leads from the start's part to the other.
+// That's the same as being able to drive from the start to each of them.
+pub spec fn are_connected(roads: [Road], junction_count: Int) -> Bool {
+  every part: Set<Int> {
+    if part.has(0) and no_road_leaves(roads, part) {
+      every id in 0..junction_count { part.has(id) }
+    }
+  }
+}
+
+pub spec fn no_road_leaves(roads: [Road], part: Set<Int>) -> Bool {
+  every road in roads { part.has(road.from) == part.has(road.to) }
+}
+
+// Since junctions are distinct, two roads whose ends meet share a junction there.
+pub spec fn meet_only_at_junctions(roads: [Road], junctions: [Point]) -> Bool {
+  link_two_junctions(roads, junctions.size) and every j in 0..roads.size {
+    every i in 0..roads.size {
+      i == j or share_only_ends(line_of(roads[i], junctions), line_of(roads[j], junctions))
+    }
+  }
+}
+
+pub spec fn are_within_limits(
+  roads: [Road],
+  junctions: [Point],
+  land: Land,
+  limits: Limits,
+) -> Bool {
+  link_two_junctions(roads, junctions.size)
+    and every road in roads { is_within_limits(line_of(road, junctions), land, limits) }
+}
+
+pub spec fn is_within_limits(line: Segment, land: Land, limits: Limits) -> Bool {
+  land.survey(line) is some(survey)
+    and survey.grade <= limits.max_grade
+    and survey.water <= limits.longest_bridge
+}
+
+pub spec fn line_of(road: Road, junctions: [Point]) -> Segment {
+  require road.from < junctions.size, road.to < junctions.size
+
+  Segment { a: junctions[road.from], b: junctions[road.to] }
+}
