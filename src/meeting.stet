@@ -7,10 +7,7 @@ pub proof fn meet_only_at_ends(s: Segment, t: Segment) {
     share_only_ends(s, t) and share_only_ends(t, s)
   }
 
-  if s.a != s.b and t.a != t.b and not clash(s, t) {
-    every_meeting_is_at_ends(s, t)
-    every_meeting_is_at_ends(t, s)
-  }
+  if s.a != s.b and t.a != t.b and not clash(s, t) { every_meeting_is_at_ends(s, t) }
 }
 
 proof fn every_meeting_is_at_ends(s: Segment, t: Segment) {
@@ -33,11 +30,15 @@ proof fn meeting_is_at_ends(s: Segment, t: Segment, i: Int, j: Int, n: Int) {
   claim if meet_at(s, t, i, j, n) { (i == 0 or i == n) and (j == 0 or j == n) }
 
   if not meet_at(s, t, i, j, n) { return }
-  is_between(s.a.x, s.b.x, i, n)
-  is_between(s.a.y, s.b.y, i, n)
-  is_between(t.a.x, t.b.x, j, n)
-  is_between(t.a.y, t.b.y, j, n)
-  prove s.bounds().overlaps(t.bounds())
+
+  // The point where they meet is within the bounds of both.
+  prove s.bounds().overlaps(t.bounds()) by {
+    is_between(s.a.x, s.b.x, i, n)
+    is_between(s.a.y, s.b.y, i, n)
+    is_between(t.a.x, t.b.x, j, n)
+    is_between(t.a.y, t.b.y, j, n)
+  }
+
   if 0 < i < n and 0 < j < n {
     middles_meet(s, t, i, j, n)
   } else if 0 < i < n {
@@ -58,10 +59,6 @@ proof fn is_in_middle(s: Segment, point: Point, i: Int, n: Int) {
   require n * s.a.x + i * (s.b.x - s.a.x) == n * point.x
   require n * s.a.y + i * (s.b.y - s.a.y) == n * point.y
   claim runs_through(s, point)
-
-  is_between(s.a.x, s.b.x, i, n)
-  is_between(s.a.y, s.b.y, i, n)
-  prove n * turn(s.a, s.b, point) == 0
 }
 
 // Two segments that meet in the middle of both either cross, or are on one line and overlap.
@@ -70,23 +67,21 @@ proof fn middles_meet(s: Segment, t: Segment, i: Int, j: Int, n: Int) {
   claim cross(s, t) or covers_part(s, t) or covers_part(t, s)
 
   spec across = (s.b.x - s.a.x) * (t.b.y - t.a.y) - (s.b.y - s.a.y) * (t.b.x - t.a.x)
-  prove n * turn(s.a, s.b, t.a) == -j * across
-  prove n * turn(s.a, s.b, t.b) == (n - j) * across
-  prove n * turn(t.a, t.b, s.a) == i * across
-  prove n * turn(t.a, t.b, s.b) == (i - n) * across
+
+  // Each end's turn from the other segment is a multiple of `across`, with opposite signs.
   same_sign(n, turn(s.a, s.b, t.a), j, -across)
   same_sign(n, turn(s.a, s.b, t.b), n - j, across)
   same_sign(n, turn(t.a, t.b, s.a), i, across)
   same_sign(n, turn(t.a, t.b, s.b), n - i, -across)
   if across == 0 {
     if s.a.x != s.b.x {
-      prove t.a.x != t.b.x
       ranges_overlap(s.a.x, s.b.x, t.a.x, t.b.x, i, j, n)
     } else {
       prove t.a.y != t.b.y
       ranges_overlap(s.a.y, s.b.y, t.a.y, t.b.y, i, j, n)
     }
 
+    // So an end of one is inside the other, or they have the same ends.
     is_in_line(s, t.a)
     is_in_line(s, t.b)
     is_in_line(t, s.a)
@@ -102,9 +97,6 @@ proof fn same_sign(m: Int, a: Int, n: Int, b: Int) {
 proof fn ranges_overlap(a: Int, b: Int, c: Int, d: Int, i: Int, j: Int, n: Int) {
   require a != b, c != d, 0 < i < n, 0 < j < n, n * a + i * (b - a) == n * c + j * (d - c)
   claim min(a, b) < max(c, d) and min(c, d) < max(a, b)
-
-  is_between(a, b, i, n)
-  is_between(c, d, j, n)
 }
 
 // On a segment's line, one coordinate says where a point is.

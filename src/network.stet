@@ -192,8 +192,6 @@ fn Network.check_road(self, segment: Segment, kind: Kind, replaced: Size?) -> In
   // A road that the index didn't list is too far away to clash.
   prove every id in 0..@roads.size {
     segment.bounds().overlaps(@segment(id).bounds()) or @keeps_off(segment, id)
-  } by {
-    meet_only_at_ends(segment, @segment(id))
   }
 
   water
