@@ -81,7 +81,8 @@ test "a town on any land, at any scale, keeps every rule" (seed: Int) {
   var rng = random.new(seed)
   cell_size = each(1, 9, 100_000)
   terrain = random_terrain(edit rng, 10, cell_size, 0.5 * rng.float())
-  land = land_of(terrain)
+  hamlets = List.filled_by(rng.below(20), _ => rng.below(100))
+  land = land_of(terrain, each(none, some(hamlets)))
   start = at(rng.below(land.width), rng.below(land.height))
   if not terrain.is_dry(start) { return }
 
@@ -206,4 +207,24 @@ test "options at the ends of their ranges still give a sound town" {
   town = town_on(land_of(terrain), each(at(0, 0), at(side - 1, side - 1)), options)
   expect model.broken_rule(town.junctions, town.roads, terrain, limits) is none
   expect model.block_fault(town.junctions, town.roads, town.blocks) is none
+}
+
+test "country roads through rough land keep every rule" (seed: Int) {
+  var rng = random.new(seed)
+  terrain = random_terrain(edit rng, 30, 10, 0.3)
+  land = land_of(terrain, List.filled_by(8, _ => rng.below(900)))
+  start = at(rng.below(land.width), rng.below(land.height))
+  if not terrain.is_dry(start) { return }
+
+  limits = Limits { longest_bridge: rng.below(25) }
+  town = grow(land, start, edit rng, Options { limits, block_size: rng.between(1, 15) })
+  expect model.broken_rule(town.junctions, town.roads, terrain, limits) is none
+  expect model.block_fault(town.junctions, town.roads, town.blocks) is none
+  expect_accounts_to_balance(town)
+}
+
+test "a country road that stops half a block short of its village goes on" {
+  land = map_of((x, y) => Cell { density: if 1650 < x < 1850 and 150 < y < 350 { 30 } else { 0 } })
+  town = town_on(land, middle, seed: 3385047030830)
+  expect town.junctions.any(point => land.cell_at(point)?.density == 30)
 }

@@ -59,8 +59,8 @@ pub fn Buds.sprout(edit self, bud: Bud, stretch: Accepted, network: Network, edi
   urban_share = @options.urban_share(network.land, end)
   heading = vector.direction(start, end)
   course = @options.style.align(end, if bud.village is none { bud.course } else { heading }, 0.0)
-  has_arrived = bud.village is some(village)
-    and 2.0 * vector.between(end, village).length() <= F64(@options.block_size)
+  has_arrived =
+    bud.village is some(village) and vector.between(end, village).length() < @options.reach()
   village = if has_arrived { none } else { bud.village }
   next = Bud { ..bud, from: stretch.to, course, heading, village }
   match bud.kind {

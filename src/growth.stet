@@ -13,9 +13,6 @@ import ./reason { Reason }
 import ./rules
 import ./villages { Villages }
 
-// A stretch goes up to this share of a block out of its way to meet a road.
-const snap_share = 0.4
-
 pub data Rejected { proposal: Proposal, reason: Reason }
 
 // The first junction is the starting point. Proposals are listed in the order they were made.
@@ -56,7 +53,7 @@ pub fn grow(land: Land, start: Point, edit rng: Rng, options: Options) -> Town f
       continue
     }
 
-    stretch = fit.fit(edit network, proposal, snap_share * F64(options.block_size)) catch reason {
+    stretch = fit.fit(edit network, proposal, options.reach()) catch reason {
       rejected.push(Rejected { proposal, reason })
       continue
     }

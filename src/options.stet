@@ -34,3 +34,6 @@ internal fn Options.urban_share(self, land: Land, point: Point) -> F64 {
 internal fn Options.is_full(self, junction_count: Size) -> Bool {
   @max_junctions is some(most) and junction_count >= most
 }
+
+// How far a stretch goes out of its way to meet a road. No stretch is built shorter than this.
+internal fn Options.reach(self) -> F64 { 0.4 * F64(@block_size) }

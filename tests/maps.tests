@@ -30,9 +30,12 @@ pub fn random_terrain(edit rng: random.Rng, side: Int, cell_size: Int, roughness
   Terrain { columns: side, cell_size, grounds }
 }
 
-pub fn land_of(terrain: Terrain) -> Land {
+// `populated` lists the cells that have people, or is none if they all do.
+pub fn land_of(terrain: Terrain, populated: List<Int>? = none) -> Land {
   side = terrain.columns
   Land.new(side, side, terrain.cell_size, (column, row) => {
-    Cell { density: 100, ground: terrain.grounds[row * side + column] }
+    index = row * side + column
+    is_empty = populated is some(cells) and not cells.has(index)
+    Cell { density: if is_empty { 0 } else { 100 }, ground: terrain.grounds[index] }
   })
 }
