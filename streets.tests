@@ -228,3 +228,15 @@ test "a country road that stops half a block short of its village goes on" {
   town = town_on(land, middle, seed: 3385047030830)
   expect town.junctions.any(point => land.cell_at(point)?.density == 30)
 }
+
+test "a village off to one side of the start gets one road, which goes into it" (seed: Int) {
+  offset = each(140, 400)
+  land = map_of((x, y) => {
+    is_village = 0 <= x - 1000 - offset < 100 and 0 <= y - 1000 - offset < 100
+    Cell { density: if is_village { 30 } else { 0 } }
+  })
+
+  town = town_on(land, middle, seed: seed)
+  expect town.roads.count(road => road.from == 0) == 1
+  expect town.junctions.any(point => land.cell_at(point)?.density == 30)
+}

@@ -43,7 +43,18 @@ fn Planner.plan_main_road(self, bud: Bud, network: Network, edit rng: Rng) -> Pl
   start = network.junctions[bud.from]
   length = F64(@options.block_size)
   course = @options.style.align(start, bud.course, length)
-  heading = steering.steer(@census, start, course, bud.heading else course, length, edit rng)
+  last_heading = bud.heading else course
+
+  // On empty ground, a road only crosses a gap. If it swerved toward people off to one side, its
+  // course would carry it past them, so they're left for a country road.
+  heading: vector.Vector? = if @options.urban_share(network.land, start) > 0.0 {
+    steering.steer(@census, start, course, last_heading, length, edit rng)
+  } else if steering.has_people_ahead(@census, start, course, length) {
+    steering.turn(last_heading, course)
+  } else {
+    none
+  }
+
   toward = vector.step(start, heading else course, length)
 
   district = F64(@options.main_spacing) * length

@@ -28,7 +28,7 @@ pub fn steer(
   length: F64,
   edit rng: Rng,
 ) -> Vector? {
-  nearest = max(length / 2.0, 1.0)
+  nearest = nearest_sample(length)
   var best = course, best_pull = course_bonus * census.pull(start, course, nearest)
   for looks in -looks_per_side..=looks_per_side {
     look = course.rotate(vector.heading(F64(looks) * degrees_between_looks))
@@ -38,6 +38,13 @@ pub fn steer(
 
   if best_pull > 0.0 { turn(heading, best) } else { none }
 }
+
+// Says whether anybody lives in sight, straight along a course.
+pub fn has_people_ahead(census: Census, start: Point, course: Vector, length: F64) -> Bool {
+  census.pull(start, course, nearest_sample(length)) > 0.0
+}
+
+fn nearest_sample(length: F64) -> F64 { max(length / 2.0, 1.0) }
 
 // A country road wanders up to this far from the straight way.
 const wander_degrees = 25.0
@@ -64,7 +71,7 @@ pub fn approach(
   vector.step(start, turn(heading, heading.mix(wanted, 0.5).normalize() else wanted), length)
 }
 
-fn turn(heading: Vector, wanted: Vector) -> Vector {
+pub fn turn(heading: Vector, wanted: Vector) -> Vector {
   if wanted.dot(heading) >= widest_turn.x { return wanted }
   degrees = if heading.cross(wanted) > 0.0 { widest_turn_degrees } else { -widest_turn_degrees }
   heading.rotate(vector.heading(degrees))

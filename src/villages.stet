@@ -9,7 +9,7 @@ import ./vector
 // The map is divided into squares this many blocks wide, and each has at most one village.
 const square_blocks = 8
 
-// A village with a junction within this many blocks doesn't need a road of its own.
+// A village doesn't need a road of its own if there are streets within this many blocks.
 const served_blocks = 3
 
 // A country road that's wanted, from a junction to the middle of a village.
@@ -20,7 +20,7 @@ pub data Link { from: Size, village: Point }
 data Try { village: Point, is_from_main_road: Bool }
 
 // The tries are taken from the end, where the densest villages are.
-pub type Villages { tries: List<Try>, served_distance: F64 }
+pub type Villages { tries: List<Try>, options: Options }
 
 pub fn Villages.new(land: Land, options: Options) -> Villages {
   side = max(square_blocks * options.block_size / land.cell_size, 1)
@@ -37,7 +37,7 @@ pub fn Villages.new(land: Land, options: Options) -> Villages {
     [false, true].map(is_from_main_road => Try { village: village.middle, is_from_main_road })
   })
 
-  Villages { tries, served_distance: F64(served_blocks * options.block_size) }
+  Villages { tries, options }
 }
 
 data Village { middle: Point, density: Int }
@@ -63,7 +63,7 @@ pub fn Villages.next_link(edit self, network: Network) -> Link? {
   while @tries.pop() is some(Try { village, is_from_main_road }) {
     decreases @tries.size
 
-    if not has_junction_near(network, village, @served_distance) {
+    if not @is_served(village, network) {
       return Link { from: nearest_junction(network, village, is_from_main_road), village }
     }
   }
@@ -71,12 +71,17 @@ pub fn Villages.next_link(edit self, network: Network) -> Link? {
   none
 }
 
-fn has_junction_near(network: Network, point: Point, distance: F64) -> Bool {
-  near = network.roads_near(vector.widened(Bounds { low: point, high: point }, distance))
+// A road that only passes by on empty ground sprouts no streets, so it doesn't serve a village.
+fn Villages.is_served(self, village: Point, network: Network) -> Bool {
+  if village == network.junctions[0] { return true }
 
-  // The start is a junction even when it has no roads.
-  ends = near.flat_map(id => [network.roads[id].from, network.roads[id].to]) + [0]
-  ends.any(id => vector.between(point, network.junctions[id]).length() <= distance)
+  radius = F64(served_blocks * @options.block_size)
+  near = network.roads_near(vector.widened(Bounds { low: village, high: village }, radius))
+  near.flat_map(id => [network.segment(id).a, network.segment(id).b]).any(point => {
+    is_among_people = @options.urban_share(network.land, point) > 0.0
+    vector.between(village, point).length()
+      < if is_among_people { radius } else { @options.reach() }
+  })
 }
 
 fn nearest_junction(network: Network, point: Point, is_on_main_road: Bool) -> Size {
