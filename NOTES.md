@@ -16,3 +16,23 @@
 5. Junctions have whole-number coordinates on my map, and no two are in the same place.
 6. Each piece of ground that the roads enclose is in exactly one block.
 7. Every proposal is either built, or reported with the reason that it failed.
+
+## Other rules that a user would notice
+- The same map, start, options and random numbers give the same town.
+- A point stands for the unit square around it. A road that touches only the corner of a steep cell
+  counts as crossing it.
+- A bridge's deck is level, but the banks under its ends have to meet the slope limit.
+- A stretch snaps to a road or a junction within 0.4 of a block. It's rejected if it would be
+  shorter than that, or meet another road at less than 35 degrees.
+- A new junction on an old road is rounded to whole numbers, so that road may bend slightly.
+- A stretch that the ground refuses tries a bridge, then bends of up to 60 degrees, and then three
+  quarters and half of its length. At the map's edge it's only shortened.
+- A rejected proposal's reason is what stopped its first try, before any bridge, bend or shortening.
+- A side street that's left out by chance, where people are sparse, is never proposed, so it isn't
+  among the rejected.
+- Main roads branch only where the density is at least a fifth of `urban_density`.
+- When the town stops growing, a country road sets out for each village that has no streets within
+  three blocks, densest first. It doesn't search for a way around a large obstacle, so it may end at
+  a shore or a cliff.
+- A block is any ground that roads enclose, so it may be farmland, or the river between two bridges.
+  Dead ends aren't part of its outline.
