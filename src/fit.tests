@@ -57,3 +57,16 @@ test "a stretch that meets a road is snapped, and isn't built twice" {
   expect network.junctions[3] == at(25, 0)
   expect fit(edit network, proposal, 12.0) fails :already_linked
 }
+
+test "a shortened stretch says that it's a bridge, whether or not it snaps" {
+  rows = [".~.", ".~.", ".~.", ".~."]
+  expect eastward(rows, 20) == (at(28, 15), [:shortened, :bridged])
+
+  land = drawn(rows)
+  var network = Network.new(land, Limits { longest_bridge: 20 }, at(5, 15), 30)
+  corner = network.build(0, :open(at(5, 39)), :main)
+  to = network.build(corner, :open(at(24, 23)), :main)
+  proposal = Proposal { from: 0, toward: at(35, 15), kind: :main }
+  expect fit(edit network, proposal, 12.0)
+    == Accepted { proposal, to, adjustments: [:shortened, :snapped, :bridged] }
+}

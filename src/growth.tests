@@ -1,0 +1,125 @@
+import random
+import ./fit { Adjustment }
+import ./land { Cell }
+import ./network { Limits }
+import ./snap
+import /tests/maps { random_terrain }
+import /tests/model { Terrain, at }
+import /tests/referee { Scene }
+
+// What the ground and the roads can have against a stretch.
+const obstacles: List<Reason> = [
+  :off_map,
+  :too_steep,
+  :too_much_water,
+  :blocked,
+  :too_short,
+  :already_linked,
+  :sharp_angle,
+]
+
+// Grows a town, and then grows it again a proposal at a time, so that the referee can judge each
+// entry in its lists against the roads that were there at the time.
+fn judged_town(
+  terrain: Terrain,
+  densities: [Int],
+  start: Point,
+  options: Options,
+  seed: Int,
+) -> Town {
+  land = Land.new(terrain.columns, terrain.columns, terrain.cell_size, (column, row) => {
+    index = row * terrain.columns + column
+    Cell { density: densities[index], ground: terrain.grounds[index] }
+  })
+
+  var rng = random.new(seed)
+  town = grow(land, start, edit rng, options)
+
+  rng = random.new(seed)
+  planner = Planner.new(land, options)
+  var network = Network.new(land, options.limits, start, 2 * options.block_size)
+  var buds = Buds.new(start, options), villages = Villages.new(land, options)
+  var scene = Scene { terrain, densities, options, junctions: [start], roads: [] }
+  var accepted = List<Accepted>(), rejected = List<Rejected>()
+  loop {
+    is_full = scene.junctions.size == options.max_junctions
+    if buds.is_empty() and not is_full and villages.next_link(network) is some(link) {
+      buds.add_country_road(link, network)
+    }
+
+    bud = buds.pop() else break
+    Plan { proposal, objection } = planner.plan(bud, network, edit rng)
+    end = snap.find_end(network, proposal.from, proposal.toward, options.reach())
+    expect (objection == :town_full) == is_full
+    stretch = {
+      if objection is some(reason) { fail reason }
+      fit.fit(edit network, proposal, options.reach())
+    } catch reason {
+      expect scene.is_true(reason, proposal, end)
+      rejected.push(Rejected { proposal, reason })
+      continue
+    }
+
+    stop = network.junctions[stretch.to]
+    expect scene.adjustment_fault(stretch, stop, network.roads.size - scene.roads.size) is none
+
+    // A stretch only leaves the way of its first try if something stood in that way.
+    if stop != network.point_of(end) {
+      expect obstacles.any(reason => scene.is_true(reason, proposal, end))
+    }
+
+    (scene.junctions, scene.roads) = (network.junctions, network.roads)
+    buds.sprout(bud, stretch, network, edit rng)
+    accepted.push(stretch)
+  }
+
+  expect town.accepted == accepted and town.rejected == rejected
+  expect town.junctions == scene.junctions and town.roads == scene.roads
+  town
+}
+
+// Returns none if the start falls in water.
+fn judged_town_on_rough_land(seed: Int, cell_size: Int) -> Town? {
+  var rng = random.new(seed)
+  terrain = random_terrain(edit rng, 10, cell_size, 0.5 * rng.float())
+  crowding = rng.float()
+  densities = List.filled_by(100, _ => if rng.chance(crowding) { rng.below(200) } else { 0 })
+  start = at(rng.below(10 * cell_size), rng.below(10 * cell_size))
+  if not terrain.is_dry(start) { return none }
+
+  center = at(rng.below(10 * cell_size), rng.below(10 * cell_size))
+  options = Options {
+    style: if rng.chance(0.5) { :grid(360.0 * rng.float()) } else { :radial(center) },
+    limits: Limits {
+      max_grade: rng.below(40),
+      longest_bridge: rng.below(4 * cell_size),
+      longest_side_bridge: rng.below(2 * cell_size),
+    },
+    block_size: rng.between(cell_size / 2 + 1, 2 * cell_size),
+    main_spacing: rng.between(1, 6),
+    min_density: rng.between(1, 30),
+    max_junctions: if rng.chance(0.2) { rng.between(1, 60) } else { none },
+  }
+
+  judged_town(terrain, densities, start, options, seed)
+}
+
+test "every proposal is listed, with its true reason or adjustments" (seed: Int) {
+  _ = judged_town_on_rough_land(seed, each(1, 3, 20, 100_000))
+}
+
+// A quick run tries only a few seeds, so this one makes sure that no kind of entry goes unjudged.
+test "every reason and every common mix of adjustments comes before the referee" {
+  var reasons = Set<Reason>(), mixes = Set<List<Adjustment>>()
+  for seed in 0..40 {
+    town = judged_town_on_rough_land(seed, if seed % 2 == 0 { 3 } else { 20 }) else continue
+    for each in town.rejected { reasons.add(each.reason) }
+    for each in town.accepted { mixes.add(each.adjustments) }
+  }
+
+  expect reasons == Set.of(Reason.all)
+
+  // A stretch is bent, shortened or neither, and may be snapped and bridged as well. The two mixes
+  // with a shortened bridge are rare, so fit.tests has those.
+  expect mixes.keys().count(mix => not (mix.has(:shortened) and mix.has(:bridged))) == 3 * 2 * 2 - 2
+}
