@@ -1,5 +1,7 @@
 // The map that a town grows on, and exact measurements of the ground under a road.
 
+part measures, walking
+
 import ./geometry { Point, Segment, max_side }
 
 pub type Length = Int where 0 <= it <= 2 * max_side
@@ -28,6 +30,8 @@ pub type Land {
   pub readonly rows: Int,
   cells: List<Cell>,
 } where 1 <= width <= max_side and 1 <= height <= max_side and 1 <= cell_size <= max_side
+  claim @width == @columns * @cell_size and @height == @rows * @cell_size
+  claim 1 <= @columns <= max_side and 1 <= @rows <= max_side and @cells.size == @columns * @rows
 
 pub type LandError = empty | too_large
 
@@ -43,6 +47,15 @@ LandError is Shown {
 // Makes a map by calling `cell_at(column, row)` once for each cell.
 pub fn Land.new(columns: Int, rows: Int, cell_size: Int, cell_at: fn(Int, Int) -> Cell) -> Land
     fails LandError {
+  claim succeeds
+    == (1 <= min(columns, rows) and 1 <= cell_size and max(columns, rows) * cell_size <= max_side)
+  claim if succeeds {
+    (result.columns, result.rows, result.cell_size) == (columns, rows, cell_size)
+      and every row in 0..rows {
+        every column in 0..columns { result.ground_in(column, row) == cell_at(column, row).ground }
+      }
+  }
+
   if min(columns, rows) < 1 or cell_size < 1 { fail :empty }
   if max(columns, rows) > max_side / cell_size { fail :too_large }
 
@@ -58,10 +71,17 @@ pub fn Land.cell_at(self, point: Point) -> Cell? {
 }
 
 pub fn Land.is_dry(self, point: Point) -> Bool {
+  claim result == @has_dry_cell_at(point)
+
   @cell_at(point) is some(cell) and cell.ground is not :water
 }
 
-internal fn Land.cell(self, column: Int, row: Int) -> Cell { @cells[row * @columns + column] }
+internal fn Land.cell(self, column: Int, row: Int) -> Cell {
+  proved require 0 <= column < @columns, 0 <= row < @rows
+  claim result.ground == @ground_in(column, row)
+
+  @cells[row * @columns + column]
+}
 
 // The steepest grade along a road, and the total length of the water under it. Both are exact
 // amounts rounded up, so rounding never lets a road past a limit.
@@ -69,6 +89,14 @@ pub data Survey { grade: Int, water: Int }
 
 // Follows a segment through each cell that it touches. Returns none if an end is off the map.
 internal fn Land.survey(self, segment: Segment) -> Survey? {
+  claim (result is not none) == (@has(segment.a) and @has(segment.b))
+  claim if result is some(Survey { grade, water }) {
+    every limit: Size {
+      @is_no_steeper(segment, limit) == (grade <= limit)
+        and @is_no_wetter(segment, limit) == (water <= limit)
+    }
+  }
+
   Segment { a, b } = segment
   if not (@has(a) and @has(b)) { return none }
 
@@ -77,9 +105,18 @@ internal fn Land.survey(self, segment: Segment) -> Survey? {
   ticks = 2 * max(dx.abs(), 1) * max(dy.abs(), 1)
   var x = Walk.new(a.x, dx, @cell_size, ticks), y = Walk.new(a.y, dy, @cell_size, ticks)
   var now = 0, wet = 0, steepest = Steepest { dx, dy }
+  proof nothing_is_behind_the_start(self, segment, place_of(x, y, now), steepest)
   while now < ticks {
+    invariant x.follows(@across(segment)) and y.follows(@down(segment))
+    invariant @is_on(segment, place_of(x, y, now)) and now <= ticks
+    invariant steepest.dx == dx and steepest.dy == dy
+    invariant @has_graded(segment, place_of(x, y, now), steepest)
+    invariant wet == @wet_pieces(segment, now)
     decreases ticks - now
 
+    spec (place, before) = (place_of(x, y, now), steepest)
+    proof step_is_sound(self, segment, place)
+    proof step_adds_water(self, segment, place)
     next = min(min(x.next_edge, y.next_edge), ticks)
     ground = @cell(x.cell, y.cell).ground
     steepest.add(ground)
@@ -91,11 +128,24 @@ internal fn Land.survey(self, segment: Segment) -> Survey? {
       steepest.add(@cell(x.cell, y.cell + y.step).ground)
     }
 
+    proof step_keeps_grade(self, segment, place, before, steepest)
     if x.next_edge == next { x.advance() }
     if y.next_edge == next { y.advance() }
+    proof if dx != 0 {
+      next_cell(@across(segment), place.column)
+      next_cell(@across(segment), x.cell)
+    }
+
+    proof if dy != 0 {
+      next_cell(@down(segment), place.row)
+      next_cell(@down(segment), y.cell)
+    }
+
+    prove place_of(x, y, next) == @next_place(segment, place)
     now = next
   }
 
+  proof walk_saw_everything(self, segment, place_of(x, y, now), steepest)
   water = root_rounded_up(i128(wet) * wet * a.distance_squared(b), i128(ticks) * ticks)
   Survey { grade: steepest.grade(), water }
 }
@@ -104,6 +154,17 @@ internal fn Land.survey(self, segment: Segment) -> Survey? {
 type Walk { cell: Int, step: Int, next_edge: Int, ticks_per_cell: Int }
 
 fn Walk.new(start: Int, change: Int, cell_size: Int, ticks: Int) -> Walk {
+  spec axis = Axis {
+    start,
+    change,
+    cell_size,
+    half_unit: ticks / (2 * max(change.abs(), 1)),
+    ticks,
+  }
+
+  proved require axis.is_valid()
+  claim result.follows(axis) and axis.enters(result.cell) < 0 < result.next_edge
+
   cell = start / cell_size
   if change == 0 {
     return Walk { cell, step: 0, next_edge: ticks, ticks_per_cell: 0 }
@@ -127,8 +188,16 @@ fn Walk.advance(edit self) {
 // The steepest ground so far along (dx, dy). `rise` is a tilt's grade times the length of (dx, dy),
 // which is a whole number.
 type Steepest { dx: Int, dy: Int, slope: Int = 0, rise: Int = 0 }
+  claim @dx.abs() < max_side and @dy.abs() < max_side
+  claim 0 <= @slope and 0 <= @rise <= max_side * (@dx.abs() + @dy.abs())
 
 fn Steepest.add(edit self, ground: Ground) {
+  claim @dx == old @dx and @dy == old @dy
+  claim every limit: Size {
+    @is_within(limit) == ((old self).is_within(limit) and is_gentle(ground, @dx, @dy, limit))
+  }
+
+  proof if ground is :tilt(x, y) { square_of_larger(@rise, x * @dx + y * @dy) }
   match ground {
     :water => {}  // A bridge's deck is level.
     :slope(grade) => @slope = max(@slope, grade)
@@ -137,10 +206,18 @@ fn Steepest.add(edit self, ground: Ground) {
 }
 
 fn Steepest.grade(self) -> Int {
+  claim result >= 0 and every limit: Size { (result <= limit) == @is_within(limit) }
+
   max(@slope, root_rounded_up(i128(@rise) * @rise, @dx * @dx + @dy * @dy))
 }
 
 // Returns the square root of a fraction, rounded up.
 fn root_rounded_up(numerator: i128, denominator: i128) -> Int {
+  proved require numerator == 0 or (numerator > 0 and denominator > 0), denominator >= 0
+  claim result >= 0
+  claim every limit: Size {
+    (result <= limit) == (numerator <= limit * limit * denominator)
+  }
+
   if numerator == 0 { 0 } else { Int((numerator - 1) / denominator).isqrt() + 1 }
 }

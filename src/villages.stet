@@ -43,6 +43,8 @@ pub fn Villages.new(land: Land, options: Options) -> Villages {
 data Village { middle: Point, density: Int }
 
 fn densest_dry_cell(land: Land, left: Int, top: Int, side: Int) -> Village? {
+  proved require left >= 0, top >= 0
+
   var best: Village? = none
   for row in top..min(top + side, land.rows) {
     for column in left..min(left + side, land.columns) {
