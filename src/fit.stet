@@ -20,6 +20,12 @@ const shortened_shares: List<F64> = [0.75, 0.5]
 
 // If no adjustment helps, this fails with what was wrong with the first try, and changes nothing.
 pub fn fit(edit network: Network, proposal: Proposal, reach: F64) -> Accepted fails Reason {
+  claim if fails { identical(network, old network) }
+  claim if succeeds {
+    result.proposal == proposal
+      and network.adds_road_to(old network, proposal.from, result.to, proposal.kind)
+  }
+
   attempt(
     edit network,
     proposal,
@@ -39,6 +45,12 @@ data Aim { point: Point, adjustment: Adjustment? }
 
 fn attempt(edit network: Network, proposal: Proposal, aim: Aim, reach: F64) -> Accepted
     fails Reason {
+  claim if fails { identical(network, old network) }
+  claim if succeeds {
+    result.proposal == proposal
+      and network.adds_road_to(old network, proposal.from, result.to, proposal.kind)
+  }
+
   end = snap.find_end(network, proposal.from, aim.point, reach)
   snap.check_shape(network, proposal.from, end, reach)
   to = network.build(proposal.from, end, proposal.kind)

@@ -34,6 +34,7 @@ pub fn grow(land: Land, start: Point, edit rng: Rng, options: Options) -> Town f
       and rules.meet_only_at_junctions(result.roads, result.junctions)
       and rules.are_connected(result.roads, result.junctions.size)
       and rules.are_within_limits(result.roads, result.junctions, land, options.limits)
+      and rules.is_within_size(result.junctions, options.max_junctions)
   }
 
   var network = Network.new(land, options.limits, start, 2 * options.block_size)
@@ -41,6 +42,11 @@ pub fn grow(land: Land, start: Point, edit rng: Rng, options: Options) -> Town f
   var buds = Buds.new(start, options), villages = Villages.new(land, options)
   var accepted = List<Accepted>(), rejected = List<Rejected>()
   loop {
+    invariant network.junctions.first() == start
+      and identical(network.land, land)
+      and network.limits == options.limits
+    invariant rules.is_within_size(network.junctions, options.max_junctions)
+
     // Once the town has stopped growing, a road sets out for the people it missed.
     if buds.is_empty() and not options.is_full(network.junctions.size) {
       if villages.next_link(network) is some(link) { buds.add_country_road(link, network) }

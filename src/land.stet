@@ -91,7 +91,7 @@ pub data Survey { grade: Int, water: Int }
 internal fn Land.survey(self, segment: Segment) -> Survey? {
   claim (result is not none) == (@has(segment.a) and @has(segment.b))
   claim if result is some(Survey { grade, water }) {
-    every limit: Size {
+    water >= 0 and every limit: Size {
       @is_no_steeper(segment, limit) == (grade <= limit)
         and @is_no_wetter(segment, limit) == (water <= limit)
     }

@@ -102,6 +102,12 @@ pub fn Network.neighbors(self, junction: Size) -> List<Point> {
 
 // Returns the length of the water under a road, or fails if the ground doesn't allow that road.
 fn Network.check_ground(self, segment: Segment, kind: Kind) -> Int fails Reason {
+  claim if succeeds {
+    @land.has_dry_cell_at(segment.b)
+      and rules.is_within_limits(segment, kind, @land, @limits)
+      and rules.is_water_under(result, segment, @land)
+  }
+
   survey = @land.survey(segment) else fail :off_map
   if not (@land.is_dry(segment.a) and @land.is_dry(segment.b)) { fail :too_much_water }
   if survey.water > @limits.bridge_for(kind) { fail :too_much_water }
@@ -112,11 +118,30 @@ fn Network.check_ground(self, segment: Segment, kind: Kind) -> Int fails Reason 
 // Builds a road, which goes last in `roads`, and returns the junction that it ends at. A failure
 // changes nothing.
 pub fn Network.build(edit self, from: Size, end: End, kind: Kind) -> Size fails Reason {
+  claim if fails { identical(self, old self) }
+  claim if succeeds {
+    @adds_road_to(old self, from, result, kind)
+      and @junctions[result] == (old self).point_of(end)
+      and (result == old @junctions.size and @roads.size == old @roads.size + 1)
+        == (end is :open(_))
+  }
+
   match end {
     :open(point) => @extend(from, point, kind)
     :junction(to) => @connect(from, to, kind)
     :road(id, point) => @join(from, id, point, kind)
   }
+}
+
+// Says that this is an earlier network with one more road, which may have split an old one.
+pub spec fn Network.adds_road_to(self, before: Network, from: Size, to: Size, kind: Kind) -> Bool {
+  identical(@land, before.land)
+    and @limits == before.limits
+    and before.junctions.is_prefix_of(@junctions)
+    and to < @junctions.size <= before.junctions.size + 1
+    and before.roads.size < @roads.size <= before.roads.size + 2
+    and @roads.last() is some(road)
+    and (road.from, road.to, road.kind) == (from, to, kind)
 }
 
 fn Network.extend(edit self, from: Size, point: Point, kind: Kind) -> Size fails Reason {
@@ -173,7 +198,9 @@ fn Network.join(edit self, from: Size, id: Size, point: Point, kind: Kind) -> Si
 fn Network.check_road(self, segment: Segment, kind: Kind, replaced: Size?) -> Int fails Reason {
   require segment.a != segment.b
   claim if succeeds {
-    @land.is_dry(segment.b) and rules.is_within_limits(segment, @land, @limits)
+    @land.has_dry_cell_at(segment.b)
+      and rules.is_within_limits(segment, kind, @land, @limits)
+      and rules.is_water_under(result, segment, @land)
   }
 
   claim if succeeds {

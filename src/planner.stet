@@ -15,7 +15,7 @@ import ./vector
 // A main road sees people this many blocks ahead, and further by the length of a bridge.
 const sight_blocks = 4
 
-pub type Planner { options: Options, census: Census }
+pub type Planner { pub readonly options: Options, census: Census }
 
 pub fn Planner.new(land: Land, options: Options) -> Planner {
   sight = sight_blocks * options.block_size + options.limits.longest_bridge
@@ -26,6 +26,8 @@ pub fn Planner.new(land: Land, options: Options) -> Planner {
 pub data Plan { proposal: Proposal, objection: Reason? }
 
 pub fn Planner.plan(self, bud: Bud, network: Network, edit rng: Rng) -> Plan {
+  claim (result.objection == :town_full) == @options.is_full(network.junctions.size)
+
   plan = match bud.kind {
     :main if bud.village is some(village) => @plan_country_road(bud, village, network, edit rng)
     :main => @plan_main_road(bud, network, edit rng)

@@ -2,7 +2,8 @@
 
 import ./geometry { Point, Segment, share_only_ends }
 import ./land { Land }
-import ./network { Limits, Road }
+import ./network { Kind, Limits, Road }
+import ./options { Count }
 
 pub spec fn are_distinct(junctions: [Point]) -> Bool {
   every j in 0..junctions.size {
@@ -11,7 +12,11 @@ pub spec fn are_distinct(junctions: [Point]) -> Bool {
 }
 
 pub spec fn are_on_dry_land(junctions: [Point], land: Land) -> Bool {
-  every point in junctions { land.is_dry(point) }
+  every point in junctions { land.has_dry_cell_at(point) }
+}
+
+pub spec fn is_within_size(junctions: [Point], max_junctions: Count?) -> Bool {
+  if max_junctions is some(most) { junctions.size <= most } else { true }
 }
 
 pub spec fn link_two_junctions(roads: [Road], junction_count: Int) -> Bool {
@@ -49,14 +54,26 @@ pub spec fn are_within_limits(
   land: Land,
   limits: Limits,
 ) -> Bool {
-  link_two_junctions(roads, junctions.size)
-    and every road in roads { is_within_limits(line_of(road, junctions), land, limits) }
+  link_two_junctions(roads, junctions.size) and every road in roads {
+    is_within_limits(line_of(road, junctions), road.kind, land, limits)
+      and is_water_under(road.water, line_of(road, junctions), land)
+  }
 }
 
-pub spec fn is_within_limits(line: Segment, land: Land, limits: Limits) -> Bool {
-  land.survey(line) is some(survey)
-    and survey.grade <= limits.max_grade
-    and survey.water <= limits.longest_bridge
+pub spec fn is_within_limits(line: Segment, kind: Kind, land: Land, limits: Limits) -> Bool {
+  land.is_no_steeper(line, limits.max_grade) and is_short_enough_bridge(line, kind, land, limits)
+}
+
+pub spec fn is_short_enough_bridge(line: Segment, kind: Kind, land: Land, limits: Limits) -> Bool {
+  land.is_no_wetter(line, limits.longest_bridge)
+    and (kind == :main or land.is_no_wetter(line, limits.longest_side_bridge))
+}
+
+// Says that a number is the length of the water under a line, rounded up.
+pub spec fn is_water_under(water: Int, line: Segment, land: Land) -> Bool {
+  water >= 0
+    and land.is_no_wetter(line, water)
+    and (water == 0 or not land.is_no_wetter(line, water - 1))
 }
 
 pub spec fn line_of(road: Road, junctions: [Point]) -> Segment {

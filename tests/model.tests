@@ -107,7 +107,11 @@ pub fn broken_rule(junctions: [Point], roads: [Road], terrain: Terrain, limits: 
       return "road {i} is too long a bridge for a side street"
     }
 
-    if terrain.is_wetter(a, b, 0) != (road.water > 0) { return "road {i} has the wrong water" }
+    is_overstated = road.water != 0 and not terrain.is_wetter(a, b, road.water - 1)
+    if road.water < 0 or is_overstated or terrain.is_wetter(a, b, road.water) {
+      return "road {i} has the wrong water"
+    }
+
     for j, other in roads[..i] {
       if meet_badly(a, b, junctions[other.from], junctions[other.to]) {
         return "roads {j} and {i} meet away from a junction"
