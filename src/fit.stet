@@ -1,8 +1,10 @@
 // Adjusts a proposed stretch until it suits the land and the roads around it, and builds it.
 
-import ./geometry { Point }
+import ./geometry { Point, Segment }
 import ./network { Kind, Network }
+import ./obstacles { is_obstacle }
 import ./reason { Reason }
+import ./rules
 import ./snap
 import ./vector { Vector }
 
@@ -14,12 +16,43 @@ pub type Adjustment = bent | shortened | snapped | bridged
 // A proposal that was built, and the junction that it ended at.
 pub data Accepted { proposal: Proposal, to: Size, adjustments: List<Adjustment> }
 
+// Says that a stretch is called bridged just if it crosses water, and snapped just if it ends at
+// an old junction or splits an old road.
+internal spec fn Accepted.is_true_of(self, before: Network, after: Network) -> Bool {
+  @proposal.from < after.junctions.size
+    and @to < after.junctions.size
+    and @adjustments.has(:bridged) != after.land.is_no_wetter(
+      Segment { a: after.junctions[@proposal.from], b: after.junctions[@to] },
+      0,
+    )
+    and @adjustments.has(:snapped)
+      == (@to < before.junctions.size or after.roads.size == before.roads.size + 2)
+}
+
 // These are tried in order, so the smallest change that works is the one that's made.
 const bend_degrees: List<F64> = [15.0, -15.0, 30.0, -30.0, 45.0, -45.0, 60.0, -60.0]
 const shortened_shares: List<F64> = [0.75, 0.5]
 
 // If no adjustment helps, this fails with what was wrong with the first try, and changes nothing.
 pub fn fit(edit network: Network, proposal: Proposal, reach: F64) -> Accepted fails Reason {
+  spec first_end = snap.find_end(old network, proposal.from, proposal.toward, reach)
+
+  claim if fails reason {
+    is_obstacle(reason, old network, proposal.from, first_end, proposal.kind, reach)
+  }
+
+  claim if succeeds { result.is_true_of(old network, network) }
+
+  // A stretch is built as it was first tried, unless something stands in the way.
+  claim if succeeds {
+    (network.junctions[result.to] == (old network).point_of(first_end)
+        and not result.adjustments.has(:bent)
+        and not result.adjustments.has(:shortened))
+      or any reason: Reason {
+        is_obstacle(reason, old network, proposal.from, first_end, proposal.kind, reach)
+      }
+  }
+
   claim if fails { identical(network, old network) }
   claim if succeeds {
     result.proposal == proposal
@@ -45,6 +78,20 @@ data Aim { point: Point, adjustment: Adjustment? }
 
 fn attempt(edit network: Network, proposal: Proposal, aim: Aim, reach: F64) -> Accepted
     fails Reason {
+  spec stop = snap.find_end(old network, proposal.from, aim.point, reach)
+
+  claim if fails reason {
+    is_obstacle(reason, old network, proposal.from, stop, proposal.kind, reach)
+  }
+
+  claim if succeeds { network.junctions[result.to] == (old network).point_of(stop) }
+  claim if succeeds { result.is_true_of(old network, network) }
+  claim if succeeds {
+    result.adjustments.has(:bent) == (aim.adjustment == :bent)
+      and result.adjustments.has(:shortened) == (aim.adjustment == :shortened)
+  }
+
+  proved require aim.adjustment is none | some(:bent) | some(:shortened)
   claim if fails { identical(network, old network) }
   claim if succeeds {
     result.proposal == proposal
@@ -55,6 +102,11 @@ fn attempt(edit network: Network, proposal: Proposal, aim: Aim, reach: F64) -> A
   snap.check_shape(network, proposal.from, end, reach)
   to = network.build(proposal.from, end, proposal.kind)
 
+  prove rules.is_water_under(
+    network.roads[network.roads.size - 1].water,
+    Segment { a: network.junctions[proposal.from], b: network.junctions[to] },
+    network.land,
+  )
   var adjustments = List<Adjustment>()
   if aim.adjustment is some(adjustment) { adjustments.push(adjustment) }
   if end is not :open(_) { adjustments.push(:snapped) }
@@ -63,6 +115,8 @@ fn attempt(edit network: Network, proposal: Proposal, aim: Aim, reach: F64) -> A
 }
 
 fn alternatives(network: Network, proposal: Proposal, reason: Reason) -> List<Aim> {
+  claim every aim in result { aim.adjustment is none | some(:bent) | some(:shortened) }
+
   start = network.junctions[proposal.from]
   along = vector.between(start, proposal.toward)
   match reason {

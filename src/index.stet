@@ -95,6 +95,7 @@ fn list_across(edit buckets: Buckets, id: Size, span: Span) {
 
 // Lists the items that overlap a rectangle, once each.
 pub fn Index.overlapping(self, bounds: Bounds) -> List<Size> {
+  claim every id in result { id < @items.size }
   claim every id, item in @items {
     if item.overlaps(bounds) { result.has(id) }
   }
@@ -112,9 +113,11 @@ pub fn Index.overlapping(self, bounds: Bounds) -> List<Size> {
   @collect(@oversized, bounds, edit found)
   for x in span.left..span.right + 1 {
     invariant @has_found(found, bounds, span, x, span.top)
+    invariant every id in found { id < @items.size }
 
     for y in span.top..span.bottom + 1 {
       invariant @has_found(found, bounds, span, x, y)
+      invariant every id in found { id < @items.size }
 
       if @buckets.get((x, y)) is some(ids) { @collect(ids, bounds, edit found) }
     }
@@ -135,6 +138,7 @@ spec fn Index.has_found(self, found: [Size], bounds: Bounds, span: Span, x: Int,
 }
 
 fn Index.collect(self, ids: [Size], bounds: Bounds, edit found: List<Size>) {
+  claim every id in found { id < @items.size or (old found).has(id) }
   claim every id in old found { found.has(id) }
   claim every id in ids {
     if id < @items.size and @items[id].overlaps(bounds) { found.has(id) }

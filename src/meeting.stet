@@ -1,4 +1,4 @@
-// Proves that `clash` misses nothing, against a plain definition of where two segments meet.
+// Proves that `clash` is exact, against a plain definition of where two segments meet.
 
 part of geometry
 
@@ -111,4 +111,52 @@ proof fn is_in_line(s: Segment, point: Point) {
   claim if s.a.y != s.b.y {
     (point.y == s.a.y) == (point == s.a) and (point.y == s.b.y) == (point == s.b)
   }
+}
+
+// The other way round: `clash` raises no false alarms.
+pub proof fn clash_is_real(s: Segment, t: Segment) {
+  claim if s.a != s.b and t.a != t.b and clash(s, t) { not share_only_ends(s, t) }
+
+  if s.a == s.b or t.a == t.b or not clash(s, t) { return }
+
+  if cross(s, t) {
+    // They meet at the shares that the turns give.
+    spec (i, j) = (turn(t.a, t.b, s.a).abs(), turn(s.a, s.b, t.a).abs())
+    spec n = i + turn(t.a, t.b, s.b).abs()
+    prove n == j + turn(s.a, s.b, t.b).abs()
+    meets_in_middle(s, t, i, j, n)
+  } else if runs_through(s, t.a) or runs_through(s, t.b) {
+    spec point = if runs_through(s, t.a) { t.a } else { t.b }
+    spec (i, n) = share_at(s, point)
+    meets_in_middle(s, t, i, if point == t.a { 0 } else { n }, n)
+  } else if runs_through(t, s.a) or runs_through(t, s.b) {
+    spec point = if runs_through(t, s.a) { s.a } else { s.b }
+    spec (j, n) = share_at(t, point)
+    meets_in_middle(s, t, if point == s.a { 0 } else { n }, j, n)
+  } else {
+    meets_in_middle(s, t, 1, 1, 2)
+  }
+}
+
+// Returns how far along a segment a point is, as a fraction.
+spec fn share_at(s: Segment, point: Point) -> (Int, Int) {
+  opaque
+
+  claim if runs_through(s, point) {
+    (i, n) = result
+    0 < i < n <= 8 * max_side
+      and n * s.a.x + i * (s.b.x - s.a.x) == n * point.x
+      and n * s.a.y + i * (s.b.y - s.a.y) == n * point.y
+  }
+
+  if s.a.x != s.b.x {
+    ((point.x - s.a.x).abs(), (s.b.x - s.a.x).abs())
+  } else {
+    ((point.y - s.a.y).abs(), (s.b.y - s.a.y).abs())
+  }
+}
+
+proof fn meets_in_middle(s: Segment, t: Segment, i: Int, j: Int, n: Int) {
+  require meet_at(s, t, i, j, n), 0 < i < n or 0 < j < n, n <= Int.max_value()
+  claim not share_only_ends(s, t)
 }

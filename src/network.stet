@@ -1,9 +1,12 @@
 // The road graph. Only this module can change it, and it refuses any road that would break a rule,
 // so the code that proposes roads is free to guess and to round.
 
-import ./geometry { Bounds, Point, Segment, clash, meet_only_at_ends, share_only_ends }
+import ./geometry {
+  Bounds, Point, Segment, clash, clash_is_real, meet_only_at_ends, share_only_ends,
+}
 import ./index { BucketSize, Index }
 import ./land { Grade, Land, Length }
+import ./obstacles { breaks_rule, line_breaks_rule }
 import ./reason { Reason }
 import ./rules
 
@@ -54,6 +57,7 @@ pub type Network {
 }
   claim @junctions.size >= 1 and rules.link_two_junctions(@roads, @junctions.size)
   claim rules.are_distinct(@junctions) and every point in @junctions { @taken.has(point) }
+  claim every point in @taken { @junctions.has(point) }
   claim rules.are_on_dry_land(@junctions, @land)
   claim rules.are_within_limits(@roads, @junctions, @land, @limits)
   claim rules.are_connected(@roads, @junctions.size)
@@ -75,6 +79,22 @@ pub fn Network.segment(self, id: Size) -> Segment {
   Segment { a: @junctions[@roads[id].from], b: @junctions[@roads[id].to] }
 }
 
+// Says that a stretch's ends name junctions and roads that exist.
+pub spec fn Network.has_ends(self, from: Size, end: End) -> Bool {
+  from < @junctions.size and match end {
+    :open(_) => true
+    :junction(id) => id < @junctions.size
+    :road(id, _) => id < @roads.size
+  }
+}
+
+pub spec fn Network.has_neighbor(self, junction: Size, point: Point) -> Bool {
+  any road in @roads {
+    (road.from == junction and @junctions[road.to] == point)
+      or (road.to == junction and @junctions[road.from] == point)
+  }
+}
+
 pub fn Network.point_of(self, end: End) -> Point {
   match end {
     :open(point) | :road(_, point) => point
@@ -94,6 +114,8 @@ pub fn Network.roads_at(self, junction: Size) -> List<Size> {
 
 // Lists the points that are one road away from a junction.
 pub fn Network.neighbors(self, junction: Size) -> List<Point> {
+  claim every point in result { @has_neighbor(junction, point) }
+
   @roads_at(junction).map(id => {
     road = @roads[id]
     @junctions[if road.from == junction { road.to } else { road.from }]
@@ -102,6 +124,10 @@ pub fn Network.neighbors(self, junction: Size) -> List<Point> {
 
 // Returns the length of the water under a road, or fails if the ground doesn't allow that road.
 fn Network.check_ground(self, segment: Segment, kind: Kind) -> Int fails Reason {
+  claim if fails reason {
+    line_breaks_rule(reason, self, segment, kind, none) and reason != :blocked
+  }
+
   claim if succeeds {
     @land.has_dry_cell_at(segment.b)
       and rules.is_within_limits(segment, kind, @land, @limits)
@@ -118,6 +144,8 @@ fn Network.check_ground(self, segment: Segment, kind: Kind) -> Int fails Reason 
 // Builds a road, which goes last in `roads`, and returns the junction that it ends at. A failure
 // changes nothing.
 pub fn Network.build(edit self, from: Size, end: End, kind: Kind) -> Size fails Reason {
+  proved require @has_ends(from, end)
+  claim if fails reason { breaks_rule(reason, old self, from, end, kind) }
   claim if fails { identical(self, old self) }
   claim if succeeds {
     @adds_road_to(old self, from, result, kind)
@@ -177,6 +205,9 @@ fn Network.join(edit self, from: Size, id: Size, point: Point, kind: Kind) -> Si
   water = @check_road(spur, kind, id)
   first_water = @check_road(first, whole.kind, id)
   second_water = @check_road(second, whole.kind, id)
+  proof clash_is_real(first, second)
+  proof clash_is_real(spur, first)
+  proof clash_is_real(spur, second)
   if clash(first, second) or clash(spur, first) or clash(spur, second) { fail :blocked }
   proof meet_only_at_ends(first, second)
   proof meet_only_at_ends(spur, first)
@@ -197,6 +228,7 @@ fn Network.join(edit self, from: Size, id: Size, point: Point, kind: Kind) -> Si
 // Like check_ground, but it also fails if the road would clash with any but the one being replaced.
 fn Network.check_road(self, segment: Segment, kind: Kind, replaced: Size?) -> Int fails Reason {
   require segment.a != segment.b
+  claim if fails reason { line_breaks_rule(reason, self, segment, kind, replaced) }
   claim if succeeds {
     @land.has_dry_cell_at(segment.b)
       and rules.is_within_limits(segment, kind, @land, @limits)
@@ -212,6 +244,7 @@ fn Network.check_road(self, segment: Segment, kind: Kind, replaced: Size?) -> In
   for at, id in near {
     invariant every done in near[..at] { replaced == done or @keeps_off(segment, done) }
 
+    proof clash_is_real(segment, @segment(id))
     if replaced != id and clash(segment, @segment(id)) { fail :blocked }
     proof if replaced != id { meet_only_at_ends(segment, @segment(id)) }
   }

@@ -25,7 +25,39 @@ pub fn Planner.new(land: Land, options: Options) -> Planner {
 // A proposal, and any objection to it that no adjustment could meet.
 pub data Plan { proposal: Proposal, objection: Reason? }
 
+// Says that an objection is true of a bud's proposal. Seeing people and nearby main roads is left
+// to `steering`, which has no claims.
+pub spec fn Planner.is_objection(
+  self,
+  reason: Reason,
+  bud: Bud,
+  proposal: Proposal,
+  network: Network,
+) -> Bool {
+  opaque
+
+  start = network.junctions.get(bud.from) else return false
+  length = F64(@options.block_size)
+  course = @options.style.align(start, bud.course, length)
+  match reason {
+    :town_full => @options.max_junctions is some(most) and network.junctions.size >= most
+    :no_people if bud.kind == :side => {
+      served = if network.land.has_dry_cell_at(proposal.toward) { proposal.toward } else { start }
+      network.land.cell_at(served) is some(cell) and cell.density < @options.min_density
+    }
+    :no_people => not steering.has_people_ahead(@census, start, course, length)
+    :already_served => {
+      bud.kind == :main
+        and bud.heading is none
+        and steering.is_served(network, start, course, F64(@options.main_spacing) * length)
+    }
+    else => false
+  }
+}
+
 pub fn Planner.plan(self, bud: Bud, network: Network, edit rng: Rng) -> Plan {
+  claim result.proposal.from == bud.from and result.proposal.kind == bud.kind
+  claim if result.objection is some(reason) { @is_objection(reason, bud, result.proposal, network) }
   claim (result.objection == :town_full) == @options.is_full(network.junctions.size)
 
   plan = match bud.kind {

@@ -2,6 +2,7 @@
 
 import ./geometry { Point, Segment }
 import ./network { End, Network }
+import ./obstacles { spoils_shape }
 import ./reason { Reason }
 import ./vector { Vector }
 
@@ -11,6 +12,8 @@ const sharpest_turn: Vector = vector.heading(35.0)
 // Decides where a stretch from a junction toward a target should end. It stops at the first thing
 // that it meets, and goes up to `reach` out of its way to meet something.
 pub fn find_end(network: Network, from: Size, target: Point, reach: F64) -> End {
+  claim network.has_ends(from, result)
+
   start = network.junctions[from]
   heading = vector.between(start, target).normalize() else return :open(target)
   near = network.roads_near(vector.widened(Segment { a: start, b: target }.bounds(), 2.0 * reach))
@@ -98,6 +101,9 @@ fn nearest_junction(network: Network, junctions: [Size], point: Point, reach: F6
 
 // Fails if a stretch would be a stub, repeat a road, or meet another at a sharp angle.
 pub fn check_shape(network: Network, from: Size, end: End, shortest: F64) fails Reason {
+  proved require network.has_ends(from, end)
+  claim if fails reason { spoils_shape(reason, network, from, end, shortest) }
+
   (start, stop) = (network.junctions[from], network.point_of(end))
   if vector.between(start, stop).length() < shortest { fail :too_short }
 
@@ -116,7 +122,7 @@ pub fn check_shape(network: Network, from: Size, end: End, shortest: F64) fails 
   }
 }
 
-fn is_sharp(corner: Point, a: Point, b: Point) -> Bool {
+pub fn is_sharp(corner: Point, a: Point, b: Point) -> Bool {
   (to_a, to_b) = (vector.between(corner, a), vector.between(corner, b))
   to_a.dot(to_b) > sharpest_turn.x * to_a.length() * to_b.length()
 }

@@ -28,9 +28,13 @@ pub fn steer(
   length: F64,
   edit rng: Rng,
 ) -> Vector? {
+  claim if result is none { not has_people_ahead(census, start, course, length) }
+
   nearest = nearest_sample(length)
   var best = course, best_pull = course_bonus * census.pull(start, course, nearest)
-  for looks in -looks_per_side..=looks_per_side {
+  for looks in -looks_per_side..looks_per_side + 1 {
+    invariant if has_people_ahead(census, start, course, length) { best_pull > 0.0 }
+
     look = course.rotate(vector.heading(F64(looks) * degrees_between_looks))
     pull = census.pull(start, look, nearest) * look.dot(course) * (1.0 + whim * rng.float())
     if pull > best_pull { (best, best_pull) = (look, pull) }
