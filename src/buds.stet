@@ -30,8 +30,12 @@ fn is_sooner(a: Bud, b: Bud) -> Bool { a.time < b.time }
 
 pub type Buds { options: Options, waiting: Heap<Bud> }
 
+pub spec fn Buds.count(self) -> Int { @waiting.size }
+
 // Main roads set out in each of the style's four directions.
 pub fn Buds.new(start: Point, options: Options) -> Buds {
+  claim result.count() == 4
+
   var buds = Buds { options, waiting: Heap() }
   ahead = options.style.align(start, vector.heading(0.0), 0.0)
   until_branch = options.main_spacing / 2
@@ -42,19 +46,32 @@ pub fn Buds.new(start: Point, options: Options) -> Buds {
   buds
 }
 
-fn Buds.add(edit self, bud: Bud) { @waiting.push(bud, is_sooner) }
+fn Buds.add(edit self, bud: Bud) {
+  claim @count() == (old self).count() + 1
+
+  @waiting.push(bud, is_sooner)
+}
 
 pub fn Buds.add_country_road(edit self, link: Link, network: Network) {
+  claim @count() == (old self).count() + 1
+
   course = vector.direction(network.junctions[link.from], link.village)
   @add(Bud { from: link.from, kind: :main, time: 0.0, course, village: link.village })
 }
 
 pub fn Buds.is_empty(self) -> Bool { @waiting.is_empty() }
 
-pub fn Buds.pop(edit self) -> Bud? { @waiting.pop(is_sooner) }
+pub fn Buds.pop(edit self) -> Bud? {
+  claim (result is none) == ((old self).count() == 0)
+  claim @count() == max((old self).count() - 1, 0)
+
+  @waiting.pop(is_sooner)
+}
 
 // Leaves buds at the end of a stretch that has just been built.
 pub fn Buds.sprout(edit self, bud: Bud, stretch: Accepted, network: Network, edit rng: Rng) {
+  claim @count() >= (old self).count()
+
   (start, end) = (network.junctions[bud.from], network.junctions[stretch.to])
   urban_share = @options.urban_share(network.land, end)
   heading = vector.direction(start, end)

@@ -2,15 +2,17 @@
 
 import random { Rng }
 import ./blocks { Block, find_blocks }
-import ./buds { Buds }
+import ./buds { Bud, Buds }
 import ./fit { Accepted, Proposal }
 import ./geometry { Point }
 import ./land { Land }
 import ./network { Network, Road, StartError }
+import ./obstacles { is_obstacle }
 import ./options { Options }
 import ./planner { Plan, Planner }
 import ./reason { Reason }
 import ./rules
+import ./snap
 import ./villages { Villages }
 
 pub data Rejected { proposal: Proposal, reason: Reason }
@@ -37,6 +39,22 @@ pub fn grow(land: Land, start: Point, edit rng: Rng, options: Options) -> Town f
       and rules.is_within_size(result.junctions, options.max_junctions)
   }
 
+  claim if succeeds { lists_every_proposal(result.accepted, result.rejected) }
+  claim if succeeds {
+    result.accepted.size <= result.roads.size <= 2 * result.accepted.size
+  }
+
+  // At least the four roads from the start are proposed. Growth goes on until every bud has had its
+  // verdict, and the town is full or no village is left to try.
+  claim if succeeds { result.accepted.size + result.rejected.size >= 4 }
+  claim if succeeds {
+    last Buds.pop returned none and Buds.pop.calls.size == decide.calls.size + 1
+  }
+
+  claim if succeeds {
+    options.is_full(result.junctions.size) or last Villages.next_link returned none
+  }
+
   var network = Network.new(land, options.limits, start, 2 * options.block_size)
   planner = Planner.new(land, options)
   var buds = Buds.new(start, options), villages = Villages.new(land, options)
@@ -46,6 +64,10 @@ pub fn grow(land: Land, start: Point, edit rng: Rng, options: Options) -> Town f
       and identical(network.land, land)
       and network.limits == options.limits
     invariant rules.is_within_size(network.junctions, options.max_junctions)
+    invariant lists_every_proposal(accepted, rejected)
+    invariant accepted.size <= network.roads.size <= 2 * accepted.size
+    invariant accepted.size + rejected.size + buds.count() >= 4
+    invariant Buds.pop.calls.size == decide.calls.size
 
     // Once the town has stopped growing, a road sets out for the people it missed.
     if buds.is_empty() and not options.is_full(network.junctions.size) {
@@ -53,21 +75,75 @@ pub fn grow(land: Land, start: Point, edit rng: Rng, options: Options) -> Town f
     }
 
     bud = buds.pop() else break
-    Plan { proposal, objection } = planner.plan(bud, network, edit rng)
-    if objection is some(reason) {
-      rejected.push(Rejected { proposal, reason })
-      continue
+    match decide(planner, bud, edit network, edit rng) {
+      :built(stretch) => {
+        buds.sprout(bud, stretch, network, edit rng)
+        accepted.push(stretch)
+      }
+      :refused(entry) => rejected.push(entry)
     }
-
-    stretch = fit.fit(edit network, proposal, options.reach()) catch reason {
-      rejected.push(Rejected { proposal, reason })
-      continue
-    }
-
-    buds.sprout(bud, stretch, network, edit rng)
-    accepted.push(stretch)
   }
 
   blocks = find_blocks(network.junctions, network.roads)
   Town { junctions: network.junctions, roads: network.roads, blocks, accepted, rejected }
+}
+
+type Verdict = built(Accepted) | refused(Rejected)
+
+// Turns a bud into a proposal, and builds it if it can.
+fn decide(planner: Planner, bud: Bud, edit network: Network, edit rng: Rng) -> Verdict {
+  spec reach = planner.options.reach()
+
+  claim Planner.plan.calls.size == 1
+  claim any Planner.plan returned plan { plan.proposal == result.proposal() }
+  claim match result {
+    :built(stretch) => {
+      network.adds_road_to(old network, bud.from, stretch.to, bud.kind)
+        and stretch.is_true_of(old network, network)
+        and not planner.options.is_full(old network.junctions.size)
+    }
+    :refused(Rejected { proposal, reason }) => {
+      identical(network, old network)
+        and (planner.is_objection(reason, bud, proposal, network)
+          or is_obstacle(
+            reason,
+            old network,
+            proposal.from,
+            snap.find_end(old network, proposal.from, proposal.toward, reach),
+            proposal.kind,
+            reach,
+          ))
+    }
+  }
+
+  Plan { proposal, objection } = planner.plan(bud, network, edit rng)
+  if objection is some(reason) { return :refused(Rejected { proposal, reason }) }
+
+  stretch = fit.fit(edit network, proposal, planner.options.reach()) catch reason {
+    return :refused(Rejected { proposal, reason })
+  }
+
+  :built(stretch)
+}
+
+spec fn Verdict.proposal(self) -> Proposal {
+  match self {
+    :built(stretch) => stretch.proposal
+    :refused(entry) => entry.proposal
+  }
+}
+
+// Says that the two lists hold just the verdicts on the proposals that were made, in order.
+pub spec fn lists_every_proposal(accepted: [Accepted], rejected: [Rejected]) -> Bool {
+  Planner.plan.calls.size == accepted.size + rejected.size
+    and accepted == decide.calls.filter_map(call => if call.result is some(:built(stretch)) {
+      some(stretch)
+    } else {
+      none
+    })
+    and rejected == decide.calls.filter_map(call => if call.result is some(:refused(entry)) {
+      some(entry)
+    } else {
+      none
+    })
 }

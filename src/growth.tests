@@ -8,7 +8,7 @@ import /tests/model { Terrain, at }
 import /tests/referee { Scene }
 
 // What the ground and the roads can have against a stretch.
-const obstacles: List<Reason> = [
+const obstacle_reasons: List<Reason> = [
   :off_map,
   :too_steep,
   :too_much_water,
@@ -65,7 +65,7 @@ fn judged_town(
 
     // A stretch only leaves the way of its first try if something stood in that way.
     if stop != network.point_of(end) {
-      expect obstacles.any(reason => scene.is_true(reason, proposal, end))
+      expect obstacle_reasons.any(reason => scene.is_true(reason, proposal, end))
     }
 
     (scene.junctions, scene.roads) = (network.junctions, network.roads)
