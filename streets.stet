@@ -53,6 +53,7 @@ pub type StartError = network.StartError
 // always give the same town.
 pub fn grow(land: Land, start: Point, edit rng: Rng, options: Options = Options {}) -> Town
     fails StartError {
+  claim terminates
   claim fails == not land.is_dry(start)
   claim if succeeds {
     result.junctions.first() == start

@@ -1,6 +1,6 @@
 // Says how strongly people draw a main road in each direction.
 
-import ./geometry { Bounds, Point }
+import ./geometry { Bounds, Point, max_side }
 import ./land { Land }
 import ./vector { Vector }
 
@@ -44,7 +44,12 @@ pub fn Census.pull(self, from: Point, heading: Vector, nearest: F64) -> F64 {
 
   farthest = F64(min(@sight, @land.width + @land.height))
   var pull = 0.0, weight = 1.0, distance = nearest
+  spec var samples = 0
   while distance <= farthest {
+    invariant 0 <= samples <= 8 * max_side and distance >= 1.0 + 0.25 * F64(samples)
+    decreases 8 * max_side - samples
+
+    spec samples += 1
     center = vector.step(from, heading, distance)
     square =
       vector.widened(Bounds { low: center, high: center }, distance * sample_radius_per_distance)

@@ -28,6 +28,7 @@ pub data Town {
 
 // Grows roads from a starting point until there's nowhere left for them to go.
 pub fn grow(land: Land, start: Point, edit rng: Rng, options: Options) -> Town fails StartError {
+  claim terminates
   claim fails == not land.is_dry(start)
   claim if succeeds {
     result.junctions.first() == start
@@ -68,6 +69,10 @@ pub fn grow(land: Land, start: Point, edit rng: Rng, options: Options) -> Town f
     invariant accepted.size <= network.roads.size <= 2 * accepted.size
     invariant accepted.size + rejected.size + buds.count() >= 4
     invariant Buds.pop.calls.size == decide.calls.size
+    invariant network.roads.size <= rules.most_roads(land)
+
+    // Each pass uses up a village's try, or else builds a road, or else uses up a bud.
+    decreases (villages.tries_left(), rules.most_roads(land) - network.roads.size, buds.count())
 
     // Once the town has stopped growing, a road sets out for the people it missed.
     if buds.is_empty() and not options.is_full(network.junctions.size) {
@@ -78,6 +83,7 @@ pub fn grow(land: Land, start: Point, edit rng: Rng, options: Options) -> Town f
     match decide(planner, bud, edit network, edit rng) {
       :built(stretch) => {
         buds.sprout(bud, stretch, network, edit rng)
+        proof rules.roads_are_limited(network.roads, network.junctions, land)
         accepted.push(stretch)
       }
       :refused(entry) => rejected.push(entry)

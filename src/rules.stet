@@ -1,6 +1,6 @@
 // The rules that every town keeps, as the claims on `Network` and `grow` state them.
 
-import ./geometry { Point, Segment, share_only_ends }
+import ./geometry { Point, Segment, clash_is_real, share_only_ends }
 import ./land { Land }
 import ./network { Kind, Limits, Road }
 import ./options { Count }
@@ -80,4 +80,53 @@ pub spec fn line_of(road: Road, junctions: [Point]) -> Segment {
   require road.from < junctions.size, road.to < junctions.size
 
   Segment { a: junctions[road.from], b: junctions[road.to] }
+}
+
+// No map has room for more roads than it has pairs of points. That's why growth ends.
+pub spec fn most_roads(land: Land) -> Int {
+  (land.width * land.height) * (land.width * land.height)
+}
+
+pub proof fn roads_are_limited(roads: [Road], junctions: [Point], land: Land) {
+  require are_distinct(junctions),
+    are_on_dry_land(junctions, land),
+    meet_only_at_junctions(roads, junctions)
+  claim roads.size <= most_roads(land)
+
+  prove every point in junctions { land.is_dry(point) }
+  prove every j in 0..junctions.size {
+    every i in 0..j {
+      junctions[i].y * land.width + junctions[i].x != junctions[j].y * land.width + junctions[j].x
+    }
+  } by {
+    pairs_differ(junctions[i].y, junctions[i].x, junctions[j].y, junctions[j].x, land.width)
+  }
+
+  pigeonhole_in_range(
+    junctions,
+    point => point.y * land.width + point.x,
+    0,
+    land.width * land.height,
+  )
+
+  prove every j in 0..roads.size {
+    every i in 0..j {
+      roads[i].from * junctions.size + roads[i].to != roads[j].from * junctions.size + roads[j].to
+    }
+  } by {
+    clash_is_real(line_of(roads[i], junctions), line_of(roads[j], junctions))
+    pairs_differ(roads[i].from, roads[i].to, roads[j].from, roads[j].to, junctions.size)
+  }
+
+  pigeonhole_in_range(
+    roads,
+    road => road.from * junctions.size + road.to,
+    0,
+    junctions.size * junctions.size,
+  )
+}
+
+proof fn pairs_differ(a: Int, b: Int, c: Int, d: Int, base: Int) {
+  require 0 <= b < base, 0 <= d < base
+  claim (a * base + b == c * base + d) == (a == c and b == d)
 }

@@ -22,6 +22,8 @@ data Try { village: Point, is_from_main_road: Bool }
 // The tries are taken from the end, where the densest villages are.
 pub type Villages { tries: List<Try>, options: Options }
 
+pub spec fn Villages.tries_left(self) -> Int { @tries.size }
+
 pub fn Villages.new(land: Land, options: Options) -> Villages {
   side = max(square_blocks * options.block_size / land.cell_size, 1)
   var found = List<Village>()
@@ -62,6 +64,8 @@ fn densest_dry_cell(land: Land, left: Int, top: Int, side: Int) -> Village? {
 
 // Returns the next road to try, or none once each village has a road or has used up its tries.
 pub fn Villages.next_link(edit self, network: Network) -> Link? {
+  claim @tries_left() <= (old self).tries_left() - if result is none { 0 } else { 1 }
+
   while @tries.pop() is some(Try { village, is_from_main_road }) {
     decreases @tries.size
 
