@@ -65,5 +65,17 @@ pub fn grow(land: Land, start: Point, edit rng: Rng, options: Options = Options 
       and rules.is_within_size(result.junctions, options.max_junctions)
   }
 
+  claim if succeeds {
+    blocks.are_bounded_by_roads(result.blocks, result.roads, result.junctions)
+      and blocks.share_no_side(result.blocks)
+      and result.blocks.size == result.roads.size - result.junctions.size + 1
+  }
+
+  claim if succeeds {
+    growth.lists_every_proposal(result.accepted, result.rejected)
+      and result.accepted.size + result.rejected.size >= 4
+      and result.accepted.size <= result.roads.size <= 2 * result.accepted.size
+  }
+
   growth.grow(land, start, edit rng, options)
 }

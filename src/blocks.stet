@@ -1,7 +1,10 @@
 // Finds the pieces of ground that roads enclose.
 
+part outlines
+
 import ./geometry { Point, turn }
 import ./network { Road }
+import ./rules
 
 // A polygon whose corners are positions in the list of junctions. The outline turns the way that x
 // turns to y, and no junction is in it twice, so dead ends that reach into the block aren't part of
@@ -11,47 +14,164 @@ pub data Block { outline: List<Size>, holes: List<List<Size>>, area: F64 }
 
 // The roads have to be connected, and to meet only at junctions.
 pub fn find_blocks(junctions: [Point], roads: [Road]) -> List<Block> {
+  proved require rules.meet_only_at_junctions(roads, junctions), rules.are_distinct(junctions)
+  claim are_bounded_by_roads(result, roads, junctions) and share_no_side(result)
+  claim result.size == roads.size - junctions.size + 1
+
   // Road r has two sides. Side 2r runs from its start to its end, and side 2r + 1 runs back.
-  starts = roads.flat_map(road => [road.from, road.to])
+  starts = List.filled_by(2 * roads.size, side => if side % 2 == 0 {
+    roads[side / 2].from
+  } else {
+    roads[side / 2].to
+  })
+
+  proof sides_are_roads(starts, roads, junctions)
   next_sides = link_sides(junctions, starts)
 
   var blocks = List<Block>(), is_walked = List.filled(starts.size, false)
   for first in 0..starts.size {
-    var walk = List<Size>(), side = first
-    while not is_walked[side] {
-      decreases is_walked.count(walked => not walked)
-
-      is_walked[side] = true
-      walk.push(starts[side])
-      side = next_sides[side]
+    invariant is_walked.size == starts.size and has_whole_walks(is_walked, next_sides)
+    invariant every block in blocks {
+      block.is_polygon(junctions) and block.is_along(is_walked, starts)
     }
 
-    if block_inside(walk, junctions) is some(block) { blocks.push(block) }
+    invariant share_no_side(blocks)
+
+    spec was_walked = is_walked
+    walk = walk_around(first, starts, next_sides, edit is_walked)
+    found = block_inside(walk, junctions)
+    prove every block in blocks { block.is_along(is_walked, starts) } by {
+      stays_along(block, was_walked, is_walked, starts)
+    }
+
+    if found is some(block) {
+      proof block_is_new(block, blocks, walk, was_walked, is_walked, starts)
+      blocks.push(block)
+    }
   }
 
+  prove every block in blocks { block.follows(roads) } by {
+    follows_roads(block, is_walked, starts, roads)
+  }
+
+  // This is Euler's formula. That no block is missing isn't proved, so it's checked on every call.
+  if blocks.size != roads.size - junctions.size + 1 { blocks_are_miscounted() }
   blocks
 }
 
-fn opposite(side: Int) -> Int { side ^ 1 }
+pub fn blocks_are_miscounted() -> never { panic("each road that closes a loop adds one block") }
+
+// Lists the junctions on the way from one side of a road back to it, unless it's been walked
+// before.
+fn walk_around(
+  first: Size,
+  starts: [Size],
+  next_sides: [Size],
+  edit is_walked: [Bool],
+) -> List<Size> {
+  proved require are_linked(starts, next_sides), first < starts.size, is_walked.size == starts.size
+  proved require has_whole_walks(is_walked, next_sides)
+  claim is_walked.size == starts.size and has_whole_walks(is_walked, next_sides)
+  claim every side, was in old is_walked { is_walked[side] or not was }
+  claim every junction in result { starts.has(junction) }
+  claim is_new_walk(result, old is_walked, is_walked, starts)
+
+  var walk = List<Size>(), side = first
+  spec var sides = List<Size>()
+  while not is_walked[side] {
+    invariant side < starts.size and is_walked.size == starts.size and walk.size == sides.size
+    invariant every each, was in old is_walked { is_walked[each] or not was }
+    invariant every i, each in sides {
+      each < starts.size
+        and is_walked[each]
+        and not (old is_walked)[each]
+        and walk[i] == starts[each]
+    }
+
+    invariant every i in 1..sides.size { sides[i] == next_sides[sides[i - 1]] }
+    invariant if sides.size == 0 {
+      side == first and is_walked == old is_walked
+    } else {
+      sides[0] == first and side == next_sides[sides[sides.size - 1]]
+    }
+
+    invariant every each, next in next_sides {
+      is_walked[each] or not is_walked[next] or next == first
+    }
+
+    invariant side == first or not is_walked[side]
+    decreases is_walked.count(walked => not walked)
+
+    is_walked[side] = true
+    walk.push(starts[side])
+    spec sides = sides + [side]
+    side = next_sides[side]
+  }
+
+  prove every i in 0..walk.size {
+    is_new_side(walk[i], after(walk, i), old is_walked, is_walked, starts)
+  } by {
+    prove starts[opposite(sides[i])] == after(walk, i)
+  }
+
+  walk
+}
+
+fn opposite(side: Size) -> Size {
+  claim result == if side % 2 == 0 { side + 1 } else { side - 1 }
+
+  side ^ 1
+}
 
 // For each side of a road, returns the side that comes next around the same piece of ground.
-fn link_sides(junctions: [Point], starts: [Size]) -> List<Int> {
-  var leaving = List.filled(junctions.size, List<Int>())
-  for side, start in starts { leaving[start].push(side) }
+fn link_sides(junctions: [Point], starts: [Size]) -> List<Size> {
+  proved require starts.size % 2 == 0, every start in starts { start < junctions.size }
+  claim are_linked(starts, result)
 
-  var next_sides = List.filled(starts.size, 0)
+  var leaving = List.filled(junctions.size, List<Size>())
+  for side, start in starts {
+    invariant leaving.size == junctions.size
+    invariant every id, sides in leaving { are_sides_from(sides, id, starts[..side]) }
+
+    leaving[start].push(side)
+  }
+
+  spec unsorted = leaving
+  var next_sides = List.filled(starts.size, Size(0))
   for id, center in junctions {
+    invariant leaving.size == junctions.size
+      and every later in id..junctions.size { leaving[later] == unsorted[later] }
+    invariant are_linked_before(starts, next_sides, id)
+
     edit sides = leaving[id]
+    prove are_sides_from(sides, id, starts)
     sides.sort_with((a, b) => {
       has_smaller_angle(center, junctions[starts[opposite(a)]], junctions[starts[opposite(b)]])
     })
 
-    for i, side in sides {
-      next_sides[opposite(side)] = sides[(i - 1).floor_mod(sides.size)]
-    }
+    link_at(id, sides, starts, edit next_sides)
   }
 
   next_sides
+}
+
+// Has each side that arrives at a junction go on by the one that leaves just before it.
+fn link_at(junction: Size, sides: [Size], starts: [Size], edit next_sides: [Size]) {
+  proved require are_sides_from(sides, junction, starts),
+    are_linked_before(starts, next_sides, junction)
+  claim are_linked_before(starts, next_sides, junction + 1)
+
+  for i, side in sides {
+    invariant next_sides.size == starts.size
+    invariant every done in 0..i { next_sides[opposite(sides[done])] == before(sides, done) }
+    invariant every other in 0..starts.size {
+      starts[opposite(other)] == junction or next_sides[other] == (old next_sides)[other]
+    }
+
+    next_sides[opposite(side)] = sides[(i - 1).floor_mod(sides.size)]
+  }
+
+  proof links_one_more(junction, sides, starts, old next_sides, next_sides)
 }
 
 // Compares the directions from the center to a and to b, as angles from the x axis.
@@ -63,24 +183,74 @@ fn has_smaller_angle(center: Point, a: Point, b: Point) -> Bool {
 
 // Returns none for the walk around the outside of the town, in which no loop turns the right way.
 fn block_inside(walk: [Size], junctions: [Point]) -> Block? {
-  var outline: List<Size>? = none, holes = List<List<Size>>(), total = 0
-  for corners in take split_into_loops(walk) {
-    // A dead end is a loop out and back, which has no area.
-    area = double_area(corners, junctions)
-    total += area
-    if area > 0 { outline = corners } else if area < 0 { holes.push(corners) }
+  proved require every junction in walk { junction < junctions.size }
+  claim if result is some(block) {
+    block.is_polygon(junctions) and every a: Size {
+      every b: Size {
+        if block.has_edge(a, b) { has_edge(walk, a, b) }
+      }
+    }
   }
 
-  Block { outline: try outline, holes, area: F64(total) / 2.0 }
+  var outline: List<Size>? = none
+  var holes = List<List<Size>>()
+  var enclosed: i128 = 0
+  var in_holes: i128 = 0
+  loops = split_into_loops(walk)
+  for at, corners in loops {
+    invariant if outline is some(found) {
+      loops.has(found)
+        and enclosed == signed_area(found, junctions)
+        and 0 < enclosed <= largest_turn * found.size
+    }
+
+    invariant every hole in holes { loops.has(hole) and signed_area(hole, junctions) < 0 }
+    invariant in_holes == holes.sum(hole => signed_area(hole, junctions))
+    invariant -largest_turn * loops[..at].sum(each => each.size) <= in_holes <= 0
+
+    // A dead end is a loop out and back, which has no area.
+    area = double_area(corners, junctions)
+    if area > 0 {
+      (outline, enclosed) = (corners, area)
+    } else if area < 0 {
+      holes.push(corners)
+      in_holes += area
+    }
+  }
+
+  Block { outline: try outline, holes, area: F64(enclosed + in_holes) / 2.0 }
 }
 
 // Cuts a closed walk wherever it comes back to a junction, so that each loop is simple.
 fn split_into_loops(walk: [Size]) -> List<List<Size>> {
+  claim every corners in result { is_loop_of(corners, walk) }
+  claim result.sum(corners => corners.size) == walk.size
+
   var loops = List<List<Size>>(), path = List<Size>(), positions = Map<Size, Size>()
-  for junction in walk {
+  for at, junction in walk {
+    invariant every corners in loops { is_loop_of(corners, walk) }
+    invariant loops.sum(corners => corners.size) + path.size == at
+    invariant every i, corner in path { positions.get(corner) == i and walk.has(corner) }
+    invariant every corner, i in positions { path.get(i) == corner }
+    invariant at == 0 or (path.first() == walk[0] and path.last() == walk[at - 1])
+    invariant every i in 1..path.size { has_edge(walk, path[i - 1], path[i]) }
+
+    prove at == 0 or has_edge(walk, walk[at - 1], junction) by {
+      prove at == 0 or after(walk, at - 1) == junction
+    }
+
     if positions.get(junction) is some(position) {
+      proof closes_loop(path, position, walk)
       corners = path.split_off(position)
-      for corner in corners { _ = positions.swap_remove(corner) }
+      spec listed = positions
+      for done, corner in corners {
+        invariant every other: Size {
+          positions.get(other) == if corners[..done].has(other) { none } else { listed.get(other) }
+        }
+
+        _ = positions.swap_remove(corner)
+      }
+
       loops.push(corners)
     }
 
@@ -88,13 +258,24 @@ fn split_into_loops(walk: [Size]) -> List<List<Size>> {
     path.push(junction)
   }
 
+  prove walk.size == 0 or has_edge(walk, walk[walk.size - 1], walk[0]) by {
+    prove walk.size == 0 or after(walk, walk.size - 1) == walk[0]
+  }
+
+  proof closes_loop(path, 0, walk)
   loops.push(path)
   loops
 }
 
-fn double_area(corners: [Size], junctions: [Point]) -> Int {
-  var area = 0
+fn double_area(corners: [Size], junctions: [Point]) -> i128 {
+  proved require every corner in corners { corner < junctions.size }
+  claim result == signed_area(corners, junctions) and result.abs() <= largest_turn * corners.size
+
+  var area: i128 = 0
   for i in 2..corners.size {
+    invariant area == range_list(2, i).sum(j => triangle(corners, j, junctions))
+    invariant area.abs() <= largest_turn * (i - 2)
+
     area += turn(junctions[corners[0]], junctions[corners[i - 1]], junctions[corners[i]])
   }
 

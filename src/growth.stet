@@ -40,6 +40,12 @@ pub fn grow(land: Land, start: Point, edit rng: Rng, options: Options) -> Town f
       and rules.is_within_size(result.junctions, options.max_junctions)
   }
 
+  claim if succeeds {
+    blocks.are_bounded_by_roads(result.blocks, result.roads, result.junctions)
+      and blocks.share_no_side(result.blocks)
+      and result.blocks.size == result.roads.size - result.junctions.size + 1
+  }
+
   claim if succeeds { lists_every_proposal(result.accepted, result.rejected) }
   claim if succeeds {
     result.accepted.size <= result.roads.size <= 2 * result.accepted.size
@@ -90,8 +96,8 @@ pub fn grow(land: Land, start: Point, edit rng: Rng, options: Options) -> Town f
     }
   }
 
-  blocks = find_blocks(network.junctions, network.roads)
-  Town { junctions: network.junctions, roads: network.roads, blocks, accepted, rejected }
+  found = find_blocks(network.junctions, network.roads)
+  Town { junctions: network.junctions, roads: network.roads, blocks: found, accepted, rejected }
 }
 
 type Verdict = built(Accepted) | refused(Rejected)
