@@ -3,6 +3,8 @@
 
 pub module
 
+must only panic explicitly
+
 import random { Rng }
 import ./src/blocks
 import ./src/fit
@@ -14,6 +16,7 @@ import ./src/options as choices
 import ./src/reason
 import ./src/rules
 import ./src/style
+import ./src/vector
 
 // What goes in.
 pub type Point = geometry.Point
@@ -54,6 +57,7 @@ pub type StartError = network.StartError
 pub fn grow(land: Land, start: Point, edit rng: Rng, options: Options = Options {}) -> Town
     fails StartError {
   claim terminates
+  claim never panics except [vector.strayed_from_the_map, blocks.blocks_are_miscounted]
   claim fails == not land.is_dry(start)
   claim if succeeds {
     result.junctions.first() == start

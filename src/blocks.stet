@@ -15,6 +15,7 @@ pub data Block { outline: List<Size>, holes: List<List<Size>>, area: F64 }
 // The roads have to be connected, and to meet only at junctions.
 pub fn find_blocks(junctions: [Point], roads: [Road]) -> List<Block> {
   proved require rules.meet_only_at_junctions(roads, junctions), rules.are_distinct(junctions)
+  claim never panics except [blocks_are_miscounted]
   claim are_bounded_by_roads(result, roads, junctions) and share_no_side(result)
   claim result.size == roads.size - junctions.size + 1
 
@@ -117,8 +118,8 @@ fn walk_around(
   walk
 }
 
-fn opposite(side: Size) -> Size {
-  claim result == if side % 2 == 0 { side + 1 } else { side - 1 }
+fn opposite(side: Int) -> Int {
+  claim result == other_side(side)
 
   side ^ 1
 }
@@ -128,14 +129,8 @@ fn link_sides(junctions: [Point], starts: [Size]) -> List<Size> {
   proved require starts.size % 2 == 0, every start in starts { start < junctions.size }
   claim are_linked(starts, result)
 
-  var leaving = List.filled(junctions.size, List<Size>())
-  for side, start in starts {
-    invariant leaving.size == junctions.size
-    invariant every id, sides in leaving { are_sides_from(sides, id, starts[..side]) }
-
-    leaving[start].push(side)
-  }
-
+  ends = List.filled_by(starts.size, side => junctions[starts[opposite(side)]])
+  var leaving = group_by_start(starts, junctions.size)
   spec unsorted = leaving
   var next_sides = List.filled(starts.size, Size(0))
   for id, center in junctions {
@@ -145,20 +140,44 @@ fn link_sides(junctions: [Point], starts: [Size]) -> List<Size> {
 
     edit sides = leaving[id]
     prove are_sides_from(sides, id, starts)
-    sides.sort_with((a, b) => {
-      has_smaller_angle(center, junctions[starts[opposite(a)]], junctions[starts[opposite(b)]])
-    })
-
+    sort_by_angle(edit sides, center, ends)
     link_at(id, sides, starts, edit next_sides)
   }
 
   next_sides
 }
 
+// Lists the sides that leave each junction.
+fn group_by_start(starts: [Size], junction_count: Size) -> List<List<Size>> {
+  proved require every start in starts { start < junction_count }
+  claim never panics
+  claim result.size == junction_count
+    and every id, sides in result { are_sides_from(sides, id, starts) }
+
+  var leaving = List.filled(junction_count, List<Size>())
+  for side, start in starts {
+    invariant leaving.size == junction_count
+    invariant every id, sides in leaving { are_sides_from(sides, id, starts[..side]) }
+
+    leaving[start].push(side)
+  }
+
+  leaving
+}
+
+fn sort_by_angle(edit sides: [Size], center: Point, ends: [Point]) {
+  proved require every side in sides { side < ends.size }
+  claim never panics
+  claim is_permutation(sides, old sides)
+
+  sides.sort_with((a, b) => has_smaller_angle(center, ends[a], ends[b]))
+}
+
 // Has each side that arrives at a junction go on by the one that leaves just before it.
 fn link_at(junction: Size, sides: [Size], starts: [Size], edit next_sides: [Size]) {
   proved require are_sides_from(sides, junction, starts),
     are_linked_before(starts, next_sides, junction)
+  claim never panics
   claim are_linked_before(starts, next_sides, junction + 1)
 
   for i, side in sides {

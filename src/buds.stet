@@ -8,6 +8,8 @@ import ./options { Options }
 import ./vector { Vector }
 import ./villages { Link }
 
+pub type Steps = Int where it >= 0
+
 // A place where a road may grow. Earlier times go first, so the town spreads outward.
 pub data Bud {
   from: Size,
@@ -19,7 +21,7 @@ pub data Bud {
   // The way that the road's last stretch went, or none if this is its first.
   heading: Vector? = none,
   // How many more stretches a main road runs before it branches.
-  until_branch: Int = 0,
+  until_branch: Steps = 0,
   // Where a country road is going. It's an ordinary main road once it gets there.
   village: Point? = none,
 }
@@ -32,9 +34,14 @@ pub type Buds { options: Options, waiting: Heap<Bud> }
 
 pub spec fn Buds.count(self) -> Int { @waiting.size }
 
+// Says that every bud is at one of the first `count` junctions.
+pub spec fn Buds.are_within(self, count: Int) -> Bool {
+  every bud in @waiting.items() { bud.from < count }
+}
+
 // Main roads set out in each of the style's four directions.
 pub fn Buds.new(start: Point, options: Options) -> Buds {
-  claim result.count() == 4
+  claim result.count() == 4 and result.are_within(1)
 
   var buds = Buds { options, waiting: Heap() }
   ahead = options.style.align(start, vector.heading(0.0), 0.0)
@@ -47,12 +54,18 @@ pub fn Buds.new(start: Point, options: Options) -> Buds {
 }
 
 fn Buds.add(edit self, bud: Bud) {
+  claim every count: Size {
+    if (old self).are_within(count) and bud.from < count { @are_within(count) }
+  }
+
   claim @count() == (old self).count() + 1
 
   @waiting.push(bud, is_sooner)
 }
 
 pub fn Buds.add_country_road(edit self, link: Link, network: Network) {
+  proved require link.from < network.junctions.size, network.junctions[link.from] != link.village
+  claim if (old self).are_within(network.junctions.size) { @are_within(network.junctions.size) }
   claim @count() == (old self).count() + 1
 
   course = vector.direction(network.junctions[link.from], link.village)
@@ -62,6 +75,12 @@ pub fn Buds.add_country_road(edit self, link: Link, network: Network) {
 pub fn Buds.is_empty(self) -> Bool { @waiting.is_empty() }
 
 pub fn Buds.pop(edit self) -> Bud? {
+  claim every count: Size {
+    if (old self).are_within(count) {
+      @are_within(count) and if result is some(bud) { bud.from < count } else { true }
+    }
+  }
+
   claim (result is none) == ((old self).count() == 0)
   claim @count() == max((old self).count() - 1, 0)
 
@@ -70,6 +89,11 @@ pub fn Buds.pop(edit self) -> Bud? {
 
 // Leaves buds at the end of a stretch that has just been built.
 pub fn Buds.sprout(edit self, bud: Bud, stretch: Accepted, network: Network, edit rng: Rng) {
+  proved require bud.from < network.junctions.size,
+    stretch.to < network.junctions.size,
+    bud.from != stretch.to
+  claim never panics
+  claim if (old self).are_within(network.junctions.size) { @are_within(network.junctions.size) }
   claim @count() >= (old self).count()
 
   (start, end) = (network.junctions[bud.from], network.junctions[stretch.to])
@@ -93,6 +117,8 @@ fn Buds.sprout_from_main_road(
   urban_share: F64,
   edit rng: Rng,
 ) {
+  proved require tip.from < network.junctions.size
+
   // Side streets wait, so that main roads have divided up the ground before they fill it.
   streets_time = tip.time + 2.0 * F64(@options.main_spacing)
   for course in tip.turns() {
@@ -108,10 +134,10 @@ fn Buds.sprout_from_main_road(
   var next = Bud {
     ..tip,
     time: tip.time + 1.0 + 0.1 * rng.float(),
-    until_branch: tip.until_branch - 1,
+    until_branch: max(tip.until_branch - 1, 0),
   }
 
-  if next.until_branch <= 0 and next.village is none and urban_share >= least_share_to_branch {
+  if next.until_branch == 0 and next.village is none and urban_share >= least_share_to_branch {
     next.until_branch = @branch_gap(edit rng)
     for course in tip.turns() {
       time = next.time + rng.float()

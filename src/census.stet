@@ -2,6 +2,7 @@
 
 import ./geometry { Bounds, Point, max_side }
 import ./land { Land }
+import ./options { Count }
 import ./vector { Vector }
 
 // The angle between neighboring lines of sight. With the next two constants, it leaves no gaps
@@ -15,16 +16,28 @@ const fading = 0.75
 
 // `totals` has an entry for each corner of the grid, with the sum of all the cells before it in
 // both directions. Any rectangle's sum then takes four lookups.
-pub type Census { land: read Land, sight: Int, totals: List<Int> }
+pub type Census { land: read Land, sight: Int, totals: List<i128> }
+  claim @totals.size == (@land.columns + 1) * (@land.rows + 1)
+  claim every total in @totals { 0 <= total <= @land.rows * most_in_row }
+
+const most_in_row = max_side * Int(u32.max_value())
 
 // Leaves out people who are too sparse for a road, or in the water. A cell counts for no more than
 // `highest`, or every road would circle the busiest spot.
-pub fn Census.new(land: Land, lowest: Int, highest: Int, sight: Int) -> Census {
+pub fn Census.new(land: Land, lowest: Count, highest: Count, sight: Int) -> Census {
   stride = land.columns + 1
-  var totals = List.filled(stride * (land.rows + 1), 0)
+  var totals = List.filled(stride * (land.rows + 1), i128(0))
   for row in 0..land.rows {
+    invariant totals.size == stride * (land.rows + 1)
+    invariant every total in totals { 0 <= total <= row * most_in_row }
+
     var in_row = 0
     for column in 0..land.columns {
+      invariant totals.size == stride * (land.rows + 1) and 0 <= in_row <= column * u32.max_value()
+      invariant every i, total in totals {
+        0 <= total <= (if i < (row + 1) * stride { row } else { row + 1 }) * most_in_row
+      }
+
       cell = land.cell(column, row)
       if cell.density >= lowest and cell.ground is not :water {
         in_row += min(cell.density, highest)
@@ -74,6 +87,6 @@ fn Census.mean_density(self, bounds: Bounds) -> F64 {
   F64(total) / F64((right - left) * (bottom - top))
 }
 
-fn Census.total_before(self, column: Int, row: Int) -> Int {
+fn Census.total_before(self, column: Int, row: Int) -> i128 {
   @totals[row.clamp(0, @land.rows) * (@land.columns + 1) + column.clamp(0, @land.columns)]
 }

@@ -1,6 +1,7 @@
 // Adjusts a proposed stretch until it suits the land and the roads around it, and builds it.
 
 import ./geometry { Point, Segment }
+import ./land { Length }
 import ./network { Kind, Network }
 import ./obstacles { is_obstacle }
 import ./reason { Reason }
@@ -37,6 +38,8 @@ const shortened_shares: List<F64> = [0.75, 0.5]
 pub fn fit(edit network: Network, proposal: Proposal, reach: F64) -> Accepted fails Reason {
   spec first_end = snap.find_end(old network, proposal.from, proposal.toward, reach)
 
+  proved require proposal.from < network.junctions.size
+  claim never panics except [vector.strayed_from_the_map]
   claim if fails reason {
     is_obstacle(reason, old network, proposal.from, first_end, proposal.kind, reach)
   }
@@ -80,6 +83,7 @@ fn attempt(edit network: Network, proposal: Proposal, aim: Aim, reach: F64) -> A
     fails Reason {
   spec stop = snap.find_end(old network, proposal.from, aim.point, reach)
 
+  proved require proposal.from < network.junctions.size
   claim if fails reason {
     is_obstacle(reason, old network, proposal.from, stop, proposal.kind, reach)
   }
@@ -115,6 +119,7 @@ fn attempt(edit network: Network, proposal: Proposal, aim: Aim, reach: F64) -> A
 }
 
 fn alternatives(network: Network, proposal: Proposal, reason: Reason) -> List<Aim> {
+  proved require proposal.from < network.junctions.size
   claim every aim in result { aim.adjustment is none | some(:bent) | some(:shortened) }
 
   start = network.junctions[proposal.from]
@@ -160,7 +165,7 @@ fn bridges(network: Network, start: Point, along: Vector, kind: Kind) -> List<Ai
 
 // Returns the first dry point past a stretch's end, or none if that end is dry already, or the
 // water goes on for longer than any bridge could.
-fn far_bank(network: Network, start: Point, along: Vector, longest: Int) -> Point? {
+fn far_bank(network: Network, start: Point, along: Vector, longest: Length) -> Point? {
   heading = try along.normalize()
   length = along.length()
   if network.land.is_dry(vector.step(start, heading, length)) { return none }

@@ -13,6 +13,7 @@ import ./planner { Plan, Planner }
 import ./reason { Reason }
 import ./rules
 import ./snap
+import ./vector
 import ./villages { Villages }
 
 pub data Rejected { proposal: Proposal, reason: Reason }
@@ -29,6 +30,7 @@ pub data Town {
 // Grows roads from a starting point until there's nowhere left for them to go.
 pub fn grow(land: Land, start: Point, edit rng: Rng, options: Options) -> Town fails StartError {
   claim terminates
+  claim never panics except [vector.strayed_from_the_map, blocks.blocks_are_miscounted]
   claim fails == not land.is_dry(start)
   claim if succeeds {
     result.junctions.first() == start
@@ -76,6 +78,7 @@ pub fn grow(land: Land, start: Point, edit rng: Rng, options: Options) -> Town f
     invariant accepted.size + rejected.size + buds.count() >= 4
     invariant Buds.pop.calls.size == decide.calls.size
     invariant network.roads.size <= rules.most_roads(land)
+    invariant buds.are_within(network.junctions.size)
 
     // Each pass uses up a village's try, or else builds a road, or else uses up a bud.
     decreases (villages.tries_left(), rules.most_roads(land) - network.roads.size, buds.count())
@@ -106,6 +109,7 @@ type Verdict = built(Accepted) | refused(Rejected)
 fn decide(planner: Planner, bud: Bud, edit network: Network, edit rng: Rng) -> Verdict {
   spec reach = planner.options.reach()
 
+  proved require bud.from < network.junctions.size
   claim Planner.plan.calls.size == 1
   claim any Planner.plan returned plan { plan.proposal == result.proposal() }
   claim match result {

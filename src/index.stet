@@ -18,6 +18,8 @@ pub type Index {
   claim every id, item in @items {
     @oversized.has(id) or is_listed_across(@buckets, id, Span.of(item, @bucket_size))
   }
+  claim every id in @oversized { id < @items.size }
+  claim lists_only_below(@buckets, @items.size)
 
 type Buckets = Map<(Int, Int), List<Size>>
 
@@ -32,6 +34,12 @@ spec fn is_listed_across(buckets: Buckets, id: Int, span: Span) -> Bool {
 spec fn is_listed_before(buckets: Buckets, id: Int, span: Span, column: Int) -> Bool {
   every x in span.left..column {
     every y in span.top..span.bottom + 1 { is_listed(buckets, id, x, y) }
+  }
+}
+
+spec fn lists_only_below(buckets: Buckets, count: Int) -> Bool {
+  every _, ids in buckets {
+    every id in ids { id < count }
   }
 }
 
@@ -77,6 +85,10 @@ pub fn Index.put(edit self, id: Size, bounds: Bounds) {
 }
 
 fn list_across(edit buckets: Buckets, id: Size, span: Span) {
+  claim every count in id + 1..1 << 57 {
+    if lists_only_below(old buckets, count) { lists_only_below(buckets, count) }
+  }
+
   claim is_listed_across(buckets, id, span) and keeps_all(old buckets, buckets)
 
   for x in span.left..span.right + 1 {
@@ -138,6 +150,7 @@ spec fn Index.has_found(self, found: [Size], bounds: Bounds, span: Span, x: Int,
 }
 
 fn Index.collect(self, ids: [Size], bounds: Bounds, edit found: List<Size>) {
+  proved require every id in ids { id < @items.size }
   claim every id in found { id < @items.size or (old found).has(id) }
   claim every id in old found { found.has(id) }
   claim every id in ids {

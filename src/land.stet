@@ -89,6 +89,7 @@ pub data Survey { grade: Int, water: Int }
 
 // Follows a segment through each cell that it touches. Returns none if an end is off the map.
 internal fn Land.survey(self, segment: Segment) -> Survey? {
+  claim never panics
   claim (result is not none) == (@has(segment.a) and @has(segment.b))
   claim if result is some(Survey { grade, water }) {
     water >= 0 and every limit: Size {
@@ -103,6 +104,7 @@ internal fn Land.survey(self, segment: Segment) -> Survey? {
   // Progress from a to b is counted in ticks, so that every edge of a cell falls on a whole tick.
   (dx, dy) = (b.x - a.x, b.y - a.y)
   ticks = 2 * max(dx.abs(), 1) * max(dy.abs(), 1)
+  proof line_fits(dx, dy)
   var x = Walk.new(a.x, dx, @cell_size, ticks), y = Walk.new(a.y, dy, @cell_size, ticks)
   var now = 0, wet = 0, steepest = Steepest { dx, dy }
   proof nothing_is_behind_the_start(self, segment, place_of(x, y, now), steepest)
@@ -110,6 +112,9 @@ internal fn Land.survey(self, segment: Segment) -> Survey? {
     invariant x.follows(@across(segment)) and y.follows(@down(segment))
     invariant @is_on(segment, place_of(x, y, now)) and now <= ticks
     invariant steepest.dx == dx and steepest.dy == dy
+    invariant x.ticks_per_cell <= max_side * most_ticks
+      and y.ticks_per_cell <= max_side * most_ticks
+    invariant 0 <= wet <= now
     invariant @has_graded(segment, place_of(x, y, now), steepest)
     invariant wet == @wet_pieces(segment, now)
     decreases ticks - now
@@ -146,9 +151,12 @@ internal fn Land.survey(self, segment: Segment) -> Survey? {
   }
 
   proof walk_saw_everything(self, segment, place_of(x, y, now), steepest)
+  proof water_fits(wet, ticks, dx * dx + dy * dy)
   water = root_rounded_up(i128(wet) * wet * a.distance_squared(b), i128(ticks) * ticks)
   Survey { grade: steepest.grade(), water }
 }
+
+const most_ticks = 2 * max_side * max_side
 
 // A segment's progress through the columns, or through the rows.
 type Walk { cell: Int, step: Int, next_edge: Int, ticks_per_cell: Int }
@@ -162,7 +170,12 @@ fn Walk.new(start: Int, change: Int, cell_size: Int, ticks: Int) -> Walk {
     ticks,
   }
 
-  proved require axis.is_valid()
+  proved require axis.is_valid(),
+    cell_size <= max_side,
+    ticks <= most_ticks,
+    change.abs() < max_side
+  claim never panics
+  claim 0 <= result.ticks_per_cell <= max_side * most_ticks
   claim result.follows(axis) and axis.enters(result.cell) < 0 < result.next_edge
 
   cell = start / cell_size
@@ -172,6 +185,9 @@ fn Walk.new(start: Int, change: Int, cell_size: Int, ticks: Int) -> Walk {
 
   ticks_per_unit = ticks / change.abs()
   points_ahead = if change > 0 { cell_size - 1 - start % cell_size } else { start % cell_size }
+  prove 0 <= points_ahead < cell_size and 0 <= ticks_per_unit <= most_ticks
+  prove cell_size * ticks_per_unit <= max_side * most_ticks
+    and points_ahead * ticks_per_unit <= max_side * most_ticks
   Walk {
     cell,
     step: change.sign(),
@@ -208,12 +224,15 @@ fn Steepest.add(edit self, ground: Ground) {
 fn Steepest.grade(self) -> Int {
   claim result >= 0 and every limit: Size { (result <= limit) == @is_within(limit) }
 
+  proof rise_fits(@rise, @dx, @dy)
   max(@slope, root_rounded_up(i128(@rise) * @rise, @dx * @dx + @dy * @dy))
 }
 
 // Returns the square root of a fraction, rounded up.
 fn root_rounded_up(numerator: i128, denominator: i128) -> Int {
   proved require numerator == 0 or (numerator > 0 and denominator > 0), denominator >= 0
+  proved require numerator <= most_ticks * denominator
+  claim never panics
   claim result >= 0
   claim every limit: Size {
     (result <= limit) == (numerator <= limit * limit * denominator)

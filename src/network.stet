@@ -76,6 +76,8 @@ pub fn Network.new(land: Land, limits: Limits, start: Point, bucket_size: Bucket
 }
 
 pub fn Network.segment(self, id: Size) -> Segment {
+  proved require id < @roads.size
+
   Segment { a: @junctions[@roads[id].from], b: @junctions[@roads[id].to] }
 }
 
@@ -96,6 +98,8 @@ pub spec fn Network.has_neighbor(self, junction: Size, point: Point) -> Bool {
 }
 
 pub fn Network.point_of(self, end: End) -> Point {
+  proved require @has_ends(0, end)
+
   match end {
     :open(point) | :road(_, point) => point
     :junction(id) => @junctions[id]
@@ -103,10 +107,20 @@ pub fn Network.point_of(self, end: End) -> Point {
 }
 
 // Lists the roads that may pass through a rectangle.
-pub fn Network.roads_near(self, bounds: Bounds) -> List<Size> { @index.overlapping(bounds) }
+pub fn Network.roads_near(self, bounds: Bounds) -> List<Size> {
+  claim every id in result { id < @roads.size }
+  claim every id, road in @roads {
+    if rules.line_of(road, @junctions).bounds().overlaps(bounds) { result.has(id) }
+  }
+
+  @index.overlapping(bounds)
+}
 
 // Lists the roads that end at a junction.
 pub fn Network.roads_at(self, junction: Size) -> List<Size> {
+  proved require junction < @junctions.size
+  claim every id in result { id < @roads.size }
+
   point = @junctions[junction]
   near = @roads_near(Bounds { low: point, high: point })
   near.filter(id => @roads[id].from == junction or @roads[id].to == junction)
@@ -114,6 +128,7 @@ pub fn Network.roads_at(self, junction: Size) -> List<Size> {
 
 // Lists the points that are one road away from a junction.
 pub fn Network.neighbors(self, junction: Size) -> List<Point> {
+  proved require junction < @junctions.size
   claim every point in result { @has_neighbor(junction, point) }
 
   @roads_at(junction).map(id => {
@@ -145,6 +160,7 @@ fn Network.check_ground(self, segment: Segment, kind: Kind) -> Int fails Reason 
 // changes nothing.
 pub fn Network.build(edit self, from: Size, end: End, kind: Kind) -> Size fails Reason {
   proved require @has_ends(from, end)
+  claim never panics
   claim if fails reason { breaks_rule(reason, old self, from, end, kind) }
   claim if fails { identical(self, old self) }
   claim if succeeds {
@@ -173,6 +189,8 @@ pub spec fn Network.adds_road_to(self, before: Network, from: Size, to: Size, ki
 }
 
 fn Network.extend(edit self, from: Size, point: Point, kind: Kind) -> Size fails Reason {
+  proved require from < @junctions.size
+
   if @taken.has(point) { fail :blocked }
   segment = Segment { a: @junctions[from], b: point }
   water = @check_road(segment, kind, none)
@@ -186,6 +204,8 @@ fn Network.extend(edit self, from: Size, point: Point, kind: Kind) -> Size fails
 }
 
 fn Network.connect(edit self, from: Size, to: Size, kind: Kind) -> Size fails Reason {
+  proved require from < @junctions.size, to < @junctions.size
+
   if from == to { fail :blocked }
   segment = Segment { a: @junctions[from], b: @junctions[to] }
   water = @check_road(segment, kind, none)
@@ -197,6 +217,8 @@ fn Network.connect(edit self, from: Size, to: Size, kind: Kind) -> Size fails Re
 
 // The two halves of the old road are checked like new roads, since they may have moved a little.
 fn Network.join(edit self, from: Size, id: Size, point: Point, kind: Kind) -> Size fails Reason {
+  proved require from < @junctions.size, id < @roads.size
+
   if @taken.has(point) { fail :blocked }
   whole = @roads[id]
   spur = Segment { a: @junctions[from], b: point }

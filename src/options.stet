@@ -24,6 +24,8 @@ pub data Options {
 
 // Returns the density at a point as a share of the urban density. It's 0 for empty ground.
 internal fn Options.urban_share(self, land: Land, point: Point) -> F64 {
+  claim (result > 0.0) == (land.cell_at(point) is some(cell) and cell.density >= @min_density)
+
   if land.cell_at(point) is some(cell) and cell.density >= @min_density {
     F64(cell.density) / F64(@urban_density)
   } else {

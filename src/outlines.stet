@@ -98,12 +98,16 @@ spec fn triangle(corners: [Size], i: Int, junctions: [Point]) -> Int {
 
 const largest_turn = 2 * (8 * geometry.max_side) * (8 * geometry.max_side)
 
+spec fn other_side(side: Int) -> Int {
+  if side % 2 == 0 { side + 1 } else { side - 1 }
+}
+
 // Says that each side is one way along a road, and that no two go the same way along the same one.
 spec fn are_sides_of(starts: [Size], roads: [Road]) -> Bool {
   opaque
 
   starts.size % 2 == 0
-    and every side, start in starts { has_road(roads, start, starts[opposite(side)]) }
+    and every side, start in starts { has_road(roads, start, starts[other_side(side)]) }
 }
 
 spec fn are_different_sides(starts: [Size]) -> Bool {
@@ -111,7 +115,7 @@ spec fn are_different_sides(starts: [Size]) -> Bool {
 
   starts.size % 2 == 0 and every a in 0..starts.size {
     every b in 0..starts.size {
-      a == b or starts[a] != starts[b] or starts[opposite(a)] != starts[opposite(b)]
+      a == b or starts[a] != starts[b] or starts[other_side(a)] != starts[other_side(b)]
     }
   }
 }
@@ -129,7 +133,7 @@ proof fn sides_are_roads(starts: [Size], roads: [Road], junctions: [Point]) {
 
   prove every a in 0..starts.size {
     every b in 0..starts.size {
-      a == b or starts[a] != starts[b] or starts[opposite(a)] != starts[opposite(b)]
+      a == b or starts[a] != starts[b] or starts[other_side(a)] != starts[other_side(b)]
     }
   } by {
     geometry.clash_is_real(
@@ -143,16 +147,16 @@ proof fn sides_are_roads(starts: [Size], roads: [Road], junctions: [Point]) {
 spec fn are_linked(starts: [Size], next_sides: [Size]) -> Bool {
   starts.size % 2 == 0
     and next_sides.size == starts.size
-    and every side, next in next_sides { starts.get(next) == starts[opposite(side)] }
+    and every side, next in next_sides { starts.get(next) == starts[other_side(side)] }
     and is_simple(next_sides)
 }
 
 // Says the same of the sides that arrive at the junctions before this one.
 spec fn are_linked_before(starts: [Size], next_sides: [Size], junction: Int) -> Bool {
   starts.size % 2 == 0 and next_sides.size == starts.size and every side, next in next_sides {
-    if starts[opposite(side)] < junction {
-      starts.get(next) == starts[opposite(side)] and every other in 0..side {
-        starts[opposite(other)] >= junction or next_sides[other] != next
+    if starts[other_side(side)] < junction {
+      starts.get(next) == starts[other_side(side)] and every other in 0..side {
+        starts[other_side(other)] >= junction or next_sides[other] != next
       }
     }
   }
@@ -170,16 +174,16 @@ proof fn links_one_more(junction: Size, sides: [Size], starts: [Size], was: [Siz
     are_linked_before(starts, was, junction),
     now.size == starts.size,
     starts.size <= 1 << 48
-  require every i, side in sides { now[opposite(side)] == before(sides, i) }
+  require every i, side in sides { now[other_side(side)] == before(sides, i) }
   require every side in 0..starts.size {
-    starts[opposite(side)] == junction or now[side] == was[side]
+    starts[other_side(side)] == junction or now[side] == was[side]
   }
 
   claim are_linked_before(starts, now, junction + 1)
 
   prove every side in 0..starts.size {
-    if starts[opposite(side)] == junction {
-      sides.find(opposite(side)) is some(i) and now[side] == before(sides, i)
+    if starts[other_side(side)] == junction {
+      sides.find(other_side(side)) is some(i) and now[side] == before(sides, i)
     }
   }
 }
@@ -191,7 +195,7 @@ spec fn has_whole_walks(is_walked: [Bool], next_sides: [Size]) -> Bool {
 
 spec fn is_walked_side(a: Size, b: Size, is_walked: [Bool], starts: [Size]) -> Bool {
   any side, start in starts {
-    start == a and starts.get(opposite(side)) == b and is_walked.get(side) == true
+    start == a and starts.get(other_side(side)) == b and is_walked.get(side) == true
   }
 }
 
@@ -204,7 +208,7 @@ spec fn is_new_side(
 ) -> Bool {
   any side, start in starts {
     start == a
-      and starts.get(opposite(side)) == b
+      and starts.get(other_side(side)) == b
       and is_walked.get(side) == true
       and was_walked.get(side) == false
   }

@@ -56,6 +56,8 @@ pub spec fn Planner.is_objection(
 }
 
 pub fn Planner.plan(self, bud: Bud, network: Network, edit rng: Rng) -> Plan {
+  proved require bud.from < network.junctions.size
+  claim never panics except [vector.strayed_from_the_map]
   claim result.proposal.from == bud.from and result.proposal.kind == bud.kind
   claim if result.objection is some(reason) { @is_objection(reason, bud, result.proposal, network) }
   claim (result.objection == :town_full) == @options.is_full(network.junctions.size)
@@ -74,6 +76,11 @@ pub fn Planner.plan(self, bud: Bud, network: Network, edit rng: Rng) -> Plan {
 }
 
 fn Planner.plan_main_road(self, bud: Bud, network: Network, edit rng: Rng) -> Plan {
+  proved require bud.from < network.junctions.size, bud.kind == :main
+  claim if result.objection is some(reason) {
+    reason != :town_full and @is_objection(reason, bud, result.proposal, network)
+  }
+
   start = network.junctions[bud.from]
   length = F64(@options.block_size)
   course = @options.style.align(start, bud.course, length)
@@ -110,6 +117,8 @@ fn Planner.plan_country_road(
   network: Network,
   edit rng: Rng,
 ) -> Plan {
+  proved require bud.from < network.junctions.size
+
   start = network.junctions[bud.from]
   length = F64(@options.block_size)
   toward = steering.approach(start, village, bud.heading else bud.course, length, edit rng)
@@ -117,6 +126,11 @@ fn Planner.plan_country_road(
 }
 
 fn Planner.plan_side_street(self, bud: Bud, network: Network) -> Plan {
+  proved require bud.from < network.junctions.size, bud.kind == :side
+  claim if result.objection is some(reason) {
+    reason != :town_full and @is_objection(reason, bud, result.proposal, network)
+  }
+
   start = network.junctions[bud.from]
   length = F64(@options.block_size)
   course = @options.style.align(start, bud.course, length)

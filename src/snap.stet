@@ -12,6 +12,7 @@ const sharpest_turn: Vector = vector.heading(35.0)
 // Decides where a stretch from a junction toward a target should end. It stops at the first thing
 // that it meets, and goes up to `reach` out of its way to meet something.
 pub fn find_end(network: Network, from: Size, target: Point, reach: F64) -> End {
+  proved require from < network.junctions.size
   claim network.has_ends(from, result)
 
   start = network.junctions[from]
@@ -48,6 +49,9 @@ fn first_crossing(
   heading: Vector,
   length: F64,
 ) -> Meeting? {
+  proved require every id in roads { id < network.roads.size }
+  claim if result is some(meeting) { meeting.road < network.roads.size }
+
   crossings = roads.filter_map(road => {
     Segment { a, b } = network.segment(road)
     (offset, along) = (vector.between(start, a), vector.between(a, b))
@@ -63,17 +67,24 @@ fn first_crossing(
 }
 
 fn nearest_road(network: Network, roads: [Size], target: Point, reach: F64) -> Meeting? {
-  meetings = roads.filter_map(road => {
+  proved require every id in roads { id < network.roads.size }
+  claim if result is some(meeting) { meeting.road < network.roads.size }
+
+  var nearest: Meeting? = none
+  for road in roads {
+    invariant if nearest is some(meeting) { meeting.road < network.roads.size }
+
     Segment { a, b } = network.segment(road)
     along = vector.between(a, b)
     share = (vector.between(a, target).dot(along) / along.length_squared()).clamp(0.0, 1.0)
     closest = vector.of(a) + along.scale(share)
     distance = (closest - vector.of(target)).length()
-    if distance >= reach { return none }
-    some(Meeting { road, point: vector.nearest_point(closest), distance })
-  })
+    if distance < (nearest?.distance else reach) {
+      nearest = Meeting { road, point: vector.nearest_point(closest), distance }
+    }
+  }
 
-  meetings.min_by(meeting => meeting.distance)
+  nearest
 }
 
 // Finds the first junction that a stretch would brush past on its way.
@@ -84,6 +95,9 @@ fn first_passed(
   stop: Point,
   margin: F64,
 ) -> Size? {
+  proved require every id in junctions { id < network.junctions.size }
+  claim if result is some(id) { id < network.junctions.size }
+
   along = vector.between(start, stop)
   passed = junctions.filter(id => {
     offset = vector.between(start, network.junctions[id])
@@ -95,6 +109,9 @@ fn first_passed(
 }
 
 fn nearest_junction(network: Network, junctions: [Size], point: Point, reach: F64) -> Size? {
+  proved require every id in junctions { id < network.junctions.size }
+  claim if result is some(id) { id < network.junctions.size }
+
   nearest = try junctions.min_by(id => point.distance_squared(network.junctions[id]))
   if vector.between(point, network.junctions[nearest]).length() < reach { nearest } else { none }
 }

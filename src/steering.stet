@@ -48,7 +48,11 @@ pub fn has_people_ahead(census: Census, start: Point, course: Vector, length: F6
   census.pull(start, course, nearest_sample(length)) > 0.0
 }
 
-fn nearest_sample(length: F64) -> F64 { max(length / 2.0, 1.0) }
+fn nearest_sample(length: F64) -> F64 {
+  claim result >= 1.0
+
+  if length > 2.0 { length / 2.0 } else { 1.0 }
+}
 
 // A country road wanders up to this far from the straight way.
 const wander_degrees = 25.0
@@ -65,7 +69,10 @@ pub fn approach(
   length: F64,
   edit rng: Rng,
 ) -> Point {
+  proved require 1.0 <= length <= 1.0e6
+
   stretches = vector.between(start, village).length() / length
+  proof vector.no_length_between(start)
   if stretches < 1.5 { return village }
 
   straight = vector.direction(start, village)

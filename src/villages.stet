@@ -1,6 +1,6 @@
 // Finds the people whom the town didn't reach as it grew, and where a road to them should begin.
 
-import ./geometry { Bounds, Point }
+import ./geometry { Bounds, Point, Segment }
 import ./land { Land }
 import ./network { Network }
 import ./options { Options }
@@ -44,9 +44,7 @@ pub fn Villages.new(land: Land, options: Options) -> Villages {
 
 data Village { middle: Point, density: Int }
 
-fn densest_dry_cell(land: Land, left: Int, top: Int, side: Int) -> Village? {
-  proved require left >= 0, top >= 0
-
+fn densest_dry_cell(land: Land, left: Size, top: Size, side: Size) -> Village? {
   var best: Village? = none
   for row in top..min(top + side, land.rows) {
     for column in left..min(left + side, land.columns) {
@@ -64,6 +62,10 @@ fn densest_dry_cell(land: Land, left: Int, top: Int, side: Int) -> Village? {
 
 // Returns the next road to try, or none once each village has a road or has used up its tries.
 pub fn Villages.next_link(edit self, network: Network) -> Link? {
+  claim if result is some(link) {
+    link.from < network.junctions.size and network.junctions[link.from] != link.village
+  }
+
   claim @tries_left() <= (old self).tries_left() - if result is none { 0 } else { 1 }
 
   while @tries.pop() is some(Try { village, is_from_main_road }) {
@@ -79,18 +81,38 @@ pub fn Villages.next_link(edit self, network: Network) -> Link? {
 
 // A road that only passes by on empty ground sprouts no streets, so it doesn't serve a village.
 fn Villages.is_served(self, village: Point, network: Network) -> Bool {
+  claim if village == network.junctions[0]
+      or any road in network.roads { network.junctions[road.to] == village } {
+    result
+  }
+
   if village == network.junctions[0] { return true }
 
-  radius = F64(served_blocks * @options.block_size)
-  near = network.roads_near(vector.widened(Bounds { low: village, high: village }, radius))
-  near.flat_map(id => [network.segment(id).a, network.segment(id).b]).any(point => {
-    is_among_people = @options.urban_share(network.land, point) > 0.0
-    vector.between(village, point).length()
-      < if is_among_people { radius } else { @options.reach() }
+  near = network.roads_near(vector.widened(Bounds { low: village, high: village }, @radius()))
+  prove every id, road in network.roads {
+    if network.junctions[road.to] == village { near.has(id) }
+  }
+
+  near.any(id => {
+    Segment { a, b } = network.segment(id)
+    @serves(a, village, network.land) or @serves(b, village, network.land)
   })
 }
 
+fn Villages.serves(self, junction: Point, village: Point, land: Land) -> Bool {
+  claim if junction == village { result }
+
+  proof vector.no_length_between(village)
+  is_among_people = @options.urban_share(land, junction) > 0.0
+  vector.between(village, junction).length()
+    < if is_among_people { @radius() } else { @options.reach() }
+}
+
+fn Villages.radius(self) -> F64 { F64(served_blocks * @options.block_size) }
+
 fn nearest_junction(network: Network, point: Point, is_on_main_road: Bool) -> Size {
+  claim result == 0 or any road in network.roads { road.to == result }
+
   // Every junction but the start is the far end of some road.
   var nearest: Size = 0, least = point.distance_squared(network.junctions[0])
   for road in network.roads {

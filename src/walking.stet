@@ -514,3 +514,24 @@ proof fn all_was_gentle(land: Land, line: Segment, place: Place, limit: Int) {
 }
 
 spec fn place_of(x: Walk, y: Walk, now: Int) -> Place { Place { column: x.cell, row: y.cell, now } }
+
+proof fn line_fits(dx: Int, dy: Int) {
+  require dx.abs() < max_side, dy.abs() < max_side
+  claim 2 <= 2 * max(dx.abs(), 1) * max(dy.abs(), 1) <= most_ticks
+  claim 0 <= dx * dx + dy * dy <= most_ticks
+}
+
+proof fn water_fits(wet: Int, ticks: Int, length_squared: Int) {
+  require 0 <= wet <= ticks <= most_ticks, 0 <= length_squared <= most_ticks
+  claim 0 <= wet * wet * length_squared <= most_ticks * (ticks * ticks)
+  claim wet * wet <= ticks * ticks <= most_ticks * most_ticks
+}
+
+proof fn rise_fits(rise: Int, dx: Int, dy: Int) {
+  require 0 <= rise <= max_side * (dx.abs() + dy.abs())
+  claim rise * rise <= most_ticks * (dx * dx + dy * dy)
+
+  spec sum = dx.abs() + dy.abs()
+  prove rise * rise <= max_side * max_side * (sum * sum)
+  prove sum * sum <= 2 * (dx * dx + dy * dy)
+}
