@@ -240,3 +240,36 @@ test "a village off to one side of the start gets one road, which goes into it" 
   expect town.roads.count(road => road.from == 0) == 1
   expect town.junctions.any(point => land.cell_at(point)?.density == 30)
 }
+
+// That no position strays out of range is the one thing that isn't proved of the floats.
+test "long stretches and bridges at the corners of the largest map stay in range" (seed: Int) {
+  var rng = random.new(seed)
+  terrain = random_terrain(edit rng, 8, 125_000, rng.float())
+  land = land_of(terrain, each(none, some([0, 7, 56, 63])))
+  start = at(each(0, 999_999), if rng.chance(0.5) { 0 } else { 999_999 })
+  if not terrain.is_dry(start) { return }
+
+  center = at(rng.between(-4_000_000, 4_000_000), rng.between(-4_000_000, 4_000_000))
+  limits = Limits { longest_bridge: 2_000_000, longest_side_bridge: rng.below(2_000_001) }
+  options = Options {
+    style: if rng.chance(0.5) { :grid(360.0 * rng.float()) } else { :radial(center) },
+    limits,
+    block_size: each(1_000_000, rng.between(100_000, 1_000_000)),
+    main_spacing: rng.between(1, 9),
+  }
+
+  town = grow(land, start, edit rng, options)
+  expect model.broken_rule(town.junctions, town.roads, terrain, limits) is none
+  expect model.block_fault(town.junctions, town.roads, town.blocks) is none
+}
+
+test "a stretch can be too short with no road in its way, and its reason allows for that" {
+  // The start is on a ledge, and the only village is a few steps away.
+  land = map_of((x, y) => {
+    if at(x, y) == middle { Cell { density: 100 } } else { Cell { ground: :slope(50) } }
+  })
+
+  town = town_on(land, middle)
+  expect town.roads.is_empty() and has_reason(town, :too_short)
+  expect Reason.too_short.explanation.starts_with("it would be too short")
+}

@@ -5,7 +5,7 @@ pub table Reason | explanation: Str {
   too_steep      | "it would be steeper than the slope limit"
   too_much_water | "it would end in water, or need a longer bridge than is allowed"
   blocked        | "it would cross or touch another road away from a junction"
-  too_short      | "it would meet another road almost at once"
+  too_short      | "it would be too short, usually because it would meet a road almost at once"
   already_linked | "a road already links the same two junctions"
   sharp_angle    | "it would meet another road at a sharp angle"
   no_people      | "too few people live that way"
