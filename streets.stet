@@ -3,6 +3,7 @@
 
 pub module
 
+// Every index, sum and contract in the package has to be proved.
 must only panic explicitly
 
 import random { Rng }

@@ -20,10 +20,8 @@ pub fn find_blocks(junctions: [Point], roads: [Road]) -> List<Block> {
   claim result.size == roads.size - junctions.size + 1
 
   // Road r has two sides. Side 2r runs from its start to its end, and side 2r + 1 runs back.
-  starts = List.filled_by(2 * roads.size, side => if side % 2 == 0 {
-    roads[side / 2].from
-  } else {
-    roads[side / 2].to
+  starts = List.filled_by(2 * roads.size, side => {
+    if side % 2 == 0 { roads[side / 2].from } else { roads[side / 2].to }
   })
 
   proof sides_are_roads(starts, roads, junctions)
@@ -31,28 +29,19 @@ pub fn find_blocks(junctions: [Point], roads: [Road]) -> List<Block> {
 
   var blocks = List<Block>(), is_walked = List.filled(starts.size, false)
   for first in 0..starts.size {
-    invariant is_walked.size == starts.size and has_whole_walks(is_walked, next_sides)
+    // The blocks so far only use sides that have been walked, so a new walk can't share one.
+    invariant has_whole_walks(is_walked, next_sides) and share_no_side(blocks)
     invariant every block in blocks {
       block.is_polygon(junctions) and block.is_along(is_walked, starts)
     }
 
-    invariant share_no_side(blocks)
-
     spec was_walked = is_walked
     walk = walk_around(first, starts, next_sides, edit is_walked)
     found = block_inside(walk, junctions)
-    prove every block in blocks { block.is_along(is_walked, starts) } by {
-      stays_along(block, was_walked, is_walked, starts)
-    }
-
     if found is some(block) {
       proof block_is_new(block, blocks, walk, was_walked, is_walked, starts)
       blocks.push(block)
     }
-  }
-
-  prove every block in blocks { block.follows(roads) } by {
-    follows_roads(block, is_walked, starts, roads)
   }
 
   // This is Euler's formula. That no block is missing isn't proved, so it's checked on every call.
@@ -81,7 +70,6 @@ fn walk_around(
   spec var sides = List<Size>()
   while not is_walked[side] {
     invariant side < starts.size and is_walked.size == starts.size and walk.size == sides.size
-    invariant every each, was in old is_walked { is_walked[each] or not was }
     invariant every i, each in sides {
       each < starts.size
         and is_walked[each]
@@ -96,6 +84,7 @@ fn walk_around(
       sides[0] == first and side == next_sides[sides[sides.size - 1]]
     }
 
+    // Only one side leads to each, so the first that the walk comes to again is where it began.
     invariant every each, next in next_sides {
       is_walked[each] or not is_walked[next] or next == first
     }
@@ -107,12 +96,6 @@ fn walk_around(
     walk.push(starts[side])
     spec sides = sides + [side]
     side = next_sides[side]
-  }
-
-  prove every i in 0..walk.size {
-    is_new_side(walk[i], after(walk, i), old is_walked, is_walked, starts)
-  } by {
-    prove starts[opposite(sides[i])] == after(walk, i)
   }
 
   walk
@@ -136,10 +119,8 @@ fn link_sides(junctions: [Point], starts: [Size]) -> List<Size> {
   for id, center in junctions {
     invariant leaving.size == junctions.size
       and every later in id..junctions.size { leaving[later] == unsorted[later] }
-    invariant are_linked_before(starts, next_sides, id)
 
     edit sides = leaving[id]
-    prove are_sides_from(sides, id, starts)
     sort_by_angle(edit sides, center, ends)
     link_at(id, sides, starts, edit next_sides)
   }
@@ -155,12 +136,7 @@ fn group_by_start(starts: [Size], junction_count: Size) -> List<List<Size>> {
     and every id, sides in result { are_sides_from(sides, id, starts) }
 
   var leaving = List.filled(junction_count, List<Size>())
-  for side, start in starts {
-    invariant leaving.size == junction_count
-    invariant every id, sides in leaving { are_sides_from(sides, id, starts[..side]) }
-
-    leaving[start].push(side)
-  }
+  for side, start in starts { leaving[start].push(side) }
 
   leaving
 }
@@ -181,12 +157,6 @@ fn link_at(junction: Size, sides: [Size], starts: [Size], edit next_sides: [Size
   claim are_linked_before(starts, next_sides, junction + 1)
 
   for i, side in sides {
-    invariant next_sides.size == starts.size
-    invariant every done in 0..i { next_sides[opposite(sides[done])] == before(sides, done) }
-    invariant every other in 0..starts.size {
-      starts[opposite(other)] == junction or next_sides[other] == (old next_sides)[other]
-    }
-
     next_sides[opposite(side)] = sides[(i - 1).floor_mod(sides.size)]
   }
 

@@ -28,15 +28,11 @@ pub fn Census.new(land: Land, lowest: Count, highest: Count, sight: Int) -> Cens
   stride = land.columns + 1
   var totals = List.filled(stride * (land.rows + 1), i128(0))
   for row in 0..land.rows {
-    invariant totals.size == stride * (land.rows + 1)
     invariant every total in totals { 0 <= total <= row * most_in_row }
 
     var in_row = 0
     for column in 0..land.columns {
       invariant totals.size == stride * (land.rows + 1) and 0 <= in_row <= column * u32.max_value()
-      invariant every i, total in totals {
-        0 <= total <= (if i < (row + 1) * stride { row } else { row + 1 }) * most_in_row
-      }
 
       cell = land.cell(column, row)
       if cell.density >= lowest and cell.ground is not :water {

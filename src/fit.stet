@@ -84,6 +84,7 @@ fn attempt(edit network: Network, proposal: Proposal, aim: Aim, reach: F64) -> A
   spec stop = snap.find_end(old network, proposal.from, aim.point, reach)
 
   proved require proposal.from < network.junctions.size
+  proved require aim.adjustment is none | some(:bent) | some(:shortened)
   claim if fails reason {
     is_obstacle(reason, old network, proposal.from, stop, proposal.kind, reach)
   }
@@ -95,7 +96,6 @@ fn attempt(edit network: Network, proposal: Proposal, aim: Aim, reach: F64) -> A
       and result.adjustments.has(:shortened) == (aim.adjustment == :shortened)
   }
 
-  proved require aim.adjustment is none | some(:bent) | some(:shortened)
   claim if fails { identical(network, old network) }
   claim if succeeds {
     result.proposal == proposal
@@ -111,6 +111,7 @@ fn attempt(edit network: Network, proposal: Proposal, aim: Aim, reach: F64) -> A
     Segment { a: network.junctions[proposal.from], b: network.junctions[to] },
     network.land,
   )
+
   var adjustments = List<Adjustment>()
   if aim.adjustment is some(adjustment) { adjustments.push(adjustment) }
   if end is not :open(_) { adjustments.push(:snapped) }

@@ -112,6 +112,8 @@ fn decide(planner: Planner, bud: Bud, edit network: Network, edit rng: Rng) -> V
   proved require bud.from < network.junctions.size
   claim Planner.plan.calls.size == 1
   claim any Planner.plan returned plan { plan.proposal == result.proposal() }
+
+  // A verdict is true of the network as it stood, and a refusal leaves that alone.
   claim match result {
     :built(stretch) => {
       network.adds_road_to(old network, bud.from, stretch.to, bud.kind)
@@ -152,14 +154,14 @@ spec fn Verdict.proposal(self) -> Proposal {
 // Says that the two lists hold just the verdicts on the proposals that were made, in order.
 pub spec fn lists_every_proposal(accepted: [Accepted], rejected: [Rejected]) -> Bool {
   Planner.plan.calls.size == accepted.size + rejected.size
-    and accepted == decide.calls.filter_map(call => if call.result is some(:built(stretch)) {
-      some(stretch)
-    } else {
-      none
-    })
-    and rejected == decide.calls.filter_map(call => if call.result is some(:refused(entry)) {
-      some(entry)
-    } else {
-      none
-    })
+    and accepted == decide.calls.filter_map(call => stretch_of(call.result))
+    and rejected == decide.calls.filter_map(call => rejection_of(call.result))
+}
+
+spec fn stretch_of(verdict: Verdict?) -> Accepted? {
+  if verdict is some(:built(stretch)) { stretch } else { none }
+}
+
+spec fn rejection_of(verdict: Verdict?) -> Rejected? {
+  if verdict is some(:refused(entry)) { entry } else { none }
 }

@@ -129,7 +129,6 @@ pub fn Index.overlapping(self, bounds: Bounds) -> List<Size> {
 
     for y in span.top..span.bottom + 1 {
       invariant @has_found(found, bounds, span, x, y)
-      invariant every id in found { id < @items.size }
 
       if @buckets.get((x, y)) is some(ids) { @collect(ids, bounds, edit found) }
     }

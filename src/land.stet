@@ -109,14 +109,11 @@ internal fn Land.survey(self, segment: Segment) -> Survey? {
   var now = 0, wet = 0, steepest = Steepest { dx, dy }
   proof nothing_is_behind_the_start(self, segment, place_of(x, y, now), steepest)
   while now < ticks {
+    // The walks are in the line's cell, and the grade and the water take in all that's behind it.
+    invariant @is_on(segment, place_of(x, y, now))
+      and @has_graded(segment, place_of(x, y, now), steepest)
     invariant x.follows(@across(segment)) and y.follows(@down(segment))
-    invariant @is_on(segment, place_of(x, y, now)) and now <= ticks
-    invariant steepest.dx == dx and steepest.dy == dy
-    invariant x.ticks_per_cell <= max_side * most_ticks
-      and y.ticks_per_cell <= max_side * most_ticks
-    invariant 0 <= wet <= now
-    invariant @has_graded(segment, place_of(x, y, now), steepest)
-    invariant wet == @wet_pieces(segment, now)
+    invariant wet == @wet_pieces(segment, now) and 0 <= wet <= now
     decreases ticks - now
 
     spec (place, before) = (place_of(x, y, now), steepest)
@@ -136,16 +133,8 @@ internal fn Land.survey(self, segment: Segment) -> Survey? {
     proof step_keeps_grade(self, segment, place, before, steepest)
     if x.next_edge == next { x.advance() }
     if y.next_edge == next { y.advance() }
-    proof if dx != 0 {
-      next_cell(@across(segment), place.column)
-      next_cell(@across(segment), x.cell)
-    }
-
-    proof if dy != 0 {
-      next_cell(@down(segment), place.row)
-      next_cell(@down(segment), y.cell)
-    }
-
+    proof if dx != 0 { next_cell(@across(segment), place.column) }
+    proof if dy != 0 { next_cell(@down(segment), place.row) }
     prove place_of(x, y, next) == @next_place(segment, place)
     now = next
   }
@@ -186,8 +175,6 @@ fn Walk.new(start: Int, change: Int, cell_size: Int, ticks: Int) -> Walk {
   ticks_per_unit = ticks / change.abs()
   points_ahead = if change > 0 { cell_size - 1 - start % cell_size } else { start % cell_size }
   prove 0 <= points_ahead < cell_size and 0 <= ticks_per_unit <= most_ticks
-  prove cell_size * ticks_per_unit <= max_side * most_ticks
-    and points_ahead * ticks_per_unit <= max_side * most_ticks
   Walk {
     cell,
     step: change.sign(),

@@ -84,7 +84,6 @@ proof fn middles_meet(s: Segment, t: Segment, i: Int, j: Int, n: Int) {
     // So an end of one is inside the other, or they have the same ends.
     is_in_line(s, t.a)
     is_in_line(s, t.b)
-    is_in_line(t, s.a)
     is_in_line(t, s.b)
   }
 }
@@ -123,7 +122,6 @@ pub proof fn clash_is_real(s: Segment, t: Segment) {
     // They meet at the shares that the turns give.
     spec (i, j) = (turn(t.a, t.b, s.a).abs(), turn(s.a, s.b, t.a).abs())
     spec n = i + turn(t.a, t.b, s.b).abs()
-    prove n == j + turn(s.a, s.b, t.b).abs()
     meets_in_middle(s, t, i, j, n)
   } else if runs_through(s, t.a) or runs_through(s, t.b) {
     spec point = if runs_through(s, t.a) { t.a } else { t.b }

@@ -180,12 +180,6 @@ proof fn links_one_more(junction: Size, sides: [Size], starts: [Size], was: [Siz
   }
 
   claim are_linked_before(starts, now, junction + 1)
-
-  prove every side in 0..starts.size {
-    if starts[other_side(side)] == junction {
-      sides.find(other_side(side)) is some(i) and now[side] == before(sides, i)
-    }
-  }
 }
 
 // Says that no walk has been left partway round.
@@ -232,12 +226,6 @@ spec fn Block.is_along(self, is_walked: [Bool], starts: [Size]) -> Bool {
   }
 }
 
-proof fn stays_along(block: Block, was_walked: [Bool], is_walked: [Bool], starts: [Size]) {
-  require block.is_along(was_walked, starts), was_walked.size == is_walked.size
-  require every side, was in was_walked { is_walked[side] or not was }
-  claim block.is_along(is_walked, starts)
-}
-
 proof fn block_is_new(
   block: Block,
   earlier: [Block],
@@ -255,17 +243,6 @@ proof fn block_is_new(
 
   require every other in earlier { other.is_along(was_walked, starts) }
   claim block.is_along(is_walked, starts) and every other in earlier { other.is_apart_from(block) }
-
-  prove every a: Size {
-    every b: Size {
-      if block.has_edge(a, b) { is_new_side(a, b, was_walked, is_walked, starts) }
-    }
-  }
-}
-
-proof fn follows_roads(block: Block, is_walked: [Bool], starts: [Size], roads: [Road]) {
-  require block.is_along(is_walked, starts), are_sides_of(starts, roads)
-  claim block.follows(roads)
 }
 
 // Says that a loop is simple, and only goes where a closed walk does.

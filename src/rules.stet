@@ -93,15 +93,7 @@ pub proof fn roads_are_limited(roads: [Road], junctions: [Point], land: Land) {
     meet_only_at_junctions(roads, junctions)
   claim roads.size <= most_roads(land)
 
-  prove every point in junctions { land.is_dry(point) }
-  prove every j in 0..junctions.size {
-    every i in 0..j {
-      junctions[i].y * land.width + junctions[i].x != junctions[j].y * land.width + junctions[j].x
-    }
-  } by {
-    pairs_differ(junctions[i].y, junctions[i].x, junctions[j].y, junctions[j].x, land.width)
-  }
-
+  // Each junction is at a different point, and each road links a different pair of junctions.
   pigeonhole_in_range(
     junctions,
     point => point.y * land.width + point.x,
@@ -115,7 +107,6 @@ pub proof fn roads_are_limited(roads: [Road], junctions: [Point], land: Land) {
     }
   } by {
     clash_is_real(line_of(roads[i], junctions), line_of(roads[j], junctions))
-    pairs_differ(roads[i].from, roads[i].to, roads[j].from, roads[j].to, junctions.size)
   }
 
   pigeonhole_in_range(
@@ -124,9 +115,4 @@ pub proof fn roads_are_limited(roads: [Road], junctions: [Point], land: Land) {
     0,
     junctions.size * junctions.size,
   )
-}
-
-proof fn pairs_differ(a: Int, b: Int, c: Int, d: Int, base: Int) {
-  require 0 <= b < base, 0 <= d < base
-  claim (a * base + b == c * base + d) == (a == c and b == d)
 }

@@ -72,8 +72,6 @@ fn nearest_road(network: Network, roads: [Size], target: Point, reach: F64) -> M
 
   var nearest: Meeting? = none
   for road in roads {
-    invariant if nearest is some(meeting) { meeting.road < network.roads.size }
-
     Segment { a, b } = network.segment(road)
     along = vector.between(a, b)
     share = (vector.between(a, target).dot(along) / along.length_squared()).clamp(0.0, 1.0)

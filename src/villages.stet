@@ -89,9 +89,6 @@ fn Villages.is_served(self, village: Point, network: Network) -> Bool {
   if village == network.junctions[0] { return true }
 
   near = network.roads_near(vector.widened(Bounds { low: village, high: village }, @radius()))
-  prove every id, road in network.roads {
-    if network.junctions[road.to] == village { near.has(id) }
-  }
 
   near.any(id => {
     Segment { a, b } = network.segment(id)
@@ -102,7 +99,6 @@ fn Villages.is_served(self, village: Point, network: Network) -> Bool {
 fn Villages.serves(self, junction: Point, village: Point, land: Land) -> Bool {
   claim if junction == village { result }
 
-  proof vector.no_length_between(village)
   is_among_people = @options.urban_share(land, junction) > 0.0
   vector.between(village, junction).length()
     < if is_among_people { @radius() } else { @options.reach() }

@@ -69,22 +69,7 @@ proof fn band_in_ticks(axis: Axis, cell: Int, i: Int, n: Int) {
   spec high = low + 2 * axis.cell_size
   prove is_in_band(n * axis.start + i * axis.change, n, cell, axis.cell_size)
     == (low * n <= 2 * i * axis.change <= high * n)
-  if axis.change > 0 {
-    scaled(low * n, 2 * i * axis.change, axis.half_unit)
-    scaled(2 * i * axis.change, high * n, axis.half_unit)
-    prove axis.enters(cell) == low * axis.half_unit and axis.leaves(cell) == high * axis.half_unit
-    prove i * axis.ticks == 2 * i * axis.change * axis.half_unit
-  } else if axis.change < 0 {
-    scaled(low * n, 2 * i * axis.change, axis.half_unit)
-    scaled(2 * i * axis.change, high * n, axis.half_unit)
-    prove axis.enters(cell) == -high * axis.half_unit and axis.leaves(cell) == -low * axis.half_unit
-    prove i * axis.ticks == -2 * i * axis.change * axis.half_unit
-  } else {
-    scaled(low, 0, n)
-    scaled(0, high, n)
-    scaled(i, n, axis.ticks)
-    prove axis.leaves(cell) == axis.ticks
-  }
+  if axis.change > 0 { scaled(low * n, 2 * i * axis.change, axis.half_unit) }
 }
 
 proof fn scaled(a: Int, b: Int, factor: Int) {
@@ -164,15 +149,7 @@ proof fn touched_cell_is_passed(land: Land, line: Segment, i: Int, n: Int, colum
   require land.has(line.a), land.touches(line, i, n, column, row)
   claim land.passes(line, column, row)
 
-  spec (x, y) = (land.across(line), land.down(line))
   touches_in_ticks(land, line, i, n, column, row)
-  scaled(i, n, x.ticks)
-  scaled(0, i, x.ticks)
-  scaled(
-    max(0, max(x.enters(column), y.enters(row))),
-    min(x.ticks, min(x.leaves(column), y.leaves(row))),
-    n,
-  )
 }
 
 // A cell that's passed is on the map, and no gentler limit than its own holds for the line.
@@ -188,7 +165,6 @@ proof fn passed_cell_counts(land: Land, line: Segment, column: Int, row: Int) {
   stays_on_map(x, column, land.columns)
   stays_on_map(y, row, land.rows)
   touches_in_ticks(land, line, tick, x.ticks, column, row)
-  scaled(x.enters(column), tick, x.ticks)
   scaled(y.enters(row), tick, x.ticks)
   scaled(tick, x.leaves(column), x.ticks)
   scaled(tick, y.leaves(row), x.ticks)
@@ -294,10 +270,6 @@ proof fn nothing_is_behind_the_start(land: Land, line: Segment, place: Place, st
     if column != place.column { cells_in_order(land.across(line), place.column, column) }
     if row != place.row { cells_in_order(land.down(line), place.row, row) }
   }
-
-  prove every limit: Size {
-    steepest.is_within(limit) and land.was_gentle(line, place, limit)
-  }
 }
 
 // A step moves on along the line, and only looks at cells that the line passes.
@@ -321,11 +293,6 @@ proof fn walk_goes_on(axis: Axis, cell: Int, now: Int, next: Int) {
     axis.is_in_after(cell, now),
     now < next <= min(axis.leaves(cell), axis.ticks)
   claim axis.is_in_after(axis.cell_from(cell, next), next)
-
-  if axis.change != 0 {
-    next_cell(axis, cell)
-    next_cell(axis, cell + axis.change.sign())
-  }
 }
 
 proof fn step_is_sound(land: Land, line: Segment, place: Place) {
@@ -410,11 +377,6 @@ proof fn step_skips_nothing(land: Land, line: Segment, place: Place, column: Int
     or land.is_ahead(line, next, column, row)
 
   spec (x, y) = (land.across(line), land.down(line))
-  prove max(x.enters(column), y.enters(row)) <= min(x.ticks, min(x.leaves(column), y.leaves(row)))
-  prove x.is_valid()
-    and y.is_valid()
-    and x.enters(place.column) <= place.now
-    and y.enters(place.row) <= place.now
   ends_inside(x, column)
   ends_inside(y, row)
   if column != place.column { cells_in_order(x, place.column, column) }
@@ -458,11 +420,6 @@ proof fn piece_is_in_place(land: Land, line: Segment, place: Place, piece: Int) 
 proof fn inside_piece(axis: Axis, cell: Int, piece: Int, i: Int, n: Int) {
   require n > 0, piece * n < i * axis.ticks < (piece + 1) * n
   claim axis.is_in(cell, i, n) == (axis.enters(cell) <= piece < axis.leaves(cell))
-
-  scaled(axis.enters(cell), piece, n)
-  scaled(piece + 1, axis.enters(cell), n)
-  scaled(piece + 1, axis.leaves(cell), n)
-  scaled(axis.leaves(cell), piece, n)
 }
 
 // Between its ends, a piece touches the same cells as its middle does. So counting the pieces whose
@@ -486,7 +443,6 @@ internal proof fn each_piece_is_in_one_cell(
   inside_piece(land.across(line), column, piece, i, n)
   inside_piece(land.down(line), row, piece, i, n)
   inside_piece(land.across(line), column, piece, 2 * piece + 1, 2 * piece_count(line))
-  inside_piece(land.down(line), row, piece, 2 * piece + 1, 2 * piece_count(line))
 }
 
 proof fn walk_saw_everything(land: Land, line: Segment, place: Place, steepest: Steepest) {
@@ -533,5 +489,4 @@ proof fn rise_fits(rise: Int, dx: Int, dy: Int) {
 
   spec sum = dx.abs() + dy.abs()
   prove rise * rise <= max_side * max_side * (sum * sum)
-  prove sum * sum <= 2 * (dx * dx + dy * dy)
 }
