@@ -48,6 +48,7 @@ pub fn grow(land: Land, start: Point, edit rng: Rng, options: Options) -> Town f
       and result.blocks.size == result.roads.size - result.junctions.size + 1
   }
 
+  claim before decide(asked, _, _, _) { identical(asked.options, options) }
   claim if succeeds { lists_every_proposal(result.accepted, result.rejected) }
   claim if succeeds {
     result.accepted.size <= result.roads.size <= 2 * result.accepted.size
@@ -112,6 +113,7 @@ fn decide(planner: Planner, bud: Bud, edit network: Network, edit rng: Rng) -> V
   proved require bud.from < network.junctions.size
   claim Planner.plan.calls.size == 1
   claim any Planner.plan returned plan { plan.proposal == result.proposal() }
+  claim if result is :built(stretch) { last fit.fit returned fitted and fitted == stretch }
 
   // A verdict is true of the network as it stood, and a refusal leaves that alone.
   claim match result {
