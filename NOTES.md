@@ -16,6 +16,8 @@
 5. Junctions have whole-number coordinates on my map, and no two are in the same place.
 6. Each piece of ground that the roads enclose is in exactly one block.
 7. Every proposal is either built, or reported with the reason that it failed.
+8. The reasons and adjustments that I'm told are true ones.
+9. Growth comes to an end, on any map and with any options.
 
 ## Other rules that a user would notice
 - The same map, start, options and random numbers give the same town.
@@ -28,6 +30,8 @@
 - A stretch that the ground refuses tries a bridge, then bends of up to 60 degrees, and then three
   quarters and half of its length. At the map's edge it's only shortened.
 - A rejected proposal's reason is what stopped its first try, before any bridge, bend or shortening.
+- A stretch that would split an old road answers for that road's halves too, so it may be rejected
+  as too steep, too wet or blocked because one of them would be.
 - A side street that's left out by chance, where people are sparse, is never proposed, so it isn't
   among the rejected.
 - Main roads branch only where the density is at least a fifth of `urban_density`.

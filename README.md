@@ -72,17 +72,53 @@ The defaults suit meters, and people per hectare.
 A town of 25,000 blocks takes about half a second. One of 1.6 million takes 30 seconds and 1.3 GB.
 
 ## What's proved
-These hold for every town that `grow` returns. src/rules.stet states them.
+These hold for every call of `grow`. src/rules.stet, src/measures.stet, src/obstacles.stet and
+src/outlines.stet define their terms.
+
+**The roads**
 - Two roads have no point in common, except a junction that's an end of both.
 - Every junction, and so every road, is connected to the starting point.
-- No two junctions coincide, and each has whole-number coordinates on the map.
-- No junction is in a water cell, and no road's measured slope or water is over `max_grade` or
-  `longest_bridge`. That includes the halves of a road that was later split. Looking up a cell and
-  measuring a road are only tested, against a slow model.
+- No two junctions coincide, each has whole-number coordinates in a dry cell of the map, and there
+  are no more than `max_junctions`.
+- No road touches ground that's steeper along it than `max_grade`, or has more water under it than
+  `longest_bridge`, or for a side street, `longest_side_bridge`. A road's `water` is that length,
+  rounded up. This is about every point of a road, and includes the halves of one that was split.
+  That `Land.new` puts each cell in its place is only proved for the maps that this project makes.
+
+**The proposals**
+- Each proposal is in `accepted` or in `rejected`, once and in order. There are at least four, and
+  each accepted one adds one or two roads. Growth doesn't stop while a proposal is waiting.
+- A proposal is only rejected for a reason that was true of it at the time. So a town has no roads
+  only if something really stood against every proposal. This takes some things as the code finds
+  them, and those are only tested: where a stretch snaps to, the lengths and angles behind
+  `too_short` and `sharp_angle`, and what a main road sees for `no_people` and `already_served`.
+- A stretch is marked `bridged` just if it crossed water, and `snapped` just if it ended at an old
+  junction or split an old road. It's only bent or shortened if something stopped its first try.
+
+**The blocks**
+- Each outline and hole is a loop of real roads that passes no junction twice. Outlines turn one
+  way and holes the other, and a block's `area` is its outline's less its holes'.
+- No side of a road belongs to two blocks.
+
+**Ending and panics**
+- `grow` always ends. The proof doesn't say how soon.
+- Given enough memory, it can only panic at the first two checks below. That takes the standard
+  library's sort on trust.
+
+`stet add` counts 2 guards and 4 loops that only these proofs rule out, and 3 calls of `panic`, of
+which one is proved unreachable. A program that imports the package proves its guards again, which
+takes about a minute the first time.
+
+## What's checked at run time
+- Positions are worked out in floats, and the prover can't follow sin and cos. One that strayed
+  millions of units off the map, or wasn't a number, would panic.
+- There have to be as many blocks as the roads close loops, by Euler's formula, or `grow` panics.
+- A number that's outside its type's range, such as a negative density, panics where you make it.
+
+No input is known to fail the first two.
 
 ## What's only tested
-- That any roads grow at all, and that they follow the style, reach people and are adjusted well.
-- The blocks, the lists of proposals and their reasons, a road's `water`, `longest_side_bridge` and
-  `max_junctions`.
-- That `grow` finishes without a panic. A number that's outside its type's range, such as a negative
-  density, is checked at run time, and panics where you make it.
+- That roads grow wherever they should, sprout others, follow the style and reach people.
+- That `bent` and `shortened` name the right change, and that the smallest one that works is made.
+  tests/referee.tests judges the reason or the adjustments of every proposal in many random towns.
+- That the blocks don't overlap, and cover all of the ground that the roads enclose.
