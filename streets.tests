@@ -273,3 +273,12 @@ test "a stretch can be too short with no road in its way, and its reason allows 
   expect town.roads.is_empty() and has_reason(town, :too_short)
   expect Reason.too_short.explanation.starts_with("it would be too short")
 }
+
+test "a country road along the map's edge reaches its village" {
+  village = at(3910, 10)
+  land = Land.new(200, 20, 20, (column, row) => {
+    Cell { density: if (column, row) == (195, 0) { 30 } else { 0 } }
+  })
+
+  expect town_on(land, at(110, 10), seed: each(0..5)).junctions.has(village)
+}
