@@ -121,7 +121,8 @@ fn Planner.plan_country_road(
 
   start = network.junctions[bud.from]
   length = F64(@options.block_size)
-  toward = steering.approach(start, village, bud.heading else bud.course, length, edit rng)
+  toward =
+    steering.approach(network.land, start, village, bud.heading else bud.course, length, edit rng)
   Plan { proposal: Proposal { from: bud.from, toward, kind: :main }, objection: none }
 }
 

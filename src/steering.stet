@@ -3,6 +3,7 @@
 import random { Rng }
 import ./census { Census, degrees_between_looks }
 import ./geometry { Bounds, Point, Segment }
+import ./land { Land }
 import ./network { Network }
 import ./vector { Vector }
 
@@ -63,6 +64,7 @@ const approach_stretches = 4.0
 
 // Returns where a country road's next stretch should end.
 pub fn approach(
+  land: Land,
   start: Point,
   village: Point,
   heading: Vector,
@@ -79,7 +81,10 @@ pub fn approach(
   if stretches < approach_stretches { return vector.step(start, straight, length) }
 
   wanted = straight.rotate(vector.heading(wander_degrees * (2.0 * rng.float() - 1.0)))
-  vector.step(start, turn(heading, heading.mix(wanted, 0.5).normalize() else wanted), length)
+  end = vector.step(start, turn(heading, heading.mix(wanted, 0.5).normalize() else wanted), length)
+
+  // The map's edge would end the road, but the straight way never leaves the map.
+  if land.has(end) { end } else { vector.step(start, straight, length) }
 }
 
 pub fn turn(heading: Vector, wanted: Vector) -> Vector {
