@@ -282,3 +282,13 @@ test "a country road along the map's edge reaches its village" {
 
   expect town_on(land, at(110, 10), seed: each(0..5)).junctions.has(village)
 }
+
+test "a hamlet gets a road even if a larger one is a few blocks away" {
+  (larger, smaller) = (at(20, 600), at(600, 20))
+  land = map_of((x, y) => {
+    Cell { density: if at(x, y) == larger { 30 } else if at(x, y) == smaller { 20 } else { 0 } }
+  })
+
+  town = town_on(land, at(1500, 1500))
+  expect town.junctions.has(at(30, 610)) and town.junctions.has(at(610, 30))
+}
