@@ -37,3 +37,27 @@ test "a lone village gets a road, wherever it is on a map of any shape" (seed: I
   town = streets.grow(land, at(rng.below(land.width), rng.below(land.height)), edit rng, options)
   expect has_road_near(town, middle_of(column, row, cell_size), options)
 }
+
+test "every village gets a road, however near it is to the others or to the town" (seed: Int) {
+  var rng = random.new(seed), villages = Map<(Int, Int), Int>()
+  cell_size = each(1, 20, 5000)
+
+  // The town is in a corner. The villages are in even rows and columns, so that none touch.
+  town_side = rng.below(15)
+  for _ in 0..each(3, 30, 300) {
+    (column, row) = (2 * rng.below(30), 2 * rng.below(30))
+    if max(column, row) > town_side { villages[(column, row)] = rng.between(1, 60) }
+  }
+
+  land = Land.new(60, 60, cell_size, (column, row) => {
+    Cell {
+      density: if max(column, row) < town_side { 100 } else { villages.get((column, row)) else 0 },
+    }
+  })
+
+  options = any_options(edit rng, cell_size)
+  town = streets.grow(land, at(0, 0), edit rng, options)
+  for (column, row), _ in villages {
+    expect has_road_near(town, middle_of(column, row, cell_size), options)
+  }
+}
