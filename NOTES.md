@@ -35,8 +35,10 @@
 - A side street that's left out by chance, where people are sparse, is never proposed, so it isn't
   among the rejected.
 - Main roads branch only where the density is at least a fifth of `urban_density`.
-- When the town stops growing, a country road sets out for each village that has no streets within
-  three blocks, densest first. It doesn't search for a way around a large obstacle, so it may end at
-  a shore or a cliff.
+- A village is a group of populated cells that lie side by side. A wide one counts as a village in
+  each square of eight blocks that it's in.
+- When the town stops growing, a country road sets out for each village whose densest cell has no
+  streets within three blocks, densest first. On level, dry ground it always gets that near. It
+  doesn't search for a way around an obstacle, so it may end at a shore or a cliff.
 - A block is any ground that roads enclose, so it may be farmland, or the river between two bridges.
   Dead ends aren't part of its outline.

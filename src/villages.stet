@@ -3,16 +3,17 @@
 import ./geometry { Bounds, Point, Segment }
 import ./land { Land }
 import ./network { Network }
-import ./options { Options }
+import ./options { Count, Options }
 import ./vector
 
-// The map is divided into squares this many blocks wide, and each has at most one village.
+// A village is a group of populated cells that lie side by side. The map is divided into squares
+// this many blocks wide, and a group that's in several counts as a village in each.
 const square_blocks = 8
 
 // A village doesn't need a road of its own if there are streets within this many blocks.
 const served_blocks = 3
 
-// A country road that's wanted, from a junction to the middle of a village.
+// A country road that's wanted, from a junction to the middle of a village's densest cell.
 pub data Link { from: Size, village: Point }
 
 // Each village gets a try from the nearest main road, and then one from the nearest road of any
@@ -25,15 +26,7 @@ pub type Villages { tries: List<Try>, options: Options }
 pub spec fn Villages.tries_left(self) -> Int { @tries.size }
 
 pub fn Villages.new(land: Land, options: Options) -> Villages {
-  side = max(square_blocks * options.block_size / land.cell_size, 1)
-  var found = List<Village>()
-  for top in 0..land.rows by side {
-    for left in 0..land.columns by side {
-      village = densest_dry_cell(land, left, top, side) else continue
-      if village.density >= options.min_density { found.push(village) }
-    }
-  }
-
+  var found = find_villages(land, options)
   found.sort_by_int(village => village.density)
   tries = found.flat_map(village => {
     [false, true].map(is_from_main_road => Try { village: village.middle, is_from_main_road })
@@ -44,20 +37,60 @@ pub fn Villages.new(land: Land, options: Options) -> Villages {
 
 data Village { middle: Point, density: Int }
 
-fn densest_dry_cell(land: Land, left: Size, top: Size, side: Size) -> Village? {
-  var best: Village? = none
-  for row in top..min(top + side, land.rows) {
-    for column in left..min(left + side, land.columns) {
-      cell = land.cell(column, row)
-      if cell.ground is not :water and cell.density > (best?.density else 0) {
-        size = land.cell_size
-        middle = Point { x: column * size + size / 2, y: row * size + size / 2 }
-        best = Village { middle, density: cell.density }
+fn find_villages(land: Land, options: Options) -> List<Village> {
+  side = max(square_blocks * options.block_size / land.cell_size, 1)
+
+  // These are the populated cells that aren't part of a village yet, a row at a time.
+  var is_left = List.filled_by(land.columns * land.rows, i => {
+    cell = land.cell(i % land.columns, i / land.columns)
+    cell.ground is not :water and cell.density >= options.min_density
+  })
+
+  var found = List<Village>()
+  for row in 0..land.rows {
+    for column in 0..land.columns {
+      if is_left[row * land.columns + column] {
+        found.push(gather_village(land, Spot { column, row }, side, edit is_left))
       }
     }
   }
 
-  best
+  found
+}
+
+data Spot { column: Int, row: Int }
+
+// Takes the village that a cell is in out of `is_left`. It stays within its square of `side` cells.
+fn gather_village(land: Land, first: Spot, side: Count, edit is_left: [Bool]) -> Village {
+  proved require 0 <= first.column < land.columns, 0 <= first.row < land.rows
+  proved require is_left.size == land.columns * land.rows
+
+  (left, top) = (first.column - first.column % side, first.row - first.row % side)
+  (right, bottom) = (min(left + side, land.columns), min(top + side, land.rows))
+  var densest = village_at(land, first), waiting: List<Spot> = [first]
+  is_left[first.row * land.columns + first.column] = false
+  while waiting.pop() is some(Spot { column, row }) {
+    decreases waiting.size + is_left.count(each => each)
+
+    here = village_at(land, Spot { column, row })
+    if here.density > densest.density { densest = here }
+    for (x, y) in [(column - 1, row), (column + 1, row), (column, row - 1), (column, row + 1)] {
+      if left <= x < right and top <= y < bottom and is_left[y * land.columns + x] {
+        is_left[y * land.columns + x] = false
+        waiting.push(Spot { column: x, row: y })
+      }
+    }
+  }
+
+  densest
+}
+
+fn village_at(land: Land, spot: Spot) -> Village {
+  proved require 0 <= spot.column < land.columns, 0 <= spot.row < land.rows
+
+  size = land.cell_size
+  middle = Point { x: spot.column * size + size / 2, y: spot.row * size + size / 2 }
+  Village { middle, density: land.cell(spot.column, spot.row).density }
 }
 
 // Returns the next road to try, or none once each village has a road or has used up its tries.
