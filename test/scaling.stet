@@ -1,0 +1,43 @@
+// Checks that the time for each proposal doesn't grow with the map, as it would if any part of
+// growth looked at every road.
+
+import random
+import streets { Cell, Land, Options, Point }
+import unix
+
+// The large map has 64 times the area. Its slower memory alone can double a proposal's time.
+const small_side = 250
+const large_side = 2000
+const most_slowdown = 4.0
+
+type Region = hamlets
+
+fn land_of(region: Region, side: Int) -> Land {
+  var rng = random.new(5)
+  match region {
+    :hamlets =>
+      Land.new(side, side, 100, (_, _) => Cell { density: if rng.chance(0.01) { 20 } else { 0 } })
+  }
+}
+
+// This counts CPU time, so other work on the machine makes little difference.
+fn time_per_proposal(region: Region, side: Int) -> F64 {
+  land = land_of(region, side)
+  var rng = random.new(1)
+  began = unix.Process.read_clock(:thread)
+  town = streets.grow(land, Point { x: 10, y: 10 }, edit rng, Options {})
+  F64(unix.Process.read_clock(:thread) - began) / F64(town.accepted.size + town.rejected.size)
+}
+
+fn main() -> u8 {
+  var is_too_slow = false
+  for region in Region.all {
+    slowdown = time_per_proposal(region, large_side) / time_per_proposal(region, small_side)
+    Console.print(
+      "{region}: a proposal takes {slowdown.to_fixed(1)} times as long on the large map"
+    )
+    if slowdown > most_slowdown { is_too_slow = true }
+  }
+
+  if is_too_slow { 1 } else { 0 }
+}
