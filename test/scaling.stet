@@ -10,14 +10,18 @@ const small_side = 250
 const large_side = 2000
 const most_slowdown = 4.0
 
-type Region = hamlets
+// Each has country roads in a different role: none, many short ones, and many that can't arrive.
+type Region = city | hamlets | far_shore
 
 fn land_of(region: Region, side: Int) -> Land {
   var rng = random.new(5)
-  match region {
-    :hamlets =>
-      Land.new(side, side, 100, (_, _) => Cell { density: if rng.chance(0.01) { 20 } else { 0 } })
-  }
+  Land.new(side, side, if region == :hamlets { 100 } else { 20 }, (column, _) => match region {
+    :city => Cell { density: 60 }
+    :hamlets => Cell { density: if rng.chance(0.01) { 20 } else { 0 } }
+    :far_shore if column < side / 2 => Cell { density: 60 }
+    :far_shore if column < side / 2 + 30 => Cell { ground: :water }
+    :far_shore => Cell { density: if rng.chance(0.01) { 20 } else { 0 } }
+  })
 }
 
 // This counts CPU time, so other work on the machine makes little difference.
