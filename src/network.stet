@@ -81,6 +81,12 @@ pub fn Network.segment(self, id: Size) -> Segment {
   Segment { a: @junctions[@roads[id].from], b: @junctions[@roads[id].to] }
 }
 
+pub fn Network.has_junction_at(self, point: Point) -> Bool {
+  claim result == @junctions.has(point)
+
+  @taken.has(point)
+}
+
 // Says that a stretch's ends name junctions and roads that exist.
 pub spec fn Network.has_ends(self, from: Size, end: End) -> Bool {
   from < @junctions.size and match end {

@@ -2,6 +2,7 @@
 
 import ./geometry { Bounds, Point, Segment }
 import ./land { Land }
+import ./nearest { Place, Places }
 import ./network { Network }
 import ./options { Count, Options }
 import ./vector
@@ -21,7 +22,7 @@ pub data Link { from: Size, village: Point }
 data Try { village: Point, is_from_main_road: Bool }
 
 // The tries are taken from the end, where the densest villages are.
-pub type Villages { tries: List<Try>, options: Options }
+pub type Villages { tries: List<Try>, options: Options, departures: Departures }
 
 pub spec fn Villages.tries_left(self) -> Int { @tries.size }
 
@@ -32,7 +33,7 @@ pub fn Villages.new(land: Land, options: Options) -> Villages {
     [false, true].map(is_from_main_road => Try { village: village.middle, is_from_main_road })
   })
 
-  Villages { tries, options }
+  Villages { tries, options, departures: Departures {} }
 }
 
 data Village { middle: Point, density: Int }
@@ -105,7 +106,8 @@ pub fn Villages.next_link(edit self, network: Network) -> Link? {
     decreases @tries.size
 
     if not @is_served(village, network) {
-      return Link { from: nearest_junction(network, village, is_from_main_road), village }
+      @departures.catch_up(network)
+      return Link { from: @departures.nearest(village, is_from_main_road), village }
     }
   }
 
@@ -114,12 +116,9 @@ pub fn Villages.next_link(edit self, network: Network) -> Link? {
 
 // A road that only passes by on empty ground sprouts no streets, so it doesn't serve a village.
 fn Villages.is_served(self, village: Point, network: Network) -> Bool {
-  claim if village == network.junctions[0]
-      or any road in network.roads { network.junctions[road.to] == village } {
-    result
-  }
+  claim if network.junctions.has(village) { result }
 
-  if village == network.junctions[0] { return true }
+  if network.has_junction_at(village) { return true }
 
   near = network.roads_near(vector.widened(Bounds { low: village, high: village }, @radius()))
 
@@ -130,8 +129,6 @@ fn Villages.is_served(self, village: Point, network: Network) -> Bool {
 }
 
 fn Villages.serves(self, junction: Point, village: Point, land: Land) -> Bool {
-  claim if junction == village { result }
-
   is_among_people = @options.urban_share(land, junction) > 0.0
   vector.between(village, junction).length()
     < if is_among_people { @radius() } else { @options.reach() }
@@ -139,16 +136,32 @@ fn Villages.serves(self, junction: Point, village: Point, land: Land) -> Bool {
 
 fn Villages.radius(self) -> F64 { F64(served_blocks * @options.block_size) }
 
-fn nearest_junction(network: Network, point: Point, is_on_main_road: Bool) -> Size {
-  claim result == 0 or any road in network.roads { road.to == result }
+// The junctions that a country road may set out from. They're only listed once one is needed.
+type Departures {
+  all: Places = Places.new(),
+  on_main_roads: Places = Places.new(),
+  junctions_seen: Size = 0,
+  roads_seen: Size = 0,
+}
 
-  // Every junction but the start is the far end of some road.
-  var nearest: Size = 0, least = point.distance_squared(network.junctions[0])
-  for road in network.roads {
-    if is_on_main_road and road.kind != :main { continue }
-    distance = point.distance_squared(network.junctions[road.to])
-    if distance < least { (nearest, least) = (road.to, distance) }
+// A road that's split has its second half added as a new road, so old roads needn't be seen again.
+fn Departures.catch_up(edit self, network: Network) {
+  for id in @junctions_seen..network.junctions.size {
+    @all.add(Place { id, point: network.junctions[id] })
   }
 
-  nearest
+  for road in network.roads[@roads_seen..] {
+    if road.kind != :main { continue }
+    for id in [road.from, road.to] {
+      @on_main_roads.add(Place { id, point: network.junctions[id] })
+    }
+  }
+
+  (@junctions_seen, @roads_seen) = (network.junctions.size, network.roads.size)
+}
+
+// The first main road sets out from the start.
+fn Departures.nearest(self, village: Point, is_on_main_road: Bool) -> Size {
+  nearest = if is_on_main_road { @on_main_roads.nearest(village) } else { @all.nearest(village) }
+  nearest?.id else 0
 }
