@@ -2,7 +2,7 @@
 // growth looked at every road.
 
 import random
-import streets { Cell, Land, Options, Point }
+import streets { Cell, Land, Limits, Options, Point }
 import unix
 
 // The large map has 64 times the area. Its slower memory alone can double a proposal's time.
@@ -10,26 +10,31 @@ const small_side = 250
 const large_side = 2000
 const most_slowdown = 4.0
 
-// Each has country roads in a different role: none, many short ones, and many that can't arrive.
-type Region = city | hamlets | far_shore
+// Hamlets need many short country roads, and a far shore many that can't arrive. Lakes need bridges
+// that are tens of blocks long.
+type Region = city | hamlets | far_shore | lakes
 
 fn land_of(region: Region, side: Int) -> Land {
   var rng = random.new(5)
-  Land.new(side, side, if region == :hamlets { 100 } else { 20 }, (column, _) => match region {
+  Land.new(side, side, if region == :hamlets { 100 } else { 20 }, (column, row) => match region {
     :city => Cell { density: 60 }
     :hamlets => Cell { density: if rng.chance(0.01) { 20 } else { 0 } }
     :far_shore if column < side / 2 => Cell { density: 60 }
     :far_shore if column < side / 2 + 30 => Cell { ground: :water }
     :far_shore => Cell { density: if rng.chance(0.01) { 20 } else { 0 } }
+    :lakes if (F64(column) / 40.0).sin() * (F64(row) / 50.0).sin() > 0.3 => Cell { ground: :water }
+    :lakes => Cell { density: 60 }
   })
 }
 
 // This counts CPU time, so other work on the machine makes little difference.
 fn time_per_proposal(region: Region, side: Int) -> F64 {
   land = land_of(region, side)
+  long_bridges = Limits { longest_bridge: 6000, longest_side_bridge: 6000 }
+  options = if region == :lakes { Options { limits: long_bridges } } else { Options {} }
   var rng = random.new(1)
   began = unix.Process.read_clock(:thread)
-  town = streets.grow(land, Point { x: 10, y: 10 }, edit rng, Options {})
+  town = streets.grow(land, Point { x: 10, y: 10 }, edit rng, options)
   F64(unix.Process.read_clock(:thread) - began) / F64(town.accepted.size + town.rejected.size)
 }
 
