@@ -1,25 +1,25 @@
 // Finds the rectangles that overlap a given one, without looking at them all.
 
-import ./geometry { Bounds, Coordinate }
+import ./geometry { Bounds, Coordinate, max_side }
 
-// A rectangle that covers more buckets than this, such as a long bridge's, isn't put in any.
-// Otherwise it would take time and memory by the square of its length.
+// A rectangle that covers more buckets than this, such as a long bridge's, goes in a layer with
+// larger ones. Otherwise it would take time and memory by the square of its length.
 const max_buckets = 100
+const growth_per_layer = 8
 
-pub type BucketSize = Int where it >= 1
+pub type BucketSize = Int where 1 <= it <= 8 * max_side
 
 // An item is known by its position in `items`. It may also be listed in buckets that it has left.
-pub type Index {
-  bucket_size: BucketSize,
-  pub readonly items: List<Bounds>,
-  buckets: Buckets,
-  oversized: List<Size>,
-}
+pub type Index { pub readonly items: List<Bounds>, layers: List<Layer> }
+  claim @layers.size >= 1
   claim every id, item in @items {
-    @oversized.has(id) or is_listed_across(@buckets, id, Span.of(item, @bucket_size))
+    any layer in @layers {
+      is_listed_across(layer.buckets, id, Span.of(item, layer.bucket_size))
+    }
   }
-  claim every id in @oversized { id < @items.size }
-  claim lists_only_below(@buckets, @items.size)
+  claim every layer in @layers { lists_only_below(layer.buckets, @items.size) }
+
+type Layer { bucket_size: BucketSize, buckets: Buckets }
 
 type Buckets = Map<(Int, Int), List<Size>>
 
@@ -65,12 +65,18 @@ fn Span.of(bounds: Bounds, bucket_size: BucketSize) -> Span {
   }
 }
 
-fn Span.is_oversized(self) -> Bool { (@right - @left + 1) * (@bottom - @top + 1) > max_buckets }
+fn Span.count(self) -> Int { (@right - @left + 1) * (@bottom - @top + 1) }
 
 pub fn Index.new(bucket_size: BucketSize) -> Index {
   claim result.items.is_empty()
 
-  Index { bucket_size, items: [], buckets: Map(), oversized: [] }
+  var size = bucket_size, layers: List<Layer> = [Layer { bucket_size, buckets: Map() }]
+  while size < max_side {
+    size *= growth_per_layer
+    layers.push(Layer { bucket_size: size, buckets: Map() })
+  }
+
+  Index { items: [], layers }
 }
 
 // Replaces an item, or adds one if `id` is the number of items.
@@ -80,8 +86,9 @@ pub fn Index.put(edit self, id: Size, bounds: Bounds) {
   claim every other, item in old @items { other == id or @items[other] == item }
 
   if id == @items.size { @items.push(bounds) } else { @items[id] = bounds }
-  span = Span.of(bounds, @bucket_size)
-  if span.is_oversized() { @oversized.push(id) } else { list_across(edit @buckets, id, span) }
+  finest = @layers.find_where(layer => Span.of(bounds, layer.bucket_size).count() <= max_buckets)
+  edit layer = @layers[finest else @layers.size - 1]
+  list_across(edit layer.buckets, id, Span.of(bounds, layer.bucket_size))
 }
 
 fn list_across(edit buckets: Buckets, id: Size, span: Span) {
@@ -105,7 +112,7 @@ fn list_across(edit buckets: Buckets, id: Size, span: Span) {
   }
 }
 
-// Lists the items that overlap a rectangle, once each.
+// Lists the items that overlap a rectangle, once each and in order.
 pub fn Index.overlapping(self, bounds: Bounds) -> List<Size> {
   claim every id in result { id < @items.size }
   claim every id, item in @items {
@@ -113,8 +120,7 @@ pub fn Index.overlapping(self, bounds: Bounds) -> List<Size> {
   }
 
   var found = List<Size>()
-  span = Span.of(bounds, @bucket_size)
-  if span.is_oversized() {
+  if Span.of(bounds, @layers[0].bucket_size).count() > @items.size {
     for id, item in @items {
       if item.overlaps(bounds) { found.push(id) }
     }
@@ -122,41 +128,36 @@ pub fn Index.overlapping(self, bounds: Bounds) -> List<Size> {
     return found
   }
 
-  @collect(@oversized, bounds, edit found)
-  for x in span.left..span.right + 1 {
-    invariant @has_found(found, bounds, span, x, span.top)
-    invariant every id in found { id < @items.size }
-
-    for y in span.top..span.bottom + 1 {
-      invariant @has_found(found, bounds, span, x, y)
-
-      if @buckets.get((x, y)) is some(ids) { @collect(ids, bounds, edit found) }
-    }
+  for layer in @layers {
+    if not layer.buckets.is_empty() { layer.search(@items, bounds, edit found) }
   }
 
+  found.sort()
+  found.dedup()
   found
 }
 
-// Says that a search has found each item that it could have, before it gets to bucket (x, y).
-spec fn Index.has_found(self, found: [Size], bounds: Bounds, span: Span, x: Int, y: Int) -> Bool {
-  every id, item in @items {
-    // Both rectangles cover this bucket, if they overlap.
-    own = Span.of(item, @bucket_size)
-    (left, top) = (max(own.left, span.left), max(own.top, span.top))
-    is_passed = @oversized.has(id) or left < x or (left == x and top < y)
-    if item.overlaps(bounds) and is_passed { found.has(id) }
+// Adds the layer's items that overlap a rectangle. An item may be added more than once.
+fn Layer.search(self, items: [Bounds], bounds: Bounds, edit found: List<Size>) {
+  proved require lists_only_below(@buckets, items.size)
+
+  span = Span.of(bounds, @bucket_size)
+  for x in span.left..span.right + 1 {
+    for y in span.top..span.bottom + 1 {
+      if @buckets.get((x, y)) is some(ids) { collect(ids, items, bounds, edit found) }
+    }
   }
 }
 
-fn Index.collect(self, ids: [Size], bounds: Bounds, edit found: List<Size>) {
-  proved require every id in ids { id < @items.size }
-  claim every id in found { id < @items.size or (old found).has(id) }
+fn collect(ids: [Size], items: [Bounds], bounds: Bounds, edit found: List<Size>) {
+  proved require every id in ids { id < items.size }
+  claim every id in found { id < items.size or (old found).has(id) }
   claim every id in old found { found.has(id) }
   claim every id in ids {
-    if id < @items.size and @items[id].overlaps(bounds) { found.has(id) }
+    if id < items.size and items[id].overlaps(bounds) { found.has(id) }
   }
 
   for id in ids {
-    if @items[id].overlaps(bounds) and not found.has(id) { found.push(id) }
+    if items[id].overlaps(bounds) { found.push(id) }
   }
 }

@@ -23,9 +23,9 @@ test "an index finds what a search of the whole list does" (seed: Int) {
   }
 }
 
-test "a rectangle as large as the map takes no buckets" {
+test "a rectangle as large as the map takes few buckets" {
   var index = Index.new(1)
   index.put(0, Bounds { low: at(0, 0), high: at(1_000_000, 1_000_000) })
-  expect index.buckets.is_empty()
+  expect index.layers.sum(layer => layer.buckets.size) <= max_buckets
   expect index.overlapping(Bounds { low: at(7, 7), high: at(8, 8) }) == [0]
 }
