@@ -79,7 +79,7 @@ pub fn grow(land: Land, start: Point, edit rng: Rng, options: Options) -> Town f
     invariant accepted.size + rejected.size + buds.count() >= 4
     invariant Buds.pop.calls.size == decide.calls.size
     invariant network.roads.size <= rules.most_roads(land)
-    invariant buds.are_within(network.junctions.size)
+    invariant buds.are_within(network.junctions.size) and villages.are_within(network)
 
     // Each pass uses up a village's try, or else builds a road, or else uses up a bud.
     decreases (villages.tries_left(), rules.most_roads(land) - network.roads.size, buds.count())

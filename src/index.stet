@@ -128,7 +128,10 @@ pub fn Index.overlapping(self, bounds: Bounds) -> List<Size> {
     return found
   }
 
-  for layer in @layers {
+  for at, layer in @layers {
+    invariant every id in found { id < @items.size }
+    invariant every done in @layers[..at] { done.has_found_all(found, @items, bounds) }
+
     if not layer.buckets.is_empty() { layer.search(@items, bounds, edit found) }
   }
 
@@ -140,12 +143,49 @@ pub fn Index.overlapping(self, bounds: Bounds) -> List<Size> {
 // Adds the layer's items that overlap a rectangle. An item may be added more than once.
 fn Layer.search(self, items: [Bounds], bounds: Bounds, edit found: List<Size>) {
   proved require lists_only_below(@buckets, items.size)
+  claim every id in found { id < items.size or (old found).has(id) }
+  claim every id in old found { found.has(id) }
+  claim @has_found_all(found, items, bounds)
 
   span = Span.of(bounds, @bucket_size)
   for x in span.left..span.right + 1 {
+    invariant @has_found(found, items, bounds, x, span.top)
+    invariant every id in found { id < items.size or (old found).has(id) }
+    invariant every id in old found { found.has(id) }
+
     for y in span.top..span.bottom + 1 {
+      invariant @has_found(found, items, bounds, x, y)
+      invariant every id in found { id < items.size or (old found).has(id) }
+      invariant every id in old found { found.has(id) }
+
       if @buckets.get((x, y)) is some(ids) { collect(ids, items, bounds, edit found) }
     }
+  }
+}
+
+spec fn Layer.has_found_all(self, found: [Size], items: [Bounds], bounds: Bounds) -> Bool {
+  every id, item in items {
+    if item.overlaps(bounds) and is_listed_across(@buckets, id, Span.of(item, @bucket_size)) {
+      found.has(id)
+    }
+  }
+}
+
+// Says that a search has found each item that it could have, before it gets to bucket (x, y).
+spec fn Layer.has_found(
+  self,
+  found: [Size],
+  items: [Bounds],
+  bounds: Bounds,
+  x: Int,
+  y: Int,
+) -> Bool {
+  every id, item in items {
+    // Both rectangles cover this bucket, if they overlap.
+    (own, span) = (Span.of(item, @bucket_size), Span.of(bounds, @bucket_size))
+    (left, top) = (max(own.left, span.left), max(own.top, span.top))
+    is_passed = left < x or (left == x and top < y)
+    if item.overlaps(bounds) and is_passed and is_listed(@buckets, id, left, top) { found.has(id) }
   }
 }
 

@@ -6,6 +6,11 @@ pub data Place { id: Size, point: Point }
 
 // This is a quadtree. A place is listed in the largest square around it that had room.
 pub type Places { squares: Map<Bounds, List<Place>> }
+  claim every place: Place {
+    if @has(place) {
+      any depth in 0..deepest + 1 { @leads_to(place, depth) }
+    }
+  }
 
 const room_in_square = 8
 
@@ -17,31 +22,83 @@ const everywhere: Bounds = Bounds {
 // A square this deep is a single point, so it always has room.
 const deepest = 23
 
-pub fn Places.new() -> Places { Places { squares: Map() } }
+pub spec fn Places.has(self, place: Place) -> Bool {
+  any square: Bounds { @lists(square, place) }
+}
+
+spec fn Places.lists(self, square: Bounds, place: Place) -> Bool {
+  @squares.get(square) is some(places) and places.has(place)
+}
+
+// Says that a place is listed at a depth, and that no square on the way down to it is missing.
+spec fn Places.leads_to(self, place: Place, depth: Int) -> Bool {
+  @lists(square_at(place.point, depth), place)
+    and every above in 0..depth { @squares.has(square_at(place.point, above)) }
+}
+
+spec fn square_at(point: Point, depth: Int) -> Bounds {
+  claim result.has(point)
+
+  if depth <= 0 { everywhere } else { quarter_with(square_at(point, depth - 1), point) }
+}
+
+pub fn Places.new() -> Places {
+  claim every place: Place { not result.has(place) }
+
+  Places { squares: Map() }
+}
 
 pub fn Places.add(edit self, place: Place) {
-  var square = everywhere
-  for _ in 0..deepest {
-    if (@squares.get(square)?.size else 0) < room_in_square { break }
+  claim every other: Place { @has(other) == (other == place or (old self).has(other)) }
+
+  var square = everywhere, depth = 0
+  while depth < deepest and @squares.get(square) is some(places) and places.size >= room_in_square {
+    invariant 0 <= depth <= deepest and square == square_at(place.point, depth)
+    invariant every above in 0..depth { @squares.has(square_at(place.point, above)) }
+
     square = quarter_with(square, place.point)
+    depth += 1
   }
 
   @squares.get_or_insert(square, []).push(place)
 }
 
 pub fn Places.nearest(self, target: Point) -> Place? {
-  var nearest: Place? = none, least = Int.max_value()
+  claim if result is some(found) { @has(found) }
+  claim every place: Place {
+    if @has(place) {
+      result is some(found)
+        and target.distance_squared(found.point) <= target.distance_squared(place.point)
+    }
+  }
+
+  var nearest: Place? = none
   var squares: List<Bounds> = [everywhere]
-  for _ in 0..deepest + 1 {
+  for depth in 0..deepest + 1 {
+    invariant if nearest is some(found) { @has(found) }
+    invariant every place: Place {
+      every own: Size {
+        if @leads_to(place, own) and is_nearer(place.point, nearest, target) {
+          own >= depth and squares.has(square_at(place.point, depth))
+        }
+      }
+    }
+
     var smaller = List<Bounds>()
-    for square in squares {
-      if least_distance_squared(target, square) >= least { continue }
-      places = @squares.get(square) else continue
-      for place in places {
-        distance = target.distance_squared(place.point)
-        if distance < least { (nearest, least) = (place, distance) }
+    for at, square in squares {
+      invariant if nearest is some(found) { @has(found) }
+      invariant every place: Place {
+        every own: Size {
+          if @leads_to(place, own) and is_nearer(place.point, nearest, target) {
+            (own >= depth and squares[at..].has(square_at(place.point, depth)))
+              or (own > depth and smaller.has(square_at(place.point, depth + 1)))
+          }
+        }
       }
 
+      if not is_nearer(closest_point(square, target), nearest, target) { continue }
+      places = @squares.get(square) else continue
+      nearest = nearest_of(places, nearest, target)
       smaller.extend(quarters(square))
     }
 
@@ -51,11 +108,37 @@ pub fn Places.nearest(self, target: Point) -> Place? {
   nearest
 }
 
-fn least_distance_squared(point: Point, square: Bounds) -> Int {
-  point.distance_squared(Point {
-    x: max(square.low.x, min(point.x, square.high.x)),
-    y: max(square.low.y, min(point.y, square.high.y)),
-  })
+fn is_nearer(point: Point, rival: Place?, target: Point) -> Bool {
+  place = rival else return true
+  target.distance_squared(point) < target.distance_squared(place.point)
+}
+
+fn nearest_of(places: [Place], rival: Place?, target: Point) -> Place? {
+  claim result == rival or (result is some(found) and places.has(found))
+  claim every place in places { not is_nearer(place.point, result, target) }
+  claim every point: Point {
+    if is_nearer(point, result, target) { is_nearer(point, rival, target) }
+  }
+
+  var nearest = rival
+  for place in places {
+    if is_nearer(place.point, nearest, target) { nearest = place }
+  }
+
+  nearest
+}
+
+fn closest_point(square: Bounds, target: Point) -> Point {
+  claim every point: Point {
+    if square.has(point) {
+      target.distance_squared(result) <= target.distance_squared(point)
+    }
+  }
+
+  Point {
+    x: max(square.low.x, min(target.x, square.high.x)),
+    y: max(square.low.y, min(target.y, square.high.y)),
+  }
 }
 
 fn quarter_with(square: Bounds, point: Point) -> Bounds {
@@ -71,6 +154,10 @@ fn half_with(low: Coordinate, high: Coordinate, at: Coordinate) -> (Coordinate, 
 }
 
 fn quarters(square: Bounds) -> [Bounds; 4] {
+  claim every point: Point {
+    if square.has(point) { result.has(quarter_with(square, point)) }
+  }
+
   Bounds { low, high } = square
   [
     quarter_with(square, low),

@@ -26,7 +26,15 @@ pub type Villages { tries: List<Try>, options: Options, departures: Departures }
 
 pub spec fn Villages.tries_left(self) -> Int { @tries.size }
 
+// Says that a network has at least the junctions and roads that have been seen so far.
+pub spec fn Villages.are_within(self, network: Network) -> Bool {
+  @departures.junctions_seen <= network.junctions.size
+    and @departures.roads_seen <= network.roads.size
+}
+
 pub fn Villages.new(land: Land, options: Options) -> Villages {
+  claim every network: Network { result.are_within(network) }
+
   var found = find_villages(land, options)
   found.sort_by_int(village => village.density)
   tries = found.flat_map(village => {
@@ -96,6 +104,8 @@ fn village_at(land: Land, spot: Spot) -> Village {
 
 // Returns the next road to try, or none once each village has a road or has used up its tries.
 pub fn Villages.next_link(edit self, network: Network) -> Link? {
+  proved require @are_within(network)
+  claim @are_within(network)
   claim if result is some(link) {
     link.from < network.junctions.size and network.junctions[link.from] != link.village
   }
@@ -143,9 +153,15 @@ type Departures {
   junctions_seen: Size = 0,
   roads_seen: Size = 0,
 }
+  claim every place: Place {
+    if @all.has(place) or @on_main_roads.has(place) { place.id < @junctions_seen }
+  }
 
 // A road that's split has its second half added as a new road, so old roads needn't be seen again.
 fn Departures.catch_up(edit self, network: Network) {
+  proved require @junctions_seen <= network.junctions.size, @roads_seen <= network.roads.size
+  claim @junctions_seen == network.junctions.size and @roads_seen == network.roads.size
+
   for id in @junctions_seen..network.junctions.size {
     @all.add(Place { id, point: network.junctions[id] })
   }
@@ -162,6 +178,8 @@ fn Departures.catch_up(edit self, network: Network) {
 
 // The first main road sets out from the start.
 fn Departures.nearest(self, village: Point, is_on_main_road: Bool) -> Size {
+  claim result == 0 or result < @junctions_seen
+
   nearest = if is_on_main_road { @on_main_roads.nearest(village) } else { @all.nearest(village) }
   nearest?.id else 0
 }
