@@ -150,13 +150,9 @@ fn Layer.search(self, items: [Bounds], bounds: Bounds, edit found: List<Size>) {
   span = Span.of(bounds, @bucket_size)
   for x in span.left..span.right + 1 {
     invariant @has_found(found, items, bounds, x, span.top)
-    invariant every id in found { id < items.size or (old found).has(id) }
-    invariant every id in old found { found.has(id) }
 
     for y in span.top..span.bottom + 1 {
       invariant @has_found(found, items, bounds, x, y)
-      invariant every id in found { id < items.size or (old found).has(id) }
-      invariant every id in old found { found.has(id) }
 
       if @buckets.get((x, y)) is some(ids) { collect(ids, items, bounds, edit found) }
     }

@@ -76,6 +76,8 @@ pub fn Places.nearest(self, target: Point) -> Place? {
   var squares: List<Bounds> = [everywhere]
   for depth in 0..deepest + 1 {
     invariant if nearest is some(found) { @has(found) }
+
+    // Any place that's nearer than the best so far is in one of the squares that are left.
     invariant every place: Place {
       every own: Size {
         if @leads_to(place, own) and is_nearer(place.point, nearest, target) {
@@ -86,7 +88,6 @@ pub fn Places.nearest(self, target: Point) -> Place? {
 
     var smaller = List<Bounds>()
     for at, square in squares {
-      invariant if nearest is some(found) { @has(found) }
       invariant every place: Place {
         every own: Size {
           if @leads_to(place, own) and is_nearer(place.point, nearest, target) {
