@@ -6,6 +6,15 @@
   steepest that it meets in any dry cell that it touches, and not its average.
 - **Is the bridge limit for each river, or for the whole stretch?** Here it's for all the water
   under a stretch, added up, which is the stricter reading.
+- **Should water cells that touch only at a corner stop a road?** Here a road through that exact
+  corner has no water under it. So a town can spread across a diagonal river that's one cell wide,
+  even with `longest_bridge: 0`. The alternative is to refuse that corner, as for a cliff.
+- **Should a country road find a way around an obstacle?** Here it only bends. With the defaults, a
+  steep hill 200 meters wide cuts off a village behind it about one time in six, and one of 800
+  meters two times in three. The alternative is to search the map for a route.
+- **Is a dense spot in thinly populated country a village of its own?** Here it's only one if it's
+  the densest in its square of eight blocks, so a few are left up to nine blocks from a street.
+  Counting every peak would reach them, but would cover uneven countryside with main roads.
 
 ## Rules that must always hold
 1. Roads meet only at a junction that they share. They never cross, touch or overlap elsewhere.
@@ -38,7 +47,7 @@
 - A village is a group of populated cells that lie side by side. A wide one counts as a village in
   each square of eight blocks that it's in.
 - When the town stops growing, a country road sets out for each village whose densest cell has no
-  streets within three blocks, densest first. On level, dry ground it always gets that near. It
-  doesn't search for a way around an obstacle, so it may end at a shore or a cliff.
+  streets within three blocks, densest first. On level, dry ground it gets that near, unless the
+  town is full. Elsewhere it may end at a shore or a cliff.
 - A block is any ground that roads enclose, so it may be farmland, or the river between two bridges.
   Dead ends aren't part of its outline.

@@ -83,7 +83,7 @@ src/outlines.stet define their terms.
 - No road touches ground that's steeper along it than `max_grade`, or has more water under it than
   `longest_bridge`, or for a side street, `longest_side_bridge`. A road's `water` is that length,
   rounded up. This is about every point of a road, and includes the halves of one that was split.
-  That `Land.new` puts each cell in its place is only proved for the maps that this project makes.
+  That `Land.new` keeps each cell's ground is only proved for the maps that this project makes.
 
 **The proposals**
 - Each proposal is in `accepted` or in `rejected`, once and in order. There are at least four, and
@@ -91,7 +91,7 @@ src/outlines.stet define their terms.
 - A proposal is only rejected for a reason that was true of it at the time. So a town has no roads
   only if something really stood against every proposal. This takes some things as the code finds
   them, and those are only tested: where a stretch snaps to, the lengths and angles behind
-  `too_short` and `sharp_angle`, and what a main road sees for `no_people` and `already_served`.
+  `too_short` and `sharp_angle`, and the people and roads seen for `no_people` and `already_served`.
 - A stretch is marked `bridged` just if it crossed water, and `snapped` just if it ended at an old
   junction or split an old road. It's only bent or shortened if something stopped its first try.
 
@@ -105,7 +105,7 @@ src/outlines.stet define their terms.
 - Given enough memory, it can only panic at the first two checks below. That takes the standard
   library's sort on trust.
 
-`stet add` counts 2 guards and 4 loops that only these proofs rule out, and 3 calls of `panic`, of
+`stet add` counts 2 guards and 5 loops that only these proofs rule out, and 3 calls of `panic`, of
 which one is proved unreachable. A program that imports the package proves its guards again, which
 takes about a minute the first time.
 
@@ -119,6 +119,8 @@ No input is known to fail the first two.
 
 ## What's only tested
 - That roads grow wherever they should, sprout others, follow the style and reach people.
+  tests/villages.tests checks that every village on open ground gets a road.
+- That time grows in step with the map's area. test/scaling.stet times four kinds of region.
 - That `bent` and `shortened` name the right change, and that the smallest one that works is made.
   tests/referee.tests judges the reason or the adjustments of every proposal in many random towns.
 - That the blocks don't overlap, and cover all of the ground that the roads enclose.
