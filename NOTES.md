@@ -1,20 +1,12 @@
 # Notes
 
 ## Open questions about the spec
-- **What is a stretch's slope?** The spec supplies "slopes", not heights. Here each cell has either
-  one steepness, or a tilt that is gentler across the hill than up it. A stretch's slope is the
-  steepest that it meets in any dry cell that it touches, and not its average.
-- **Is the bridge limit for each river, or for the whole stretch?** Here it's for all the water
-  under a stretch, added up, which is the stricter reading.
 - **Should water cells that touch only at a corner stop a road?** Here a road through that exact
   corner has no water under it. So a town can spread across a diagonal river that's one cell wide,
   even with `longest_bridge: 0`. The alternative is to refuse that corner, as for a cliff.
 - **Should a country road find a way around an obstacle?** Here it only bends. With the defaults, a
   steep hill 200 meters wide cuts off a village behind it about one time in six, and one of 800
   meters two times in three. The alternative is to search the map for a route.
-- **Is a dense spot in thinly populated country a village of its own?** Here it's only one if it's
-  the densest in its square of eight blocks, so a few are left up to nine blocks from a street.
-  Counting every peak would reach them, but would cover uneven countryside with main roads.
 
 ## Rules that must always hold
 1. Roads meet only at a junction that they share. They never cross, touch or overlap elsewhere.
@@ -30,6 +22,7 @@
 
 ## Other rules that a user would notice
 - The same map, start, options and random numbers give the same town.
+- A stretch's slope is the steepest in any dry cell that it touches, and not its average.
 - A point stands for the unit square around it. A road that touches only the corner of a steep cell
   counts as crossing it.
 - A bridge's deck is level, but the banks under its ends have to meet the slope limit.
@@ -45,7 +38,8 @@
   among the rejected.
 - Main roads branch only where the density is at least a fifth of `urban_density`.
 - A village is a group of populated cells that lie side by side. A wide one counts as a village in
-  each square of eight blocks that it's in.
+  each square of eight blocks that it's in. So a dense spot in thinly populated country is a village
+  only if it's the densest in its square.
 - When the town stops growing, a country road sets out for each village whose densest cell has no
   streets within three blocks, densest first. On level, dry ground it gets that near, unless the
   town is full. Elsewhere it may end at a shore or a cliff.

@@ -60,6 +60,9 @@ The defaults suit meters, and people per hectare.
 | `urban_density` | 50 | With fewer people than this, streets thin out |
 | `max_junctions` | none | Growth stops at this many junctions |
 
+A bridge limit is for all the water under a stretch, added up. Make it somewhat more than the width
+of a river that you want crossed, since a road seldom meets a river squarely.
+
 ### The town
 | Field | What's in it |
 |-|-|
