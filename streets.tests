@@ -292,3 +292,31 @@ test "a hamlet gets a road even if a larger one is a few blocks away" {
   town = town_on(land, at(1500, 1500))
   expect town.junctions.has(at(30, 610)) and town.junctions.has(at(610, 30))
 }
+
+test "a town is the same whether people are counted by the hectare or the square kilometer" {
+  towns = [1, 100].map(unit => {
+    land = Land.new(50, 50, 20, (column, _) => {
+      Cell { density: unit * (if column < 25 { 50 } else { 15 }) }
+    })
+
+    town_on(land, at(200, 500), Options { min_density: 20 * unit, urban_density: 50 * unit })
+  })
+
+  expect towns[1].roads.size == 165 and towns[1] == towns[0]
+}
+
+// The unit is a power of two, so that floats round the same way in both towns.
+test "any town is the same in a larger unit of density, up to the largest" (seed: Int) {
+  var rng = random.new(seed)
+  densities = List.filled_by(400, _ => if rng.chance(0.2) { rng.below(256) } else { 0 })
+  (least, urban) = (rng.between(1, 100), rng.between(1, 300))
+  towns = [1, 1 << each(4, 12, 24)].map(unit => {
+    land = Land.new(20, 20, 100, (column, row) => {
+      Cell { density: unit * densities[row * 20 + column] }
+    })
+
+    town_on(land, middle, Options { min_density: least * unit, urban_density: urban * unit }, seed)
+  })
+
+  expect towns[0] == towns[1]
+}

@@ -18,6 +18,11 @@ test "a point belongs to one cell, or is off the map" {
   expect land.between(at(0, 0), at(0, 20)) is none
 }
 
+test "a map gives back each cell as it was given" (cells: [Cell; 6]) {
+  land = Land.new(3, 2, 10, (column, row) => cells[row * 3 + column])
+  for i, cell in cells { expect land.cell_at(at(i % 3 * 10, i / 3 * 10 + 9)) == cell }
+}
+
 test "all the water under a road is added up" {
   land = drawn([".~.~~."])
   expect land.between(at(5, 5), at(25, 5)) == Survey { grade: 0, water: 10 }
