@@ -78,6 +78,10 @@ A town of 25,000 blocks takes about half a second. One of 1.6 million takes 30 s
 These hold for every call of `grow`. src/rules.stet, src/measures.stet, src/obstacles.stet and
 src/outlines.stet define their terms.
 
+**The land**
+- A map keeps each cell's density and ground as they were given, and gives back the density of the
+  cell that a point is in. `Land.new` is only proved for a `cell_at` that has no effects.
+
 **The roads**
 - Two roads have no point in common, except a junction that's an end of both.
 - Every junction, and so every road, is connected to the starting point.
@@ -86,7 +90,6 @@ src/outlines.stet define their terms.
 - No road touches ground that's steeper along it than `max_grade`, or has more water under it than
   `longest_bridge`, or for a side street, `longest_side_bridge`. A road's `water` is that length,
   rounded up. This is about every point of a road, and includes the halves of one that was split.
-  That `Land.new` keeps each cell's ground is only proved for the maps that this project makes.
 
 **The proposals**
 - Each proposal is in `accepted` or in `rejected`, once and in order. There are at least four, and
@@ -123,6 +126,7 @@ No input is known to fail the first two.
 ## What's only tested
 - That roads grow wherever they should, sprout others, follow the style and reach people.
   tests/villages.tests checks that every village on open ground gets a road.
+- That growth uses those densities at any size, so that a town is the same in a larger unit.
 - That time grows in step with the map's area. test/scaling.stet times four kinds of region.
 - That `bent` and `shortened` name the right change, and that the smallest one that works is made.
   tests/referee.tests judges the reason or the adjustments of every proposal in many random towns.

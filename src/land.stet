@@ -52,7 +52,10 @@ pub fn Land.new(columns: Int, rows: Int, cell_size: Int, cell_at: fn(Int, Int) -
   claim if succeeds {
     (result.columns, result.rows, result.cell_size) == (columns, rows, cell_size)
       and every row in 0..rows {
-        every column in 0..columns { result.ground_in(column, row) == cell_at(column, row).ground }
+        every column in 0..columns {
+          result.ground_in(column, row) == cell_at(column, row).ground
+            and result.density_in(column, row) == cell_at(column, row).density
+        }
       }
   }
 
@@ -67,6 +70,8 @@ pub fn Land.has(self, point: Point) -> Bool { 0 <= point.x < @width and 0 <= poi
 
 // Returns the cell that a point is in, or none if it's off the map.
 pub fn Land.cell_at(self, point: Point) -> Cell? {
+  claim result?.density == @density_in(point.x.floor_div(@cell_size), point.y.floor_div(@cell_size))
+
   if @has(point) { @cell(point.x / @cell_size, point.y / @cell_size) } else { none }
 }
 
@@ -78,7 +83,7 @@ pub fn Land.is_dry(self, point: Point) -> Bool {
 
 internal fn Land.cell(self, column: Int, row: Int) -> Cell {
   proved require 0 <= column < @columns, 0 <= row < @rows
-  claim result.ground == @ground_in(column, row)
+  claim result.ground == @ground_in(column, row) and result.density == @density_in(column, row)
 
   @cells[row * @columns + column]
 }

@@ -12,6 +12,15 @@ internal spec fn Land.ground_in(self, column: Int, row: Int) -> Ground? {
   }
 }
 
+// Returns the density in a cell, or none if the map has no such cell.
+internal spec fn Land.density_in(self, column: Int, row: Int) -> Density? {
+  if 0 <= column < @columns and 0 <= row < @rows {
+    @cells.get(row * @columns + column)?.density
+  } else {
+    none
+  }
+}
+
 // Says that a point is in a cell of the map that isn't water.
 internal spec fn Land.has_dry_cell_at(self, point: Point) -> Bool {
   any column: Int {
