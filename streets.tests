@@ -320,3 +320,28 @@ test "any town is the same in a larger unit of density, up to the largest" (seed
 
   expect towns[0] == towns[1]
 }
+
+// The stream is one cell wide, and its cells touch only at their corners.
+fn diagonal_stream() -> Land {
+  Land.new(50, 50, 20, (column, row) => {
+    if column == row { Cell { ground: :water } } else { Cell { density: 100 } }
+  })
+}
+
+fn is_above_stream(point: Point) -> Bool { point.x / 20 > point.y / 20 }
+
+test "with no bridges, a town keeps to its own bank of a diagonal stream" {
+  start = at(700, 200)
+  options = Options { style: :radial(start), limits: Limits { longest_bridge: 0 } }
+  expect town_on(diagonal_stream(), start, options, each(1..=100)).junctions.all(is_above_stream)
+}
+
+test "only main roads cross a diagonal stream, and they're bridges" {
+  town = town_on(diagonal_stream(), at(700, 200), Options { style: :grid(45.0) }, each(1..=100))
+  expect not town.junctions.all(is_above_stream)
+  for road in town.roads {
+    if is_above_stream(town.junctions[road.from]) != is_above_stream(town.junctions[road.to]) {
+      expect road.kind == :main and road.water >= 1
+    }
+  }
+}

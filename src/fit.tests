@@ -42,6 +42,15 @@ test "a bridge swings to where the river is narrower" {
     == (at(53, 28), [:bent, :bridged])
 }
 
+test "a stretch that would slip through a diagonal stream bends, and bridges it" {
+  land = drawn([".~.", "~..", "..."])
+  var network = Network.new(land, Limits {}, at(5, 5), 30)
+  side_street = Proposal { from: 0, toward: at(20, 20), kind: :side }
+  expect fit(edit network, side_street, 8.0) fails Reason.too_much_water
+  expect fit(edit network, Proposal { ..side_street, kind: :main }, 8.0).adjustments
+    == [:bent, :bridged]
+}
+
 test "a stretch that nothing helps fails for its first reason" {
   expect eastward(["~~~~", ".^..", "~~~~"]) fails Reason.too_steep
   expect eastward([".", ".", "."]) fails Reason.off_map

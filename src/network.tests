@@ -46,6 +46,29 @@ test "a road isn't split if that would bend it onto a cliff" {
   expect network.build(corner, :road(0, at(25, 9)), :side) succeeds
 }
 
+test "a road may graze one water cell's corner, but can't pass between two" {
+  limits = Limits { longest_bridge: each(0, 300) }
+  (from, to) = each((at(5, 5), at(15, 15)), (at(15, 15), at(5, 5)))
+  (pond, stream) = (drawn([".~", ".."]), drawn([".~", "~."]))
+  var network = Network.new(pond, limits, from, 10)
+  expect network.build(0, :open(to), :main) succeeds
+  expect network.roads[0].water == 0
+
+  network = Network.new(stream, limits, from, 10)
+  expect network.build(0, :open(to), :main) fails :too_much_water
+}
+
+test "a bridge isn't split if that would bend a half between two water cells" {
+  land = drawn([".~.", "~..", "..."])
+  (near, far) = (at(5, 5), at(25, 24))
+  (from, to) = each((near, far), (far, near))
+  var network = Network.new(land, Limits {}, from, 10)
+  _ = network.build(0, :open(to), :main)
+  corner = network.build(if from == far { 0 } else { 1 }, :open(at(12, 28)), :side)
+  expect network.build(corner, :road(0, at(15, 15)), :side) fails :too_much_water
+  expect network.build(corner, :road(0, at(15, 14)), :side) succeeds
+}
+
 test "no series of wild requests breaks a rule, and a refusal changes nothing" (seed: Int) {
   var rng = random.new(seed)
   terrain = random_terrain(edit rng, 5, each(1, 3), 0.3)
