@@ -67,6 +67,7 @@ pub fn grow(land: Land, start: Point, edit rng: Rng, options: Options = Options 
       and rules.meet_only_at_junctions(result.roads, result.junctions)
       and rules.are_connected(result.roads, result.junctions.size)
       and rules.are_within_limits(result.roads, result.junctions, land, options.limits)
+      and rules.only_bridges_change_banks(result.roads, result.junctions, land)
       and rules.is_within_size(result.junctions, options.max_junctions)
   }
 

@@ -109,3 +109,35 @@ spec fn Land.is_wet(self, line: Segment, piece: Int) -> Bool {
     }
   }
 }
+
+spec fn Land.is_dry_cell(self, column: Int, row: Int) -> Bool {
+  @ground_in(column, row) is some(ground) and ground is not :water
+}
+
+// Says that one could walk between two points, through dry cells that lie side by side. However the
+// cells are divided in two without parting such neighbors, the points are in the same part.
+internal spec fn Land.are_on_one_bank(self, a: Point, b: Point) -> Bool {
+  opaque
+
+  every part: Set<(Int, Int)> {
+    if @parts_no_bank(part) {
+      part.has((a.x / @cell_size, a.y / @cell_size))
+        == part.has((b.x / @cell_size, b.y / @cell_size))
+    }
+  }
+}
+
+spec fn Land.parts_no_bank(self, part: Set<(Int, Int)>) -> Bool {
+  opaque
+
+  every column: Int {
+    every row: Int {
+      @keeps_together(part, (column, row), (column + 1, row))
+        and @keeps_together(part, (column, row), (column, row + 1))
+    }
+  }
+}
+
+spec fn Land.keeps_together(self, part: Set<(Int, Int)>, a: (Int, Int), b: (Int, Int)) -> Bool {
+  if @is_dry_cell(a.0, a.1) and @is_dry_cell(b.0, b.1) { part.has(a) == part.has(b) }
+}

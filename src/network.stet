@@ -60,6 +60,7 @@ pub type Network {
   claim every point in @taken { @junctions.has(point) }
   claim rules.are_on_dry_land(@junctions, @land)
   claim rules.are_within_limits(@roads, @junctions, @land, @limits)
+  claim rules.only_bridges_change_banks(@roads, @junctions, @land)
   claim rules.are_connected(@roads, @junctions.size)
   claim rules.meet_only_at_junctions(@roads, @junctions)
   claim @index.items.size == @roads.size
@@ -153,6 +154,7 @@ fn Network.check_ground(self, segment: Segment, kind: Kind) -> Int fails Reason 
     @land.has_dry_cell_at(segment.b)
       and rules.is_within_limits(segment, kind, @land, @limits)
       and rules.is_water_under(result, segment, @land)
+      and (result > 0 or @land.are_on_one_bank(segment.a, segment.b))
   }
 
   survey = @land.survey(segment) else fail :off_map
@@ -261,6 +263,7 @@ fn Network.check_road(self, segment: Segment, kind: Kind, replaced: Size?) -> In
     @land.has_dry_cell_at(segment.b)
       and rules.is_within_limits(segment, kind, @land, @limits)
       and rules.is_water_under(result, segment, @land)
+      and (result > 0 or @land.are_on_one_bank(segment.a, segment.b))
   }
 
   claim if succeeds {

@@ -69,6 +69,12 @@ pub spec fn is_short_enough_bridge(line: Segment, kind: Kind, land: Land, limits
     and (kind == :main or land.is_no_wetter(line, limits.longest_side_bridge))
 }
 
+pub spec fn only_bridges_change_banks(roads: [Road], junctions: [Point], land: Land) -> Bool {
+  link_two_junctions(roads, junctions.size) and every road in roads {
+    road.water > 0 or land.are_on_one_bank(junctions[road.from], junctions[road.to])
+  }
+}
+
 // Says that a number is the length of the water under a line, rounded up.
 pub spec fn is_water_under(water: Int, line: Segment, land: Land) -> Bool {
   water >= 0

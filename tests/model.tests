@@ -42,6 +42,28 @@ pub fn Terrain.is_dry(self, point: Point) -> Bool {
     and ground != :water
 }
 
+// Numbers each cell by its bank. Dry cells that lie side by side are on the same one.
+fn Terrain.banks(self) -> List<Int> {
+  var banks = List.filled_by(@grounds.size, i => i), before = List<Int>()
+  while banks != before {
+    before = banks
+    for i in 0..@grounds.size {
+      for j in [if (i + 1) % @columns == 0 { i } else { i + 1 }, i + @columns] {
+        if j < @grounds.size and @grounds[i] != :water and @grounds[j] != :water {
+          lower = min(banks[i], banks[j])
+          (banks[i], banks[j]) = (lower, lower)
+        }
+      }
+    }
+  }
+
+  banks
+}
+
+fn Terrain.index_of(self, point: Point) -> Int {
+  point.y / @cell_size * @columns + point.x / @cell_size
+}
+
 // Says whether the road ab is steeper than the limit anywhere.
 pub fn Terrain.is_steeper(self, a: Point, b: Point, limit: Int) -> Bool {
   (dx, dy) = (i128(b.x - a.x), i128(b.y - a.y))
@@ -98,6 +120,7 @@ pub fn broken_rule(junctions: [Point], roads: [Road], terrain: Terrain, limits: 
   if not junctions.all(point => terrain.is_dry(point)) { return "a junction isn't on dry land" }
   if not is_connected(junctions.size, roads) { return "a junction is cut off from the start" }
 
+  banks = terrain.banks()
   for i, road in roads {
     (a, b) = (junctions[road.from], junctions[road.to])
     if a == b { return "road {i} has no length" }
@@ -105,6 +128,10 @@ pub fn broken_rule(junctions: [Point], roads: [Road], terrain: Terrain, limits: 
     if terrain.is_wetter(a, b, limits.longest_bridge) { return "road {i} is too long a bridge" }
     if road.kind == :side and terrain.is_wetter(a, b, limits.longest_side_bridge) {
       return "road {i} is too long a bridge for a side street"
+    }
+
+    if road.water == 0 and banks[terrain.index_of(a)] != banks[terrain.index_of(b)] {
+      return "road {i} gets to another bank, and isn't a bridge"
     }
 
     is_overstated = road.water != 0 and not terrain.is_wetter(a, b, road.water - 1)
