@@ -1,9 +1,6 @@
 # Notes
 
 ## Open questions about the spec
-- **Should water cells that touch only at a corner stop a road?** Here a road through that exact
-  corner has no water under it. So a town can spread across a diagonal river that's one cell wide,
-  even with `longest_bridge: 0`. The alternative is to refuse that corner, as for a cliff.
 - **Should a country road find a way around an obstacle?** Here it only bends. With the defaults, a
   steep hill 200 meters wide cuts off a village behind it about one time in six, and one of 800
   meters two times in three. The alternative is to search the map for a route.
@@ -19,12 +16,16 @@
 7. Every proposal is either built, or reported with the reason that it failed.
 8. The reasons and adjustments that I'm told are true ones.
 9. Growth comes to an end, on any map and with any options.
+10. A road never gets from one bank to the other without being a bridge.
 
 ## Other rules that a user would notice
 - The same map, start, options and random numbers give the same town.
 - A stretch's slope is the steepest in any dry cell that it touches, and not its average.
 - A point stands for the unit square around it. A road that touches only the corner of a steep cell
   counts as crossing it.
+- A stretch that would pass from one dry cell to another, through a corner where two water cells
+  touch, is refused as `too_much_water`, even if it's a bridge elsewhere. It tries the usual
+  adjustments. One that grazes the corner of a single water cell is dry.
 - A bridge's deck is level, but the banks under its ends have to meet the slope limit.
 - A stretch snaps to a road or a junction within 0.4 of a block. It's rejected if it would be
   shorter than that, or meet another road at less than 35 degrees.

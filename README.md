@@ -90,6 +90,8 @@ src/outlines.stet define their terms.
 - No road touches ground that's steeper along it than `max_grade`, or has more water under it than
   `longest_bridge`, or for a side street, `longest_side_bridge`. A road's `water` is that length,
   rounded up. This is about every point of a road, and includes the halves of one that was split.
+- No road passes from one dry cell to another through a corner where two water cells touch. A road
+  that isn't a bridge has both ends on one bank, linked by dry cells that lie side by side.
 
 **The proposals**
 - Each proposal is in `accepted` or in `rejected`, once and in order. There are at least four, and

@@ -351,8 +351,8 @@ test "only bridges get from one bank to another, however the water lies" (seed: 
   var rng = random.new(seed)
   grounds =
     List.filled_by(144, i => if i > 0 and rng.chance(0.3) { Ground.water } else { :slope(0) })
-  terrain = Terrain { columns: 12, cell_size: each(1, 2, 5), grounds }
-  limits = Limits { longest_bridge: each(0, 6) }
+  terrain = Terrain { columns: 12, cell_size: rng.between(1, 5), grounds }
+  limits = Limits { longest_bridge: if rng.chance(0.5) { 0 } else { 6 } }
   options = Options { style: :grid(45.0), limits, block_size: rng.between(2, 6) }
   town = town_on(land_of(terrain), at(0, 0), options, seed)
   expect model.broken_rule(town.junctions, town.roads, terrain, limits) is none

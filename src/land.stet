@@ -1,6 +1,6 @@
 // The map that a town grows on, and exact measurements of the ground under a road.
 
-part measures, walking
+part measures, walking, banks
 
 import ./geometry { Point, Segment, max_side }
 
@@ -89,14 +89,16 @@ internal fn Land.cell(self, column: Int, row: Int) -> Cell {
 }
 
 // The steepest grade along a road, and the total length of the water under it. Both are exact
-// amounts rounded up, so rounding never lets a road past a limit.
-pub data Survey { grade: Int, water: Int }
+// amounts rounded up, so rounding never lets a road past a limit. A road slips through water if it
+// goes from one dry cell to another at a corner where two water cells touch.
+pub data Survey { grade: Int, water: Int, slips_through_water: Bool = false }
 
 // Follows a segment through each cell that it touches. Returns none if an end is off the map.
 internal fn Land.survey(self, segment: Segment) -> Survey? {
   claim never panics
   claim (result is not none) == (@has(segment.a) and @has(segment.b))
-  claim if result is some(Survey { grade, water }) {
+  claim if result is some(found) { found.slips_through_water == @slips_through_water(segment) }
+  claim if result is some(Survey { grade, water, .. }) {
     water >= 0 and every limit: Size {
       @is_no_steeper(segment, limit) == (grade <= limit)
         and @is_no_wetter(segment, limit) == (water <= limit)
@@ -111,7 +113,7 @@ internal fn Land.survey(self, segment: Segment) -> Survey? {
   ticks = 2 * max(dx.abs(), 1) * max(dy.abs(), 1)
   proof line_fits(dx, dy)
   var x = Walk.new(a.x, dx, @cell_size, ticks), y = Walk.new(a.y, dy, @cell_size, ticks)
-  var now = 0, wet = 0, steepest = Steepest { dx, dy }
+  var now = 0, wet = 0, steepest = Steepest { dx, dy }, slips_through_water = false
   proof nothing_is_behind_the_start(self, segment, place_of(x, y, now), steepest)
   while now < ticks {
     // The walks are in the line's cell, and the grade and the water take in all that's behind it.
@@ -119,11 +121,13 @@ internal fn Land.survey(self, segment: Segment) -> Survey? {
       and @has_graded(segment, place_of(x, y, now), steepest)
     invariant x.follows(@across(segment)) and y.follows(@down(segment))
     invariant wet == @wet_pieces(segment, now) and 0 <= wet <= now
+    invariant slips_through_water == @has_slipped(segment, now)
     decreases ticks - now
 
     spec (place, before) = (place_of(x, y, now), steepest)
     proof step_is_sound(self, segment, place)
     proof step_adds_water(self, segment, place)
+    proof step_finds_slip(self, segment, place)
     next = min(min(x.next_edge, y.next_edge), ticks)
     ground = @cell(x.cell, y.cell).ground
     steepest.add(ground)
@@ -131,8 +135,15 @@ internal fn Land.survey(self, segment: Segment) -> Survey? {
 
     // At a corner, the cells on both sides count, or a road could slip through a diagonal cliff.
     if x.next_edge == next and y.next_edge == next and next < ticks {
-      steepest.add(@cell(x.cell + x.step, y.cell).ground)
-      steepest.add(@cell(x.cell, y.cell + y.step).ground)
+      one_side = @cell(x.cell + x.step, y.cell).ground
+      other_side = @cell(x.cell, y.cell + y.step).ground
+      steepest.add(one_side)
+      steepest.add(other_side)
+      if one_side is :water and other_side is :water and ground is not :water {
+        if @cell(x.cell + x.step, y.cell + y.step).ground is not :water {
+          slips_through_water = true
+        }
+      }
     }
 
     proof step_keeps_grade(self, segment, place, before, steepest)
@@ -145,9 +156,10 @@ internal fn Land.survey(self, segment: Segment) -> Survey? {
   }
 
   proof walk_saw_everything(self, segment, place_of(x, y, now), steepest)
+  proof walk_saw_every_slip(self, segment)
   proof water_fits(wet, ticks, dx * dx + dy * dy)
   water = root_rounded_up(i128(wet) * wet * a.distance_squared(b), i128(ticks) * ticks)
-  Survey { grade: steepest.grade(), water }
+  Survey { grade: steepest.grade(), water, slips_through_water }
 }
 
 const most_ticks = 2 * max_side * max_side

@@ -41,6 +41,13 @@ test "a road can't slip between two cliffs that meet at a corner" {
   expect drawn(each([".^", ".."], ["..", "^."])).between(at(5, 5), at(15, 15))?.grade == 80
 }
 
+test "a road only slips through water if it's dry on both sides of the corner" {
+  (a, b) = (at(14, 5), at(5, 14))  // The corner is at (9.5, 9.5).
+  expect drawn(["~.", ".~"]).between(a, b)?.slips_through_water == true
+  expect drawn(each(["~~", ".~"], ["~.", "~~"], [".~", "~."])).between(a, b)?.slips_through_water
+    == false
+}
+
 test "the longest road on the largest map is measured exactly" {
   land = Land.new(2, 1, max_side / 2, (_, _) => Cell { ground: :water })
   expect land.between(at(0, 0), at(400_000, 300_000))?.water == 500_000
@@ -61,7 +68,9 @@ test "a survey gives the lowest limits that the model says a road meets" (seed: 
     b = at(rng.below(land.width), rng.below(land.height))
     if a == b { continue }
 
-    Survey { grade, water } = land.between(a, b) else panic("both ends are on the map")
+    Survey { grade, water, slips_through_water } =
+      land.between(a, b) else panic("both ends are on the map")
+    expect slips_through_water == terrain.slips_through_water(a, b)
     expect not terrain.is_steeper(a, b, grade) and not terrain.is_wetter(a, b, water)
     expect grade == 0 or terrain.is_steeper(a, b, grade - 1)
     expect water == 0 or terrain.is_wetter(a, b, water - 1)

@@ -110,6 +110,33 @@ spec fn Land.is_wet(self, line: Segment, piece: Int) -> Bool {
   }
 }
 
+// Says that a line goes from one dry cell to another, through a corner where two water cells touch.
+internal spec fn Land.slips_through_water(self, line: Segment) -> Bool {
+  opaque
+
+  (right, down) = ((line.b.x - line.a.x).sign(), (line.b.y - line.a.y).sign())
+  any column: Int {
+    any row: Int {
+      any i: Int {
+        any n: Int {
+          @touches(line, i, n, column, row)
+            and @touches(line, i, n, column + right, row + down)
+            and @is_pinched(line, column, row)
+        }
+      }
+    }
+  }
+}
+
+// Says that a cell is dry, and so is the one diagonally ahead of it, with water on both sides.
+spec fn Land.is_pinched(self, line: Segment, column: Int, row: Int) -> Bool {
+  (right, down) = ((line.b.x - line.a.x).sign(), (line.b.y - line.a.y).sign())
+  @is_dry_cell(column, row)
+    and @is_dry_cell(column + right, row + down)
+    and @ground_in(column + right, row) == :water
+    and @ground_in(column, row + down) == :water
+}
+
 spec fn Land.is_dry_cell(self, column: Int, row: Int) -> Bool {
   @ground_in(column, row) is some(ground) and ground is not :water
 }

@@ -5,7 +5,7 @@ import ./geometry {
   Bounds, Point, Segment, clash, clash_is_real, meet_only_at_ends, share_only_ends,
 }
 import ./index { BucketSize, Index }
-import ./land { Grade, Land, Length }
+import ./land { Grade, Land, Length, dry_line_keeps_to_its_bank }
 import ./obstacles { breaks_rule, line_breaks_rule }
 import ./reason { Reason }
 import ./rules
@@ -159,8 +159,9 @@ fn Network.check_ground(self, segment: Segment, kind: Kind) -> Int fails Reason 
 
   survey = @land.survey(segment) else fail :off_map
   if not (@land.is_dry(segment.a) and @land.is_dry(segment.b)) { fail :too_much_water }
-  if survey.water > @limits.bridge_for(kind) { fail :too_much_water }
+  if survey.water > @limits.bridge_for(kind) or survey.slips_through_water { fail :too_much_water }
   if survey.grade > @limits.max_grade { fail :too_steep }
+  proof dry_line_keeps_to_its_bank(@land, segment)
   survey.water
 }
 

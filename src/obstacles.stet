@@ -76,6 +76,7 @@ pub spec fn line_breaks_rule(
     :too_much_water => {
       not (land.has_dry_cell_at(line.a) and land.has_dry_cell_at(line.b))
         or not rules.is_short_enough_bridge(line, kind, land, network.limits)
+        or land.slips_through_water(line)
     }
     :blocked => any id, road in network.roads {
       replaced != id and not share_only_ends(line, rules.line_of(road, network.junctions))

@@ -3,7 +3,7 @@
 pub table Reason | explanation: Str {
   off_map        | "it would leave the map"
   too_steep      | "it would be steeper than the slope limit"
-  too_much_water | "it would end in water, or need a longer bridge than is allowed"
+  too_much_water | "it would end in water, need too long a bridge, or slip between water cells at a corner"
   blocked        | "it would cross or touch another road away from a junction"
   too_short      | "it would be too short, usually because it would meet a road almost at once"
   already_linked | "a road already links the same two junctions"

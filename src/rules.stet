@@ -61,7 +61,9 @@ pub spec fn are_within_limits(
 }
 
 pub spec fn is_within_limits(line: Segment, kind: Kind, land: Land, limits: Limits) -> Bool {
-  land.is_no_steeper(line, limits.max_grade) and is_short_enough_bridge(line, kind, land, limits)
+  land.is_no_steeper(line, limits.max_grade)
+    and is_short_enough_bridge(line, kind, land, limits)
+    and not land.slips_through_water(line)
 }
 
 pub spec fn is_short_enough_bridge(line: Segment, kind: Kind, land: Land, limits: Limits) -> Bool {

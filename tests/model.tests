@@ -92,6 +92,24 @@ pub fn Terrain.is_wetter(self, a: Point, b: Point, limit: Int) -> Bool {
   wet * wet * (dx * dx + dy * dy) > whole * whole * limit * limit
 }
 
+// Says whether the road ab goes from one dry cell to another at a corner where water cells touch.
+pub fn Terrain.slips_through_water(self, a: Point, b: Point) -> Bool {
+  for i in 0..@grounds.size - @columns {
+    if (i + 1) % @columns == 0 { continue }
+
+    // A road that touches all four cells around a corner goes through it.
+    (falling, rising) = ([i, i + @columns + 1], [i + 1, i + @columns])
+    for (through, beside) in [(falling, rising), (rising, falling)] {
+      if through.all(j => @grounds[j] != :water and @share_in_cell(a, b, j) is some(n) and n > 0)
+          and beside.all(j => @grounds[j] == :water and @share_in_cell(a, b, j) == 0) {
+        return true
+      }
+    }
+  }
+
+  false
+}
+
 fn shares(a: Point, b: Point) -> Int { 2 * max((b.x - a.x).abs(), 1) * max((b.y - a.y).abs(), 1) }
 
 // Clips the road to one cell, and returns how many of its shares are left, or none if it misses.
@@ -130,6 +148,7 @@ pub fn broken_rule(junctions: [Point], roads: [Road], terrain: Terrain, limits: 
       return "road {i} is too long a bridge for a side street"
     }
 
+    if terrain.slips_through_water(a, b) { return "road {i} slips through water" }
     if road.water == 0 and banks[terrain.index_of(a)] != banks[terrain.index_of(b)] {
       return "road {i} gets to another bank, and isn't a bridge"
     }

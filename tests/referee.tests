@@ -29,6 +29,7 @@ pub fn Scene.is_true(self, reason: Reason, proposal: Proposal, end: End) -> Bool
     :too_much_water => {
       (@is_on_map(stop) and not @terrain.is_dry(stop))
         or lines.any(line => @terrain.is_wetter(line.a, line.b, @longest_bridge(line.kind)))
+        or lines.any(line => @terrain.slips_through_water(line.a, line.b))
     }
     :blocked => @is_blocked(lines, end)
     :too_short => 25 * distance_squared(start, stop) < 4 * @options.block_size * @options.block_size
