@@ -181,6 +181,23 @@ fn is_connected(junction_count: Size, roads: [Road]) -> Bool {
   reached.size == junction_count
 }
 
+// Returns the length of the shortest drive from the start to each junction.
+pub fn shortest_drives(junctions: [Point], roads: [Road]) -> List<F64> {
+  var drives = List.filled(junctions.size, F64.infinity()), before = List<F64>()
+  drives[0] = 0.0
+  while drives != before {
+    before = drives
+    for Road { from, to, .. } in roads {
+      (a, b) = (junctions[from], junctions[to])
+      length = F64((b.x - a.x) * (b.x - a.x) + (b.y - a.y) * (b.y - a.y)).sqrt()
+      drives[to] = min(drives[to], drives[from] + length)
+      drives[from] = min(drives[from], drives[to] + length)
+    }
+  }
+
+  drives
+}
+
 // Names something that's wrong with a connected road graph's blocks, or returns none.
 pub fn block_fault(junctions: [Point], roads: [Road], blocks: [Block]) -> Text? {
   // This is Euler's formula.

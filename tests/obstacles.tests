@@ -1,0 +1,65 @@
+// A country road has to find the way round a hill or a lake, if there's a wide enough one.
+
+import random
+import streets { Cell, Ground, Land, Point, Town }
+import ./model { at, shortest_drives }
+
+const steep: Ground = :slope(30)
+const village: Point = at(3512, 1512)
+
+// The town is in the west of the map, and the village in the east.
+fn town_beside(ground: Ground, seed: Int, is_obstacle: fn(Int, Int) -> Bool) -> Town {
+  land = Land.new(160, 120, 25, (column, row) => {
+    if is_obstacle(column, row) { return Cell { ground } }
+    if (column, row) == (140, 60) { return Cell { density: 50 } }
+    Cell { density: if 8 <= column <= 31 and 48 <= row <= 71 { 100 } else { 0 } }
+  })
+
+  var rng = random.new(seed)
+  streets.grow(land, at(500, 1500), edit rng)
+}
+
+fn reaches_village(town: Town) -> Bool {
+  drives = shortest_drives(town.junctions, town.roads)
+  for id, junction in town.junctions {
+    if junction.distance_squared(village) < 240 * 240 and drives[id] <= 6000.0 { return true }
+  }
+
+  false
+}
+
+test "a road goes round a hill" {
+  town = town_beside(steep, each(1..=100), (column, row) => 64 <= column <= 95 and 44 <= row <= 75)
+  expect reaches_village(town)
+}
+
+test "a road goes round a lake" {
+  town = town_beside(:water, each(1..=100), (column, row) => 64 <= column <= 95 and 20 <= row <= 99)
+  expect reaches_village(town)
+}
+
+test "a road finds the pass through a ridge" {
+  town = town_beside(steep, each(1..=100), (column, row) => {
+    76 <= column <= 83 and not (10 <= row <= 19)
+  })
+
+  expect reaches_village(town)
+}
+
+test "a road goes past a village, to get into a hollow that opens the other way" {
+  town = town_beside(steep, each(1..=100), (column, row) => {
+    120 <= column <= 151 and 40 <= row <= 79 and not (128 <= column and 48 <= row <= 71)
+  })
+
+  expect reaches_village(town)
+}
+
+test "no road gets over a ridge that has no pass" {
+  town = town_beside(steep, each(1..=100), (column, _) => 76 <= column <= 83)
+  expect town.junctions.all(point => point.x < 1900)
+}
+
+test "a country road still bridges a river" {
+  town = town_beside(:water, each(1..=100), (column, _) => 76 <= column <= 79)
+  expect reaches_village(town) and town.roads.any(road => road.is_bridge())
+}
