@@ -64,6 +64,78 @@ fn Terrain.index_of(self, point: Point) -> Int {
   point.y / @cell_size * @columns + point.x / @cell_size
 }
 
+pub fn Terrain.middle_of(self, index: Int) -> Point {
+  half = @cell_size / 2
+  at(index % @columns * @cell_size + half, index / @columns * @cell_size + half)
+}
+
+// Lists the cells that a circle overlaps, or returns none if it isn't all on the map.
+fn Terrain.cells_under(self, x: F64, y: F64, radius: F64) -> List<Int>? {
+  (size, rows) = (F64(@cell_size), @grounds.size / @columns)
+  (left, right) = (@band_of(x - radius), @band_of(x + radius))
+  (top, bottom) = (@band_of(y - radius), @band_of(y + radius))
+  if min(left, top) < 0 or right >= @columns or bottom >= rows { return none }
+
+  var cells = List<Int>()
+  for row in top..=bottom {
+    for column in left..=right {
+      dx = max((x + 0.5 - (F64(column) + 0.5) * size).abs() - size / 2.0, 0.0)
+      dy = max((y + 0.5 - (F64(row) + 0.5) * size).abs() - size / 2.0, 0.0)
+      if dx * dx + dy * dy < radius * radius { cells.push(row * @columns + column) }
+    }
+  }
+
+  cells
+}
+
+fn Terrain.band_of(self, position: F64) -> Int {
+  ((position + 0.5) / F64(@cell_size)).floor().to_int() else panic("a position is finite")
+}
+
+// Levels each cell that's less than `radius` from the line ab.
+pub fn Terrain.open_strip(edit self, a: Point, b: Point, radius: Int) {
+  steps = 16 * max((b.x - a.x).abs(), (b.y - a.y).abs()) / radius + 1
+  for step in 0..=steps {
+    share = F64(step) / F64(steps)
+    (x, y) = (F64(a.x) + share * F64(b.x - a.x), F64(a.y) + share * F64(b.y - a.y))
+    cells = @cells_under(x, y, F64(radius)) else panic("the strip is on the map")
+    for i in cells { @grounds[i] = :slope(0) }
+  }
+}
+
+// Slides a circle over open ground, from wherever it covers a junction, and lists the points that
+// its middle gets to. It's a little wider than `radius`, to cover the ground between its stops.
+pub fn Terrain.strip_middles(self, junctions: [Point], radius: Int, limit: Int) -> List<Point> {
+  step = max(radius / 3, 1)
+  wider = (F64(radius * radius) + F64(step * step) / 4.0).sqrt()
+  var waiting = List<Point>(), seen = Set<Point>(), middles = List<Point>()
+  for Point { x, y } in junctions {
+    for (right, down) in [(0, 0), (2, 0), (-2, 0), (0, 2), (0, -2)] {
+      stop = at((x / step + right) * step, (y / step + down) * step)
+      if (stop.x - x).pow(2) + (stop.y - y).pow(2) <= radius * radius { waiting.push(stop) }
+    }
+  }
+
+  while waiting.pop() is some(Point { x, y }) {
+    if not seen.add(at(x, y)) { continue }
+    cells = @cells_under(F64(x), F64(y), wider) else continue
+    if cells.all(i => is_open(@grounds[i], limit)) {
+      middles.push(at(x, y))
+      waiting.extend([at(x - step, y), at(x + step, y), at(x, y - step), at(x, y + step)])
+    }
+  }
+
+  middles
+}
+
+fn is_open(ground: Ground, limit: Int) -> Bool {
+  match ground {
+    :water => false
+    :slope(grade) => grade <= limit
+    :tilt(x, y) => x * x + y * y <= limit * limit
+  }
+}
+
 // Says whether the road ab is steeper than the limit anywhere.
 pub fn Terrain.is_steeper(self, a: Point, b: Point, limit: Int) -> Bool {
   (dx, dy) = (i128(b.x - a.x), i128(b.y - a.y))
