@@ -165,6 +165,18 @@ fn Network.check_ground(self, segment: Segment, kind: Kind) -> Int fails Reason 
   survey.water
 }
 
+// Says whether a road could be built to a new junction in the open, with no water under it.
+pub fn Network.allows_dry_road(self, from: Size, point: Point) -> Bool {
+  proved require from < @junctions.size
+
+  if @taken.has(point) { return false }
+  water = @check_road(Segment { a: @junctions[from], b: point }, :main, none) catch _ {
+    return false
+  }
+
+  water == 0
+}
+
 // Builds a road, which goes last in `roads`, and returns the junction that it ends at. A failure
 // changes nothing.
 pub fn Network.build(edit self, from: Size, end: End, kind: Kind) -> Size fails Reason {

@@ -1,6 +1,6 @@
 // Makes a stretch meet the roads and junctions near it, and refuses one that would look wrong.
 
-import ./geometry { Point, Segment }
+import ./geometry { Point, Segment, clash }
 import ./network { End, Network }
 import ./obstacles { spoils_shape }
 import ./reason { Reason }
@@ -140,4 +140,32 @@ pub fn check_shape(network: Network, from: Size, end: End, shortest: F64) fails 
 pub fn is_sharp(corner: Point, a: Point, b: Point) -> Bool {
   (to_a, to_b) = (vector.between(corner, a), vector.between(corner, b))
   to_a.dot(to_b) > sharpest_turn.x * to_a.length() * to_b.length()
+}
+
+// Says whether a stretch from a junction to a point would be built as it is, with no bridge.
+pub fn is_free(network: Network, from: Size, target: Point, reach: F64) -> Bool {
+  proved require from < network.junctions.size
+
+  end = find_end(network, from, target, reach)
+  if end is not :open(_) { return false }
+  check_shape(network, from, end, reach) catch _ { return false }
+  network.allows_dry_road(from, target)
+}
+
+// Says whether all of a line is more than `reach` from every road, so nothing along it would snap.
+pub fn keeps_away(network: Network, line: Segment, reach: F64) -> Bool {
+  network.roads_near(vector.widened(line.bounds(), reach)).all(id => {
+    road = network.segment(id)
+    not clash(line, road)
+      and min(distance_to(road, line.a), distance_to(road, line.b)) > reach
+      and min(distance_to(line, road.a), distance_to(line, road.b)) > reach
+  })
+}
+
+fn distance_to(line: Segment, point: Point) -> F64 {
+  (along, offset) = (vector.between(line.a, line.b), vector.between(line.a, point))
+  if line.a == line.b { return offset.length() }
+
+  share = (offset.dot(along) / along.length_squared()).clamp(0.0, 1.0)
+  (offset - along.scale(share)).length()
 }
