@@ -1,9 +1,8 @@
 # Notes
 
 ## Open questions about the spec
-- **Should a country road find a way around an obstacle?** Here it only bends. With the defaults, a
-  steep hill 200 meters wide cuts off a village behind it about one time in six, and one of 800
-  meters two times in three. The alternative is to search the map for a route.
+- **Is a village's distance measured from the middle of its densest cell, or from the edge?** Here
+  it's from the middle, as in the ticket's cases. It only matters when cells are wider than a block.
 
 ## Rules that must always hold
 1. Roads meet only at a junction that they share. They never cross, touch or overlap elsewhere.
@@ -17,6 +16,9 @@
 8. The reasons and adjustments that I'm told are true ones.
 9. Growth comes to an end, on any map and with any options.
 10. A road never gets from one bank to the other without being a bridge.
+11. If a strip of open ground two blocks wide leads from any junction to within two blocks of a
+    village's densest cell, the finished town has a junction within three blocks of that cell,
+    unless it's full. Open ground is dry, and within the slope limit whichever way it's crossed.
 
 ## Other rules that a user would notice
 - The same map, start, options and random numbers give the same town.
@@ -42,7 +44,11 @@
   each square of eight blocks that it's in. So a dense spot in thinly populated country is a village
   only if it's the densest in its square.
 - When the town stops growing, a country road sets out for each village whose densest cell has no
-  streets within three blocks, densest first. On level, dry ground it gets that near, unless the
-  town is full. Elsewhere it may end at a shore or a cliff.
+  streets within three blocks, densest first. It heads straight there, so it may end at a shore or
+  a cliff.
+- After all of those, each village that still has no junction within three blocks gets a detour, if
+  there's a way. It's ordinary main road, from the junction that's about the nearest over open
+  ground, and it doesn't stray far beyond the shortest way. The road that stopped short stays.
+- A detour goes into its village, unless that's much further than stopping within three blocks.
 - A block is any ground that roads enclose, so it may be farmland, or the river between two bridges.
   Dead ends aren't part of its outline.

@@ -45,6 +45,12 @@ Lengths are whole numbers in any unit, and a map can be up to 1,000,000 on a sid
 is the percent that the ground rises along each axis, so roads can follow a hillside that they can't
 climb. `grow` fails only if the starting point is off the map or in water.
 
+A country road bends, bridges rivers and follows hillsides on its way to a village. If that doesn't
+get it there, a detour goes round the obstacle. So if a strip of open ground two blocks wide leads
+from any junction to within two blocks of a village's densest cell, the town has a junction within
+three blocks of that cell, unless it's full. Open ground is dry, and within the slope limit whichever
+way it's crossed. A narrower way, or one that needs a new bridge or a tilted hillside, isn't promised.
+
 ### The options
 The defaults suit meters, and people per hectare.
 

@@ -24,13 +24,16 @@ pub data Bud {
   until_branch: Steps = 0,
   // Where a country road is going. It's an ordinary main road once it gets there.
   village: Point? = none,
+  // Where its next stretch should end, if it's on a detour.
+  stop: Point? = none,
 }
 
 fn Bud.turns(self) -> [Vector; 2] { [@course.perpendicular(), -@course.perpendicular()] }
 
 fn is_sooner(a: Bud, b: Bud) -> Bool { a.time < b.time }
 
-pub type Buds { options: Options, waiting: Heap<Bud> }
+// Only one road is on a detour at a time. `later_stops` has the rest of its way, last first.
+pub type Buds { options: Options, waiting: Heap<Bud>, later_stops: List<Point> = [] }
 
 pub spec fn Buds.count(self) -> Int { @waiting.size }
 
@@ -69,7 +72,9 @@ pub fn Buds.add_country_road(edit self, link: Link, network: Network) {
   claim @count() == (old self).count() + 1
 
   course = vector.direction(network.junctions[link.from], link.village)
-  @add(Bud { from: link.from, kind: :main, time: 0.0, course, village: link.village })
+  @later_stops = link.stops.reversed()
+  stop = @later_stops.pop()
+  @add(Bud { from: link.from, kind: :main, time: 0.0, course, village: link.village, stop })
 }
 
 pub fn Buds.is_empty(self) -> Bool { @waiting.is_empty() }
@@ -103,7 +108,8 @@ pub fn Buds.sprout(edit self, bud: Bud, stretch: Accepted, network: Network, edi
   has_arrived =
     bud.village is some(village) and vector.between(end, village).length() < @options.reach()
   village = if has_arrived { none } else { bud.village }
-  next = Bud { ..bud, from: stretch.to, course, heading, village }
+  stop = if bud.stop is none { none } else { @later_stops.pop() }
+  next = Bud { ..bud, from: stretch.to, course, heading, village, stop }
   match bud.kind {
     :main => @sprout_from_main_road(next, network, urban_share, edit rng)
     :side => @sprout_from_side_street(next, stretch, urban_share, edit rng)

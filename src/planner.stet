@@ -63,6 +63,9 @@ pub fn Planner.plan(self, bud: Bud, network: Network, edit rng: Rng) -> Plan {
   claim (result.objection == :town_full) == @options.is_full(network.junctions.size)
 
   plan = match bud.kind {
+    :main if bud.stop is some(toward) => {
+      Plan { proposal: Proposal { from: bud.from, toward, kind: :main }, objection: none }
+    }
     :main if bud.village is some(village) => @plan_country_road(bud, village, network, edit rng)
     :main => @plan_main_road(bud, network, edit rng)
     :side => @plan_side_street(bud, network)

@@ -3,6 +3,7 @@
 
 import ./geometry { Bounds, Point, Segment }
 import ./index { Index }
+import ./land { Land }
 import ./lattice { Lattice }
 import ./network { Network }
 import ./options { Options }
@@ -15,10 +16,10 @@ pub data Route { from: Size, stops: List<Point> }
 // `junctions` has those that a way may leave from, by their positions in the network's list.
 pub type Router { options: Options, lattice: Lattice, junctions: Index }
 
-pub fn Router.new(network: Network, options: Options) -> Router {
+pub fn Router.new(land: Land, options: Options) -> Router {
   claim result.junctions_seen() == 0
 
-  lattice = Lattice.new(network.land, options.block_size)
+  lattice = Lattice.new(land, options.block_size)
   Router { options, lattice, junctions: Index.new(2 * link_distance(lattice, options)) }
 }
 
@@ -36,6 +37,14 @@ pub fn Router.add_junction(edit self, network: Network) {
 
   point = network.junctions[@junctions_seen()]
   @junctions.put(@junctions_seen(), Bounds { low: point, high: point })
+}
+
+pub fn Router.has_junction_near(self, network: Network, point: Point, radius: Radius) -> Bool {
+  proved require @junctions_seen() <= network.junctions.size
+
+  @junctions_near(point, radius).any(id => {
+    point.distance_squared(network.junctions[id]) < radius * radius
+  })
 }
 
 fn Router.junctions_near(self, point: Point, distance: Int) -> List<Size> {

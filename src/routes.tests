@@ -8,7 +8,7 @@ import /tests/model { at }
 // Builds the way that's found, and returns its length. No stretch may need adjusting.
 fn build_route(edit network: Network, village: Point, block_size: Int) -> F64? {
   options = Options { block_size }
-  var router = Router.new(network, options)
+  var router = Router.new(network.land, options)
   for _ in network.junctions { router.add_junction(network) }
 
   route = try router.search(network, village, 3 * block_size)

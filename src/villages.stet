@@ -1,5 +1,6 @@
 // Finds the people whom the town didn't reach as it grew, and where a road to them should begin.
 
+import ./detours { Detour, Detours }
 import ./geometry { Bounds, Point, Segment }
 import ./land { Land }
 import ./nearest { Place, Places }
@@ -14,15 +15,16 @@ const square_blocks = 8
 // A village doesn't need a road of its own if there are streets within this many blocks.
 const served_blocks = 3
 
-// A country road that's wanted, from a junction to the middle of a village's densest cell.
-pub data Link { from: Size, village: Point }
+// A country road that's wanted, from a junction to the middle of a village's densest cell. One that
+// goes round obstacles has `stops`, where its stretches should end.
+pub data Link { from: Size, village: Point, stops: List<Point> = [] }
 
 // Each village gets a try from the nearest main road, and then one from the nearest road of any
-// kind, since side streets may hem the first one in.
+// kind, since side streets may hem the first one in. Detours come after all of these tries.
 data Try { village: Point, is_from_main_road: Bool }
 
 // The tries are taken from the end, where the densest villages are.
-pub type Villages { tries: List<Try>, options: Options, departures: Departures }
+pub type Villages { tries: List<Try>, options: Options, departures: Departures, detours: Detours }
 
 pub spec fn Villages.tries_left(self) -> Int { @tries.size }
 
@@ -41,7 +43,8 @@ pub fn Villages.new(land: Land, options: Options) -> Villages {
     [false, true].map(is_from_main_road => Try { village: village.middle, is_from_main_road })
   })
 
-  Villages { tries, options, departures: Departures {} }
+  detours = Detours.new(land, options, served_blocks * options.block_size)
+  Villages { tries, options, departures: Departures {}, detours }
 }
 
 data Village { middle: Point, density: Int }
@@ -102,7 +105,7 @@ fn village_at(land: Land, spot: Spot) -> Village {
   Village { middle, density: land.cell(spot.column, spot.row).density }
 }
 
-// Returns the next road to try, or none once each village has a road or has used up its tries.
+// Returns the next road to try, or none once each village has a road or has no way left to it.
 pub fn Villages.next_link(edit self, network: Network) -> Link? {
   proved require @are_within(network)
   claim @are_within(network)
@@ -116,12 +119,14 @@ pub fn Villages.next_link(edit self, network: Network) -> Link? {
     decreases @tries.size
 
     if not @is_served(village, network) {
+      if not is_from_main_road { @detours.add(village) }
       @departures.catch_up(network)
       return Link { from: @departures.nearest(village, is_from_main_road), village }
     }
   }
 
-  none
+  Detour { village, route } = try @detours.next(network)
+  Link { from: route.from, village, stops: route.stops }
 }
 
 // A road that only passes by on empty ground sprouts no streets, so it doesn't serve a village.
