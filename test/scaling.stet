@@ -11,8 +11,8 @@ const large_side = 2000
 const most_slowdown = 4.0
 
 // Hamlets need many short country roads, and a far shore many that can't arrive. Lakes need bridges
-// that are tens of blocks long.
-type Region = city | hamlets | far_shore | lakes
+// that are tens of blocks long. Hamlets behind a ridge each need a detour.
+type Region = city | hamlets | far_shore | lakes | ridge
 
 fn land_of(region: Region, side: Int) -> Land {
   var rng = random.new(5)
@@ -24,6 +24,8 @@ fn land_of(region: Region, side: Int) -> Land {
     :far_shore => Cell { density: if rng.chance(0.01) { 20 } else { 0 } }
     :lakes if (F64(column) / 40.0).sin() * (F64(row) / 50.0).sin() > 0.3 => Cell { ground: :water }
     :lakes => Cell { density: 60 }
+    :ridge if column == side / 2 and row < side - 10 => Cell { ground: :slope(30) }
+    :ridge => Cell { density: if rng.chance(0.002) { 20 } else { 0 } }
   })
 }
 

@@ -63,3 +63,18 @@ test "a country road still bridges a river" {
   town = town_beside(:water, each(1..=100), (column, _) => 76 <= column <= 79)
   expect reaches_village(town) and town.roads.any(road => road.is_bridge())
 }
+
+test "a way that only opens up later is taken" (seed: Int) {
+  // The west bank has the start, and a river town behind a ridge. Once that town has bridged the
+  // river, there's a way round another ridge to the densest village, which was tried first.
+  land = Land.new(160, 60, 25, (column, row) => {
+    if (30 <= column < 36 or 120 <= column < 126) and row < 50 { return Cell { ground: steep } }
+    if 80 <= column < 84 { return Cell { ground: :water } }
+    if (column, row) == (150, 5) { return Cell { density: 200 } }
+    Cell { density: if 60 <= column < 96 and row < 16 { 100 } else { 0 } }
+  })
+
+  var rng = random.new(seed)
+  town = streets.grow(land, at(100, 100), edit rng)
+  expect town.junctions.any(point => point.distance_squared(at(3762, 137)) < 240 * 240)
+}
