@@ -40,5 +40,7 @@ pub fn Detours.next(edit self, network: Network) -> Detour? {
 
 fn Detours.catch_up(edit self, network: Network) {
   if @latest.take() is some(village) { @villages.push_front(village) }
-  for _ in @router.junctions_seen()..network.junctions.size { @router.add_junction(network) }
+  for _ in @router.junctions_seen()..network.junctions.size {
+    for village in @router.add_junction(network) { @villages.push_back(village) }
+  }
 }

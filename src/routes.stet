@@ -7,6 +7,7 @@ import ./land { Land }
 import ./lattice { Lattice }
 import ./network { Network }
 import ./options { Options }
+import ./pockets { Pockets }
 import ./snap
 import ./vector
 
@@ -14,13 +15,14 @@ import ./vector
 pub data Route { from: Size, stops: List<Point> }
 
 // `junctions` has those that a way may leave from, by their positions in the network's list.
-pub type Router { options: Options, lattice: Lattice, junctions: Index }
+pub type Router { options: Options, lattice: Lattice, junctions: Index, pockets: Pockets }
 
 pub fn Router.new(land: Land, options: Options) -> Router {
   claim result.junctions_seen() == 0
 
   lattice = Lattice.new(land, options.block_size)
-  Router { options, lattice, junctions: Index.new(2 * link_distance(lattice, options)) }
+  junctions = Index.new(2 * link_distance(lattice, options))
+  Router { options, lattice, junctions, pockets: Pockets.new() }
 }
 
 // A way joins the lattice within this distance of its junction, along each axis.
@@ -30,13 +32,30 @@ fn link_distance(lattice: Lattice, options: Options) -> Int {
 
 pub fn Router.junctions_seen(self) -> Size { @junctions.items.size }
 
-// Lets ways leave from the network's next junction.
-pub fn Router.add_junction(edit self, network: Network) {
+// Lets ways leave from the network's next junction. Returns the villages that had no way, and may
+// have one now.
+pub fn Router.add_junction(edit self, network: Network) -> List<Point> {
   proved require @junctions_seen() < network.junctions.size
   claim @junctions_seen() == (old self).junctions_seen() + 1
 
-  point = network.junctions[@junctions_seen()]
-  @junctions.put(@junctions_seen(), Bounds { low: point, high: point })
+  from = @junctions_seen()
+  junction = network.junctions[from]
+  @junctions.put(from, Bounds { low: junction, high: junction })
+  if @pockets.is_empty() { return [] }
+
+  var villages = List<Point>()
+  distance = link_distance(@lattice, @options)
+  xs = @lattice.lines_near(junction.x, distance, network.land.width)
+  for y in @lattice.lines_near(junction.y, distance, network.land.height) {
+    for x in xs {
+      pocket = @pockets.at(Point { x, y }) else continue
+      if @first_stop(network, from, Point { x, y }) is not none {
+        villages.append(@pockets.open(pocket))
+      }
+    }
+  }
+
+  villages
 }
 
 pub fn Router.has_junction_near(self, network: Network, point: Point, radius: Radius) -> Bool {
@@ -64,15 +83,19 @@ fn is_cheaper(a: Lead, b: Lead) -> Bool { a.cost < b.cost }
 data Departure { from: Size, first_stop: Point, point: Point, cost: F64 }
 
 // Searches outward from a village, for a way that ends less than `radius` from it.
-pub fn Router.search(self, network: Network, village: Point, radius: Radius) -> Route? {
+pub fn Router.search(edit self, network: Network, village: Point, radius: Radius) -> Route? {
   proved require @junctions_seen() <= network.junctions.size
   claim if result is some(route) { route.from < network.junctions.size }
 
   var leads = Heap.of(@ends_near(network, village, radius), is_cheaper)
-  var onward = Map<Point, Point>(), best: Departure? = none
+  var onward = Map<Point, Point>(), pockets_met = Set<Size>(), best: Departure? = none
   while leads.pop(is_cheaper) is some(lead) {
     if best is some(departure) and departure.cost <= lead.cost { break }
     if onward.has(lead.point) { continue }
+    if @pockets.at(lead.point) is some(pocket) {
+      pockets_met.add(pocket)
+      continue
+    }
 
     line = Segment { a: lead.point, b: lead.next }
     if not @lattice.is_open(network.land, line, network.limits.max_grade) { continue }
@@ -91,7 +114,11 @@ pub fn Router.search(self, network: Network, village: Point, radius: Radius) -> 
     }
   }
 
-  departure = try best
+  departure = best else {
+    @pockets.close(village, onward.keys().filter(point => @lattice.has(point)), pockets_met)
+    return none
+  }
+
   Route { from: departure.from, stops: @straightened(network, path_from(departure, onward)) }
 }
 

@@ -9,7 +9,7 @@ import /tests/model { at }
 fn build_route(edit network: Network, village: Point, block_size: Int) -> F64? {
   options = Options { block_size }
   var router = Router.new(network.land, options)
-  for _ in network.junctions { router.add_junction(network) }
+  for _ in network.junctions { _ = router.add_junction(network) }
 
   route = try router.search(network, village, 3 * block_size)
   var from = route.from, length = 0.0
@@ -57,4 +57,21 @@ test "a way ends in front of a village that's on a hill, if that's near enough" 
   expect build_route(edit network, at(25, 15), 1) is none
   expect build_route(edit network, at(25, 15), 3) is not none
   expect network.junctions.last() == at(19, 15)
+}
+
+test "villages with no way wait together, until a junction gives them one" {
+  land = drawn(["..~.....~..", "..~.....~..", "..~.....~.."])
+  var network = Network.new(land, Limits {}, at(5, 15), 10)
+  var router = Router.new(land, Options { block_size: 4 })
+  expect router.add_junction(network) == []
+  for village in [at(65, 5), at(65, 25), at(105, 15)] {
+    expect router.search(network, village, 12) is none
+  }
+
+  shore = network.build(0, :open(at(19, 15)), :main)
+  expect router.add_junction(network) == []
+
+  far_shore = network.build(shore, :open(at(30, 15)), :main)
+  expect router.add_junction(network) == [at(65, 5), at(65, 25)]
+  expect router.search(network, at(65, 25), 12)?.from == far_shore
 }
