@@ -17,19 +17,48 @@ pub type Detours {
   latest: Point? = none,
 }
 
+pub spec fn Detours.junctions_seen(self) -> Int { @router.junctions_seen() }
+
+pub spec fn Detours.villages_left(self) -> Int { @villages.size }
+
+// Says that some work has been used up since before. Only a new junction brings a village back.
+pub spec fn Detours.is_further_than(self, before: Detours) -> Bool {
+  @junctions_seen() > before.junctions_seen()
+    or (@junctions_seen() == before.junctions_seen() and @villages_left() < before.villages_left())
+}
+
 pub fn Detours.new(land: Land, options: Options, radius: Radius) -> Detours {
+  claim result.junctions_seen() == 0
+
   Detours { router: Router.new(land, options), radius }
 }
 
-pub fn Detours.add(edit self, village: Point) { @villages.push_back(village) }
+pub fn Detours.add(edit self, village: Point) {
+  claim @junctions_seen() == (old self).junctions_seen()
+
+  @villages.push_back(village)
+}
 
 // Returns the next detour to build, or none if there's no way to any village that isn't reached.
 pub fn Detours.next(edit self, network: Network) -> Detour? {
+  proved require @junctions_seen() <= network.junctions.size
+  claim @junctions_seen() <= network.junctions.size
+  claim if result is some(Detour { village, route }) {
+    route.from < network.junctions.size and not network.junctions.has(village)
+  }
+
+  claim @is_further_than(old self)
+    or (result is none
+      and @junctions_seen() == (old self).junctions_seen()
+      and @villages_left() == (old self).villages_left())
+
   if @villages.is_empty() and @latest is none { return none }
 
   if @router.junctions_seen() < network.junctions.size { @catch_up(network) }
   while @villages.pop_front() is some(village) {
-    if @router.has_junction_near(network, village, @radius) { continue }
+    decreases @villages.size
+
+    if @is_reached(village, network) { continue }
     route = @router.search(network, village, @radius) else continue
     @latest = village
     return Detour { village, route }
@@ -39,8 +68,20 @@ pub fn Detours.next(edit self, network: Network) -> Detour? {
 }
 
 fn Detours.catch_up(edit self, network: Network) {
+  proved require @junctions_seen() <= network.junctions.size
+  claim @junctions_seen() == network.junctions.size
+
   if @latest.take() is some(village) { @villages.push_front(village) }
-  for _ in @router.junctions_seen()..network.junctions.size {
+  for id in @router.junctions_seen()..network.junctions.size {
+    invariant @junctions_seen() == id
+
     for village in @router.add_junction(network) { @villages.push_back(village) }
   }
+}
+
+fn Detours.is_reached(self, village: Point, network: Network) -> Bool {
+  proved require @junctions_seen() <= network.junctions.size
+  claim if network.junctions.has(village) { result }
+
+  network.has_junction_at(village) or @router.has_junction_near(network, village, @radius)
 }

@@ -80,10 +80,17 @@ pub fn grow(land: Land, start: Point, edit rng: Rng, options: Options) -> Town f
     invariant accepted.size + rejected.size + buds.count() >= 4
     invariant Buds.pop.calls.size == decide.calls.size
     invariant network.roads.size <= rules.most_roads(land)
+      and network.junctions.size <= land.width * land.height
     invariant buds.are_within(network.junctions.size) and villages.are_within(network)
 
-    // Each pass uses up a village's try, or else builds a road, or else uses up a bud.
-    decreases (villages.tries_left(), rules.most_roads(land) - network.roads.size, buds.count())
+    // Each pass uses up some work on villages, or else builds a road, or else uses up a bud.
+    decreases (
+      villages.work_left(land).0,
+      villages.work_left(land).1,
+      villages.work_left(land).2,
+      rules.most_roads(land) - network.roads.size,
+      buds.count(),
+    )
 
     // Once the town has stopped growing, a road sets out for the people it missed.
     if buds.is_empty() and not options.is_full(network.junctions.size) {

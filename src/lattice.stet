@@ -69,6 +69,8 @@ pub fn Lattice.neighbors(self, land: Land, point: Point) -> List<Point> {
 // Says whether all the ground is open in the rectangle around a line, and for a quarter of a block
 // beyond it. Then any road in that rectangle is allowed, however its ends are rounded.
 pub fn Lattice.is_open(self, land: Land, line: Segment, max_grade: Grade) -> Bool {
+  claim if result { land.has(line.a) and land.has(line.b) }
+
   Bounds { low, high } = line.bounds()
   margin = (@short_gap - 1) / 2
   (left, right) = (low.x - margin, high.x + margin)

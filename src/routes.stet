@@ -85,11 +85,18 @@ data Departure { from: Size, first_stop: Point, point: Point, cost: F64 }
 // Searches outward from a village, for a way that ends less than `radius` from it.
 pub fn Router.search(edit self, network: Network, village: Point, radius: Radius) -> Route? {
   proved require @junctions_seen() <= network.junctions.size
+  claim @junctions_seen() == (old self).junctions_seen()
   claim if result is some(route) { route.from < network.junctions.size }
 
   var leads = Heap.of(@ends_near(network, village, radius), is_cheaper)
   var onward = Map<Point, Point>(), pockets_met = Set<Size>(), best: Departure? = none
   while leads.pop(is_cheaper) is some(lead) {
+    invariant every point, _ in onward { network.land.has(point) }
+    invariant every id in pockets_met { id < @pockets.count() }
+    invariant if best is some(departure) { departure.from < network.junctions.size }
+    invariant onward.size <= network.land.width * network.land.height
+    decreases (network.land.width * network.land.height - onward.size, leads.size)
+
     if best is some(departure) and departure.cost <= lead.cost { break }
     if onward.has(lead.point) { continue }
     if @pockets.at(lead.point) is some(pocket) {
@@ -107,6 +114,7 @@ pub fn Router.search(edit self, network: Network, village: Point, radius: Radius
     }
 
     onward[lead.point] = lead.next
+    proof points_are_limited(onward, network.land)
     for point in @lattice.neighbors(network.land, lead.point) {
       if onward.has(point) { continue }
       cost = lead.cost + vector.between(point, lead.point).length()
@@ -120,6 +128,18 @@ pub fn Router.search(edit self, network: Network, village: Point, radius: Radius
   }
 
   Route { from: departure.from, stops: @straightened(network, path_from(departure, onward)) }
+}
+
+proof fn points_are_limited(onward: Map<Point, Point>, land: Land) {
+  require every point, _ in onward { land.has(point) }
+  claim onward.size <= land.width * land.height
+
+  pigeonhole_in_range(
+    onward.keys(),
+    point => point.y * land.width + point.x,
+    0,
+    land.width * land.height,
+  )
 }
 
 pub type Radius = Int where 0 <= it <= 3 * geometry.max_side
@@ -156,9 +176,10 @@ fn Router.better_departure(
   rival: Departure?,
 ) -> Departure? {
   proved require every id in junctions { id < network.junctions.size }
-  claim result == rival or (result is some(found) and found.from < network.junctions.size)
+  claim identical(result, rival) or (result is some(found) and found.from < network.junctions.size)
 
-  for from in junctions.sorted_by(id => lead.point.distance_squared(network.junctions[id])) {
+  nearest_first = junctions.sorted_by(id => lead.point.distance_squared(network.junctions[id]))
+  for from in nearest_first {
     cost = lead.cost + vector.between(network.junctions[from], lead.point).length()
     if rival is some(other) and other.cost <= cost { break }
     if @first_stop(network, from, lead.point) is some(first_stop) {

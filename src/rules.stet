@@ -99,7 +99,7 @@ pub proof fn roads_are_limited(roads: [Road], junctions: [Point], land: Land) {
   require are_distinct(junctions),
     are_on_dry_land(junctions, land),
     meet_only_at_junctions(roads, junctions)
-  claim roads.size <= most_roads(land)
+  claim roads.size <= most_roads(land) and junctions.size <= land.width * land.height
 
   // Each junction is at a different point, and each road links a different pair of junctions.
   pigeonhole_in_range(

@@ -26,12 +26,16 @@ data Try { village: Point, is_from_main_road: Bool }
 // The tries are taken from the end, where the densest villages are.
 pub type Villages { tries: List<Try>, options: Options, departures: Departures, detours: Detours }
 
-pub spec fn Villages.tries_left(self) -> Int { @tries.size }
+// Each link that's returned lowers this, taken in order. No map has more junctions than points.
+pub spec fn Villages.work_left(self, land: Land) -> (Int, Int, Int) {
+  (@tries.size, land.width * land.height - @detours.junctions_seen(), @detours.villages_left())
+}
 
 // Says that a network has at least the junctions and roads that have been seen so far.
 pub spec fn Villages.are_within(self, network: Network) -> Bool {
   @departures.junctions_seen <= network.junctions.size
     and @departures.roads_seen <= network.roads.size
+    and @detours.junctions_seen() <= network.junctions.size
 }
 
 pub fn Villages.new(land: Land, options: Options) -> Villages {
@@ -113,7 +117,8 @@ pub fn Villages.next_link(edit self, network: Network) -> Link? {
     link.from < network.junctions.size and network.junctions[link.from] != link.village
   }
 
-  claim @tries_left() <= (old self).tries_left() - if result is none { 0 } else { 1 }
+  claim @work_left(network.land) <= (old self).work_left(network.land)
+  claim result is none or @work_left(network.land) < (old self).work_left(network.land)
 
   while @tries.pop() is some(Try { village, is_from_main_road }) {
     decreases @tries.size
