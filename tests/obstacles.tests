@@ -1,7 +1,7 @@
 // A country road has to find the way round a hill or a lake, if there's a wide enough one.
 
 import random
-import streets { Cell, Ground, Land, Point, Town }
+import streets { Cell, Ground, Land, Options, Point, Town }
 import ./model { at, shortest_drives }
 
 const steep: Ground = :slope(30)
@@ -59,9 +59,36 @@ test "no road gets over a ridge that has no pass" {
   expect town.junctions.all(point => point.x < 1900)
 }
 
+// The numbers here and in the next test are from before there were detours.
+test "a village with no way to it gets no more proposals" {
+  town = town_beside(steep, 1, (column, _) => 76 <= column <= 83)
+  expect (town.accepted.size, town.rejected.size) == (121, 102)
+  expect town.junctions.last() == at(1892, 1)
+}
+
+test "hamlets on a plain get no detours" {
+  var rng = random.new(1)
+  land = Land.new(100, 100, 50, (_, _) => Cell { density: if rng.chance(0.02) { 20 } else { 0 } })
+  town = streets.grow(land, at(0, 0), edit rng)
+  expect (town.accepted.size, town.rejected.size) == (1162, 464)
+  expect town.junctions.last() == at(1440, 60)
+}
+
 test "a country road still bridges a river" {
   town = town_beside(:water, each(1..=100), (column, _) => 76 <= column <= 79)
   expect reaches_village(town) and town.roads.any(road => road.is_bridge())
+}
+
+test "a way is found on the largest map, however many blocks fit in a cell" {
+  land = Land.new(4, 4, 250_000, (column, row) => {
+    if column == 1 and row < 3 { return Cell { ground: steep } }
+    Cell { density: if (column, row) == (2, 0) { 1 } else { 0 } }
+  })
+
+  var rng = random.new(1)
+  options = Options { urban_density: Int.max_value() }
+  town = streets.grow(land, at(0, 0), edit rng, options)
+  expect town.junctions.any(point => point.distance_squared(at(625_000, 125_000)) < 240 * 240)
 }
 
 test "a way that only opens up later is taken" (seed: Int) {

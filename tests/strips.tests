@@ -56,6 +56,20 @@ fn has_road_near(town: Town, village: Point, block_size: Int) -> Bool {
 }
 
 test "a road follows a winding strip that's only just wide enough" (seed: Int) {
+  expect_road_along_strip(seed)
+}
+
+test "no village among hills and lakes is left with a strip to it and no road" (seed: Int) {
+  expect_no_strip_left(seed)
+}
+
+// This is rare. About one map in 25,000 needs a second detour to the same village.
+test "a detour that's cut short is followed by another" {
+  expect_road_along_strip(19241)
+  expect_no_strip_left(each(4006, 8894, 36587))
+}
+
+fn expect_road_along_strip(seed: Int) {
   var rng = random.new(seed)
   (block_size, cell_size) = any_sizes(edit rng)
   columns = (map_blocks * block_size).ceil_div(cell_size)
@@ -92,7 +106,7 @@ test "a road follows a winding strip that's only just wide enough" (seed: Int) {
   expect has_road_near(town, village, block_size)
 }
 
-test "no village among hills and lakes is left with a strip to it and no road" (seed: Int) {
+fn expect_no_strip_left(seed: Int) {
   var rng = random.new(seed)
   (block_size, cell_size) = any_sizes(edit rng)
   columns = (map_blocks * block_size).ceil_div(cell_size)
