@@ -44,8 +44,6 @@ proof fn step_finds_slip(land: Land, line: Segment, place: Place) {
 proof fn leaves_own_cell_first(axis: Axis, cell: Int, other: Int, now: Int) {
   require axis.is_valid(), axis.is_in_after(cell, now), now < axis.ticks
   claim if axis.change != 0 and now < axis.leaves(other) <= axis.leaves(cell) { other == cell }
-
-  if other != cell { cells_in_order(axis, cell, other) }
 }
 
 proof fn walk_saw_every_slip(land: Land, line: Segment) {
@@ -97,9 +95,6 @@ proof fn edge_is_in_both(axis: Axis, cell: Int) {
   require axis.is_valid(), axis.change != 0
   claim axis.is_in(cell, axis.leaves(cell), axis.ticks)
   claim axis.is_in(cell + axis.change.sign(), axis.leaves(cell), axis.ticks)
-
-  next_cell(axis, cell)
-  next_cell(axis, cell + axis.change.sign())
 }
 
 // A point that's in a cell and in the next is on the edge between them, so it's no end of the line.
@@ -108,7 +103,6 @@ proof fn is_on_edge(axis: Axis, cell: Int, i: Int, n: Int) {
   require axis.is_in(cell, i, n), axis.is_in(cell + axis.change.sign(), i, n)
   claim axis.leaves(cell) * n == i * axis.ticks and 0 < axis.leaves(cell) < axis.ticks
 
-  next_cell(axis, cell)
   ends_inside(axis, cell + axis.change.sign())
 }
 
@@ -121,11 +115,7 @@ internal proof fn dry_line_keeps_to_its_bank(land: Land, line: Segment) {
   if line.a == line.b or not land.is_no_wetter(line, 0) or land.slips_through_water(line) { return }
 
   spec start = Place { column: line.a.x / land.cell_size, row: line.a.y / land.cell_size, now: 0 }
-  starts_in_own_cell(land.across(line))
-  starts_in_own_cell(land.down(line))
-  prove land.is_on(line, start)
   prove land.wet_pieces(line, piece_count(line)) == 0
-  prove every piece in 0..piece_count(line) { not land.is_wet(line, piece) }
   prove every part: Set<(Int, Int)> {
     if land.parts_no_bank(part) {
       part.has((start.column, start.row))
@@ -136,16 +126,9 @@ internal proof fn dry_line_keeps_to_its_bank(land: Land, line: Segment) {
   }
 }
 
-proof fn starts_in_own_cell(axis: Axis) {
-  require axis.is_valid()
-  claim axis.is_in_after(axis.start / axis.cell_size, 0)
-}
-
 proof fn ends_in_own_cell(axis: Axis, cell: Int) {
   require axis.is_valid(), axis.start + axis.change >= 0, axis.is_in_after(cell, axis.ticks)
   claim cell == (axis.start + axis.change) / axis.cell_size
-
-  band_in_ticks(axis, cell, 1, 1)
 }
 
 proof fn rest_keeps_to_bank(land: Land, line: Segment, place: Place, part: Set<(Int, Int)>) {

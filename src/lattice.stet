@@ -38,7 +38,6 @@ pub fn Lattice.lines_near(self, at: Coordinate, distance: Int, side: Gap) -> Lis
 
   var lines = List<Coordinate>(), line = @lines_around(max(at - distance, 0) - 1)[2]
   while line <= min(at + distance, side - 1) {
-    invariant 0 <= line
     decreases side - line
 
     lines.push(line)

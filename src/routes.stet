@@ -92,7 +92,6 @@ pub fn Router.search(edit self, network: Network, village: Point, radius: Radius
   var onward = Map<Point, Point>(), pockets_met = Set<Size>(), best: Departure? = none
   while leads.pop(is_cheaper) is some(lead) {
     invariant every point, _ in onward { network.land.has(point) }
-    invariant every id in pockets_met { id < @pockets.count() }
     invariant if best is some(departure) { departure.from < network.junctions.size }
     invariant onward.size <= network.land.width * network.land.height
     decreases (network.land.width * network.land.height - onward.size, leads.size)
@@ -227,7 +226,6 @@ fn Router.straightened(self, network: Network, path: [Point]) -> List<Point> {
     // This looks for the furthest point in sight, by halves.
     var to = from + 1, jump = path.size - 1 - to
     while jump > 0 {
-      invariant from < to < path.size
       decreases jump
 
       if jump < path.size - to and @is_clear_all_along(network, path[from], path[to + jump]) {
