@@ -47,9 +47,10 @@ climb. `grow` fails only if the starting point is off the map or in water.
 
 A country road bends, bridges rivers and follows hillsides on its way to a village. If that doesn't
 get it there, a detour goes round the obstacle. So if a strip of open ground two blocks wide leads
-from any junction to within two blocks of a village's densest cell, the town has a junction within
-three blocks of that cell, unless it's full. Open ground is dry, and within the slope limit whichever
-way it's crossed. A narrower way, or one that needs a new bridge or a tilted hillside, isn't promised.
+from any junction to within two blocks of the middle of a village's densest cell, the town has a
+junction within three blocks of it, unless the town is full. Open ground is dry, and within the
+slope limit whichever way it's crossed. A narrower way, or one that needs a new bridge or a tilted
+hillside, isn't promised.
 
 ### The options
 The defaults suit meters, and people per hectare.
@@ -79,6 +80,8 @@ of a river that you want crossed, since a road seldom meets a river squarely.
 | `rejected` | Each other proposal, and its `reason`. src/reason.stet lists them |
 
 A town of 25,000 blocks takes about half a second. One of 1.6 million takes 30 seconds and 1.3 GB.
+Villages with no way to them cost one search of the ground around them, which for 5 million blocks
+of open country takes 16 seconds and 1.5 GB.
 
 ## What's proved
 These hold for every call of `grow`. src/rules.stet, src/measures.stet, src/obstacles.stet and
@@ -119,7 +122,7 @@ src/outlines.stet define their terms.
 - Given enough memory, it can only panic at the first two checks below. That takes the standard
   library's sort on trust.
 
-`stet add` counts 2 guards and 5 loops that only these proofs rule out, and 3 calls of `panic`, of
+`stet add` counts 2 guards and 6 loops that only these proofs rule out, and 3 calls of `panic`, of
 which one is proved unreachable. A program that imports the package proves its guards again, which
 takes about a minute the first time.
 
@@ -134,8 +137,10 @@ No input is known to fail the first two.
 ## What's only tested
 - That roads grow wherever they should, sprout others, follow the style and reach people.
   tests/villages.tests checks that every village on open ground gets a road.
+- That a detour is found wherever there's a wide enough strip, and isn't much longer than the
+  shortest way. tests/strips.tests tries winding strips and scattered obstacles at many scales.
 - That growth uses those densities at any size, so that a town is the same in a larger unit.
-- That time grows in step with the map's area. test/scaling.stet times four kinds of region.
+- That time grows in step with the map's area. test/scaling.stet times five kinds of region.
 - That `bent` and `shortened` name the right change, and that the smallest one that works is made.
   tests/referee.tests judges the reason or the adjustments of every proposal in many random towns.
 - That the blocks don't overlap, and cover all of the ground that the roads enclose.

@@ -52,6 +52,7 @@ pub fn Detours.next(edit self, network: Network) -> Detour? {
       and @junctions_seen() == (old self).junctions_seen()
       and @villages_left() == (old self).villages_left())
 
+  // Most towns need no detour, and then their junctions are never listed.
   if @villages.is_empty() and @latest is none { return none }
 
   if @router.junctions_seen() < network.junctions.size { @catch_up(network) }

@@ -1,7 +1,7 @@
 // Finds a short way over open ground from the roads to a village. It keeps away from other roads,
 // so each of its stretches can be built just as it's proposed.
 
-import ./geometry { Bounds, Point, Segment }
+import ./geometry { Bounds, Point, Segment, max_side }
 import ./index { Index }
 import ./land { Land }
 import ./lattice { Lattice }
@@ -13,6 +13,8 @@ import ./vector
 
 // A way from a junction. Each stop is the end of a stretch.
 pub data Route { from: Size, stops: List<Point> }
+
+pub type Radius = Int where 0 <= it <= 3 * max_side
 
 // `junctions` has those that a way may leave from, by their positions in the network's list.
 pub type Router { options: Options, lattice: Lattice, junctions: Index, pockets: Pockets }
@@ -78,11 +80,11 @@ data Lead { point: Point, next: Point, cost: F64 }
 
 fn is_cheaper(a: Lead, b: Lead) -> Bool { a.cost < b.cost }
 
-// A way that leaves a junction for `first_stop`, and goes on to a point that the search has been
-// to.
+// A way that leaves a junction for `first_stop`, and goes on to a point of the search.
 data Departure { from: Size, first_stop: Point, point: Point, cost: F64 }
 
-// Searches outward from a village, for a way that ends less than `radius` from it.
+// Searches outward from a village, for a way that ends less than `radius` from it. `onward` has
+// each point that the search has been to, with the next one on its shortest way to the village.
 pub fn Router.search(edit self, network: Network, village: Point, radius: Radius) -> Route? {
   proved require @junctions_seen() <= network.junctions.size
   claim @junctions_seen() == (old self).junctions_seen()
@@ -122,6 +124,7 @@ pub fn Router.search(edit self, network: Network, village: Point, radius: Radius
   }
 
   departure = best else {
+    // `add_junction` only looks at the lattice, so no other point could be opened again.
     @pockets.close(village, onward.keys().filter(point => @lattice.has(point)), pockets_met)
     return none
   }
@@ -140,8 +143,6 @@ proof fn points_are_limited(onward: Map<Point, Point>, land: Land) {
     land.width * land.height,
   )
 }
-
-pub type Radius = Int where 0 <= it <= 3 * geometry.max_side
 
 // The village's own row and column count as lines, so a way can end at it, or right in front of it.
 fn Router.ends_near(self, network: Network, village: Point, radius: Radius) -> List<Lead> {
@@ -177,8 +178,7 @@ fn Router.better_departure(
   proved require every id in junctions { id < network.junctions.size }
   claim identical(result, rival) or (result is some(found) and found.from < network.junctions.size)
 
-  nearest_first = junctions.sorted_by(id => lead.point.distance_squared(network.junctions[id]))
-  for from in nearest_first {
+  for from in junctions.sorted_by(id => lead.point.distance_squared(network.junctions[id])) {
     cost = lead.cost + vector.between(network.junctions[from], lead.point).length()
     if rival is some(other) and other.cost <= cost { break }
     if @first_stop(network, from, lead.point) is some(first_stop) {
@@ -255,8 +255,7 @@ fn Router.is_clear_all_along(self, network: Network, a: Point, b: Point) -> Bool
   true
 }
 
-// Says how many stretches of about a block a line is cut into. No two of them end at the same
-// point.
+// Says how many stretches of about a block a line is cut into. No two end at the same point.
 fn Router.stretch_count(self, line: Segment) -> Int {
   blocks = vector.whole(vector.between(line.a, line.b).length() / F64(@options.block_size))
   max(min(blocks, max((line.b.x - line.a.x).abs(), (line.b.y - line.a.y).abs())), 1)
