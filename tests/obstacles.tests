@@ -91,6 +91,20 @@ test "a way is found on the largest map, however many blocks fit in a cell" {
   expect town.junctions.any(point => point.distance_squared(at(625_000, 125_000)) < 240 * 240)
 }
 
+test "a detour that ends in front of a village doesn't wander on along the cliff" {
+  // The start is in a hollow that opens to the west, and the village is just up a long cliff.
+  land = Land.new(160, 200, 25, (column, row) => {
+    if (column, row) == (140, 100) { return Cell { density: 50, ground: steep } }
+    is_rim = 20 <= column < 40 and 90 <= row < 110 and not (column < 36 and 98 <= row < 102)
+    if is_rim or column >= 136 { Cell { ground: steep } } else { Cell {} }
+  })
+
+  var rng = random.new(each(1..=20))
+  town = streets.grow(land, at(890, 2500), edit rng)
+  expect town.junctions.any(point => point.distance_squared(at(3512, 2512)) < 240 * 240)
+  expect town.junctions.all(point => point.x < 3000 or (point.y - 2512).abs() < 400)
+}
+
 test "a way that only opens up later is taken" (seed: Int) {
   // The west bank has the start, and a river town behind a ridge. Once that town has bridged the
   // river, there's a way round another ridge to the densest village, which was tried first.
