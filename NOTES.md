@@ -1,8 +1,8 @@
 # Notes
 
 ## Open questions about the spec
-- **Is a village's distance measured from the middle of its densest cell, or from the edge?** Here
-  it's from the middle, as in the ticket's cases. It only matters when cells are wider than a block.
+- **Which block is a lot in, if a hand-drawn block's edge isn't a road and cuts through the lot, or
+  if blocks overlap?** Here it's the first block that has the lot's middle. A grown town has neither.
 
 ## Rules that must always hold
 1. Roads meet only at a junction that they share. They never cross, touch or overlap elsewhere.
@@ -19,6 +19,11 @@
 11. If a strip of open ground two blocks wide leads from any junction to within two blocks of a
     village's densest cell, the finished town has a junction within three blocks of that cell,
     unless it's full. Open ground is dry, and within the slope limit whichever way it's crossed.
+12. No lot touches another lot, a road or water.
+13. Every road is in exactly one street, and no two lots share an address.
+14. Every site is a lot, or is reported with a true reason.
+
+Rules 1 to 11 are about a grown town. Rules 12 to 14 hold for one that's drawn by hand too.
 
 ## Other rules that a user would notice
 - The same map, start, options and random numbers give the same town.
@@ -43,6 +48,7 @@
 - A village is a group of populated cells that lie side by side. A wide one counts as a village in
   each square of eight blocks that it's in. So a dense spot in thinly populated country is a village
   only if it's the densest in its square.
+- A village's distance is to the middle of its densest cell.
 - When the town stops growing, a country road sets out for each village whose densest cell has no
   streets within three blocks, densest first. It heads straight there, so it may end at a shore or
   a cliff.
@@ -52,3 +58,17 @@
 - A detour goes into its village, unless that's much further than stopping within three blocks.
 - A block is any ground that roads enclose, so it may be farmland, or the river between two bridges.
   Dead ends aren't part of its outline.
+- Where pairs of roads at a junction are equally straight, the pair with the earliest road joins
+  first, and then the one with the earlier partner.
+- Streets are ordered by their earliest road, and run the way that it does. A ring begins with it.
+- A site's corners and door are worked out exactly, and then rounded to the nearest whole numbers,
+  halves up. The rounded shape is the one that's judged, edges included.
+- A site touches a cell as a road does, so a corner is enough.
+- A lot's corners begin with the front one that the street comes to first, and then the other.
+- Roads of a hand-drawn town only join at a junction that both name. Two junctions in one place are
+  still two, and a road between them has no length.
+- A hand-drawn road is a bridge if its `water` is more than 0, whatever the map has under it.
+- A hand-drawn block may turn either way. A lot in one of its holes isn't in it.
+- If a town has several faults, the error is for the first among its junctions, then its roads, and
+  then its blocks. A junction that's off the map is one even if nothing names it.
+- A least density of 0 allows lots where nobody lives.
