@@ -19,11 +19,7 @@ pub fn find_blocks(junctions: [Point], roads: [Road]) -> List<Block> {
   claim are_bounded_by_roads(result, roads, junctions) and share_no_side(result)
   claim result.size == roads.size - junctions.size + 1
 
-  // Road r has two sides. Side 2r runs from its start to its end, and side 2r + 1 runs back.
-  starts = List.filled_by(2 * roads.size, side => {
-    if side % 2 == 0 { roads[side / 2].from } else { roads[side / 2].to }
-  })
-
+  starts = starts_of_sides(roads)
   proof sides_are_roads(starts, roads, junctions)
   next_sides = link_sides(junctions, starts)
 
@@ -101,7 +97,14 @@ fn walk_around(
   walk
 }
 
-fn opposite(side: Int) -> Int {
+// Road r has two sides. Side 2r runs from its start to its end, and side 2r + 1 runs back.
+pub fn starts_of_sides(roads: [Road]) -> List<Size> {
+  List.filled_by(2 * roads.size, side => {
+    if side % 2 == 0 { roads[side / 2].from } else { roads[side / 2].to }
+  })
+}
+
+pub fn opposite(side: Int) -> Int {
   claim result == other_side(side)
 
   side ^ 1
@@ -128,8 +131,8 @@ fn link_sides(junctions: [Point], starts: [Size]) -> List<Size> {
   next_sides
 }
 
-// Lists the sides that leave each junction.
-fn group_by_start(starts: [Size], junction_count: Size) -> List<List<Size>> {
+// Lists the sides that leave each junction, in order.
+pub fn group_by_start(starts: [Size], junction_count: Size) -> List<List<Size>> {
   proved require every start in starts { start < junction_count }
   claim never panics
   claim result.size == junction_count

@@ -1,7 +1,9 @@
 // Maps for the tests to build on.
 
 import random
+import /src/geometry { Point }
 import /src/land { Cell, Ground, Land }
+import /src/network { Kind, Road }
 import ./model { Terrain }
 
 // Makes a map of 10-unit cells, where ~ is water, ^ is a cliff, and / rises along x.
@@ -38,4 +40,20 @@ pub fn land_of(terrain: Terrain, populated: List<Int>? = none) -> Land {
     is_empty = populated is some(cells) and not cells.has(index)
     Cell { density: if is_empty { 0 } else { 100 }, ground: terrain.grounds[index] }
   })
+}
+
+pub fn side_road(from: Size, to: Size) -> Road { Road { from, to, kind: :side, water: 0 } }
+
+// Draws roads between any of the junctions that are in different places, so they may cross, overlap
+// or be cut off.
+pub fn random_roads(edit rng: random.Rng, junctions: [Point], tries: Int) -> List<Road> {
+  var roads = List<Road>()
+  for _ in 0..tries {
+    (from, to) = (rng.below(junctions.size), rng.below(junctions.size))
+    kind: Kind = if rng.chance(0.2) { :main } else { :side }
+    water = if rng.chance(0.1) { 1 } else { 0 }
+    if junctions[from] != junctions[to] { roads.push(Road { from, to, kind, water }) }
+  }
+
+  roads
 }
