@@ -1,7 +1,7 @@
 // What a user can choose about a town.
 
 import ./geometry { Point, max_side }
-import ./land { Land }
+import ./land { Density, Grade, Land }
 import ./network { Limits }
 import ./style { Style }
 
@@ -39,3 +39,19 @@ internal fn Options.is_full(self, junction_count: Size) -> Bool {
 
 // How far a stretch goes out of its way to meet a road. No stretch is built shorter than this.
 internal fn Options.reach(self) -> F64 { 0.4 * F64(@block_size) }
+
+pub type Frontage = Int where it >= 6
+pub type Depth = Int where it >= 4
+pub type Setback = Int where it >= 2
+
+pub data LotOptions {
+  // The least length of road that each site has to itself.
+  frontage: Frontage = 16,
+  depth: Depth = 24,
+  // How far a site is from its road, and how much of each end of a road has no sites.
+  setback: Setback = 6,
+  // The steepest ground that a lot may touch, in any direction.
+  max_grade: Grade = 25,
+  // A lot has to touch a cell with this many people.
+  min_density: Density = 1,
+}

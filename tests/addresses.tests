@@ -4,6 +4,7 @@
 import /src/chains { Street }
 import /src/geometry { Point }
 import /src/network { Road }
+import /src/options { LotOptions }
 
 fn far_end(road: Road, junction: Size) -> Size {
   if road.from == junction { road.to } else { road.from }
@@ -68,3 +69,44 @@ pub fn streets_of(junctions: [Point], roads: [Road]) -> List<Street> {
 
   streets
 }
+
+// Counts the parts of the road ab, by trying one more until they'd be too short.
+pub fn parts_of(a: Point, b: Point, options: LotOptions) -> Int {
+  square = (b.x - a.x).pow(2) + (b.y - a.y).pow(2)
+  var parts = 0
+  while (2 * options.setback + (parts + 1) * options.frontage).pow(2) <= square { parts += 1 }
+  parts
+}
+
+pub data Site { door: Point, corners: [Point; 4] }
+
+// Measures a site in floats. `hand` is 1 for an odd number and -1 for an even one.
+pub fn site_of(a: Point, b: Point, part: Int, hand: Int, depth: Int, options: LotOptions) -> Site {
+  length = F64((b.x - a.x).pow(2) + (b.y - a.y).pow(2)).sqrt()
+  each_part = (length - F64(2 * options.setback)) / F64(parts_of(a, b, options))
+  start = F64(options.setback) + F64(part) * each_part
+  end = start + each_part
+  (front, back) = (hand * options.setback, hand * (options.setback + depth))
+  Site {
+    door: beside(a, b, (start + end) / 2.0, 0),
+    corners: [
+      beside(a, b, start + 1.0, front),
+      beside(a, b, end - 1.0, front),
+      beside(a, b, end - 1.0, back),
+      beside(a, b, start + 1.0, back),
+    ],
+  }
+}
+
+fn beside(a: Point, b: Point, along: F64, aside: Int) -> Point {
+  (dx, dy) = (F64(b.x - a.x), F64(b.y - a.y))
+  length = (dx * dx + dy * dy).sqrt()
+  Point {
+    x: a.x + rounded((along * dx + F64(aside) * dy) / length),
+    y: a.y + rounded((along * dy - F64(aside) * dx) / length),
+  }
+}
+
+// What's within a float's error of a half is taken to be one. On a road of a few hundred units,
+// nothing else comes that close.
+fn rounded(x: F64) -> Int { (x + 0.5 + 1.0e-12).floor().to_int() else panic("a corner is finite") }
