@@ -1,10 +1,12 @@
 // Slow, plain versions of the rules for streets and lots, written from the ticket's words. Like
 // model.tests, they call none of the package's code.
 
+import random
 import /src/chains { Street }
 import /src/geometry { Point }
 import /src/network { Road }
 import /src/options { LotOptions }
+import ./model { at, meet_badly }
 
 fn far_end(road: Road, junction: Size) -> Size {
   if road.from == junction { road.to } else { road.from }
@@ -110,3 +112,54 @@ fn beside(a: Point, b: Point, along: F64, aside: Int) -> Point {
 // What's within a float's error of a half is taken to be one. On a road of a few hundred units,
 // nothing else comes that close.
 fn rounded(x: F64) -> Int { (x + 0.5 + 1.0e-12).floor().to_int() else panic("a corner is finite") }
+
+fn edges_of(corners: [Point]) -> List<(Point, Point)> {
+  List.filled_by(corners.size, i => (corners[i], corners[(i + 1) % corners.size]))
+}
+
+fn side_of(a: Point, b: Point, point: Point) -> Int {
+  ((b.x - a.x) * (point.y - a.y) - (b.y - a.y) * (point.x - a.x)).sign()
+}
+
+// Says whether a point is inside a polygon of any shape, by counting the edges on one side of it.
+// One that's on an edge may go either way.
+pub fn is_inside(point: Point, corners: [Point]) -> Bool {
+  crossed = edges_of(corners).count(((a, b)) => {
+    (a.y > point.y) != (b.y > point.y) and side_of(a, b, point) == (b.y - a.y).sign()
+  })
+
+  crossed % 2 == 1
+}
+
+// Says whether two polygons have a point in common. A line is a polygon of two corners.
+pub fn overlap(s: [Point], t: [Point]) -> Bool {
+  is_inside(s[0], t)
+    or is_inside(t[0], s)
+    or s.any(corner => t.has(corner))
+    or edges_of(s).any(((a, b)) => edges_of(t).any(((c, d)) => meet_badly(a, b, c, d)))
+}
+
+// Says whether two polygons are less than a distance apart.
+pub fn are_closer(s: [Point], t: [Point], distance: Int) -> Bool {
+  overlap(s, t) or has_corner_closer(s, t, distance) or has_corner_closer(t, s, distance)
+}
+
+// The nearest point of each edge is i / n of the way along it.
+fn has_corner_closer(s: [Point], t: [Point], distance: Int) -> Bool {
+  s.any(point => edges_of(t).any(((a, b)) => {
+    (dx, dy) = (i128(b.x - a.x), i128(b.y - a.y))
+    n = dx * dx + dy * dy
+    i = (dx * (point.x - a.x) + dy * (point.y - a.y)).clamp(0, n)
+    (x, y) = (n * (a.x - point.x) + i * dx, n * (a.y - point.y) + i * dy)
+    x * x + y * y < n * n * distance * distance
+  }))
+}
+
+// Makes up a site of any size from the smallest, near a point and at any angle.
+pub fn random_site(edit rng: random.Rng, near: Point) -> [Point; 4] {
+  a = Point { x: near.x + rng.between(-8, 8), y: near.y + rng.between(-8, 8) }
+  (dx, dy) = (rng.between(-16, 16), rng.between(10, 16) * if rng.chance(0.5) { 1 } else { -1 })
+  b = if rng.chance(0.5) { at(a.x + dx, a.y + dy) } else { at(a.x + dy, a.y + dx) }
+  options = LotOptions { frontage: 6, setback: 2 }
+  site_of(a, b, 0, if rng.chance(0.5) { 1 } else { -1 }, rng.between(2, 12), options).corners
+}
