@@ -14,6 +14,15 @@ pub type SignedGrade = Int where -max_side <= it <= max_side
 // rises along x and along y, so a road can follow a hillside that it couldn't climb.
 pub type Ground = water | slope(Grade) | tilt(SignedGrade, SignedGrade)
 
+// Says whether ground is steeper than a limit in any direction.
+internal fn Ground.is_steeper_than(self, limit: Grade) -> Bool {
+  match self {
+    :water => false
+    :slope(grade) => grade > limit
+    :tilt(x, y) => x * x + y * y > limit * limit
+  }
+}
+
 // The density is of people, in any unit. The default options suit people per hectare.
 pub type Density = Int where 0 <= it <= u32.max_value()
 

@@ -87,9 +87,5 @@ pub fn Lattice.is_open(self, land: Land, line: Segment, max_grade: Grade) -> Boo
 
 // Open ground is dry, and within the slope limit whichever way it's crossed.
 fn is_open(ground: Ground, max_grade: Grade) -> Bool {
-  match ground {
-    :water => false
-    :slope(grade) => grade <= max_grade
-    :tilt(x, y) => x * x + y * y <= max_grade * max_grade
-  }
+  ground is not :water and not ground.is_steeper_than(max_grade)
 }

@@ -4,6 +4,7 @@
 import random
 import /src/chains { Street }
 import /src/geometry { Point }
+import /src/land { Cell, Land }
 import /src/network { Road }
 import /src/options { LotOptions }
 import ./model { at, meet_badly }
@@ -111,7 +112,9 @@ fn beside(a: Point, b: Point, along: F64, aside: Int) -> Point {
 
 // What's within a float's error of a half is taken to be one. On a road of a few hundred units,
 // nothing else comes that close.
-fn rounded(x: F64) -> Int { (x + 0.5 + 1.0e-12).floor().to_int() else panic("a corner is finite") }
+fn rounded(x: F64) -> Int {
+  (x + 0.5 + 1.0e-12).floor().to_int() else panic("a corner is finite")
+}
 
 fn edges_of(corners: [Point]) -> List<(Point, Point)> {
   List.filled_by(corners.size, i => (corners[i], corners[(i + 1) % corners.size]))
@@ -162,4 +165,29 @@ pub fn random_site(edit rng: random.Rng, near: Point) -> [Point; 4] {
   b = if rng.chance(0.5) { at(a.x + dx, a.y + dy) } else { at(a.x + dy, a.y + dx) }
   options = LotOptions { frontage: 6, setback: 2 }
   site_of(a, b, 0, if rng.chance(0.5) { 1 } else { -1 }, rng.between(2, 12), options).corners
+}
+
+// Lists the cells that a polygon touches, by trying every one on the map, in half units.
+pub fn cells_under(corners: [Point], land: Land) -> List<Cell> {
+  (size, twice) = (land.cell_size, corners.map(point => at(2 * point.x, 2 * point.y)))
+  var cells = List<Cell>()
+  for y in 0..land.height by size {
+    for x in 0..land.width by size {
+      (left, right, top, bottom) = (2 * x - 1, 2 * (x + size) - 1, 2 * y - 1, 2 * (y + size) - 1)
+      if twice.all(point => point.x < left) or twice.all(point => point.x > right) { continue }
+      if overlap(twice, [at(left, top), at(right, top), at(right, bottom), at(left, bottom)]) {
+        cells.push(land.cell_at(at(x, y)) else panic("the cell is on the map"))
+      }
+    }
+  }
+
+  cells
+}
+
+pub fn is_steeper(cell: Cell, limit: Int) -> Bool {
+  match cell.ground {
+    :water => false
+    :slope(grade) => grade > limit
+    :tilt(x, y) => F64(x * x + y * y).sqrt() > F64(limit)
+  }
 }

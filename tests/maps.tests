@@ -57,3 +57,11 @@ pub fn random_roads(edit rng: random.Rng, junctions: [Point], tries: Int) -> Lis
 
   roads
 }
+
+// Makes a square map like `random_terrain`'s, whose cells have from 0 to 9 people.
+pub fn random_land(edit rng: random.Rng, side: Int, cell_size: Int, roughness: F64) -> Land {
+  grounds = random_terrain(edit rng, side, cell_size, roughness).grounds
+  Land.new(side, side, cell_size, (column, row) => {
+    Cell { density: rng.below(10), ground: grounds[row * side + column] }
+  })
+}
