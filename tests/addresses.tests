@@ -2,6 +2,7 @@
 // model.tests, they call none of the package's code.
 
 import random
+import /src/blocks { Block }
 import /src/chains { Street }
 import /src/geometry { Point }
 import /src/land { Cell, Land }
@@ -125,13 +126,21 @@ fn side_of(a: Point, b: Point, point: Point) -> Int {
 }
 
 // Says whether a point is inside a polygon of any shape, by counting the edges on one side of it.
-// One that's on an edge may go either way.
+// One that's on an edge goes with the ground just beyond it along x, or else along y.
 pub fn is_inside(point: Point, corners: [Point]) -> Bool {
   crossed = edges_of(corners).count(((a, b)) => {
     (a.y > point.y) != (b.y > point.y) and side_of(a, b, point) == (b.y - a.y).sign()
   })
 
   crossed % 2 == 1
+}
+
+// Returns the first block that has a point, by trying each in turn.
+pub fn block_at(point: Point, junctions: [Point], blocks: [Block]) -> Size? {
+  blocks.find_where(block => {
+    loops = ([block.outline] + block.holes).map(corners => corners.map(id => junctions[id]))
+    loops.count(corners => is_inside(point, corners)) % 2 == 1
+  })
 }
 
 // Says whether two polygons have a point in common. A line is a polygon of two corners.
