@@ -1,5 +1,5 @@
 // Grows a street network outward from a starting point, to suit the land, and finds the blocks
-// between its roads.
+// between its roads. A second step lays out house lots along them, with street addresses.
 
 pub module
 
@@ -8,10 +8,14 @@ must only panic explicitly
 
 import random { Rng }
 import ./src/blocks
+import ./src/chains
+import ./src/drawing
 import ./src/fit
 import ./src/geometry
 import ./src/growth
 import ./src/land as ground
+import ./src/layout
+import ./src/lots
 import ./src/network
 import ./src/options as choices
 import ./src/reason
@@ -27,6 +31,7 @@ pub type Ground = ground.Ground
 pub type Options = choices.Options
 pub type Limits = network.Limits
 pub type Style = style.Style
+pub type LotOptions = choices.LotOptions
 
 // The ranges of the numbers in those.
 pub type Coordinate = geometry.Coordinate
@@ -37,6 +42,9 @@ pub type Length = ground.Length
 pub type BlockSize = choices.BlockSize
 pub type Count = choices.Count
 pub type Degrees = style.Degrees
+pub type Frontage = choices.Frontage
+pub type Depth = choices.Depth
+pub type Setback = choices.Setback
 
 // What comes out.
 pub type Town = growth.Town
@@ -48,10 +56,16 @@ pub type Accepted = fit.Accepted
 pub type Adjustment = fit.Adjustment
 pub type Rejected = growth.Rejected
 pub type Reason = reason.Reason
+pub type Layout = layout.Layout
+pub type Street = chains.Street
+pub type Lot = lots.Lot
+pub type Refused = layout.Refused
+pub type SiteReason = reason.SiteReason
 
 // What can go wrong.
 pub type LandError = ground.LandError
 pub type StartError = network.StartError
+pub type TownError = drawing.TownError
 
 // Grows roads from a starting point until there's nowhere left for them to go. The same arguments
 // always give the same town.
@@ -84,4 +98,11 @@ pub fn grow(land: Land, start: Point, edit rng: Rng, options: Options = Options 
   }
 
   growth.grow(land, start, edit rng, options)
+}
+
+// Joins a town's roads into streets, and lays out numbered house lots along them. The town may be
+// grown or drawn by hand.
+pub fn lay_out(land: Land, town: Town, options: LotOptions = LotOptions {}) -> Layout
+    fails TownError {
+  layout.lay_out(land, town, options)
 }

@@ -22,9 +22,9 @@ pub data Rejected { proposal: Proposal, reason: Reason }
 pub data Town {
   junctions: List<Point>,
   roads: List<Road>,
-  blocks: List<Block>,
-  accepted: List<Accepted>,
-  rejected: List<Rejected>,
+  blocks: List<Block> = [],
+  accepted: List<Accepted> = [],
+  rejected: List<Rejected> = [],
 }
 
 // Grows roads from a starting point until there's nowhere left for them to go.

@@ -1,4 +1,4 @@
-// Why a proposed stretch of road can be rejected.
+// Why a proposed stretch of road can be rejected, or a site for a house refused.
 
 pub table Reason | explanation: Str {
   off_map        | "it would leave the map"
@@ -11,4 +11,14 @@ pub table Reason | explanation: Str {
   no_people      | "too few people live that way"
   already_served | "another main road already runs the same way nearby"
   town_full      | "the town has as many junctions as are allowed"
+}
+
+// The first that applies is the one that's given.
+pub table SiteReason | explanation: Str {
+  off_map            | "a corner is off the map"
+  in_water           | "it touches water"
+  too_steep          | "it touches ground that's too steep"
+  no_people          | "too few people live there"
+  near_road          | "it's too near a road"
+  taken              | "it touches an earlier lot"
 }

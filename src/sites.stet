@@ -2,11 +2,37 @@
 // A slanting road's length is a square root, so floats could round a corner the wrong way. All of
 // this is in whole numbers instead.
 
+import ./chains { Street }
 import ./geometry { Point, Segment, max_side }
+import ./network { Road }
 import ./options { LotOptions }
 
 // Anything this far from a road is off even the largest map.
 const too_far = 2 * max_side
+
+// One side of one part of a road.
+pub data Site { road: Size, verge: Verge, part: Int, is_odd: Bool }
+
+// Lists a street's sites in the order of their numbers.
+pub fn sites_along(
+  street: Street,
+  junctions: [Point],
+  roads: [Road],
+  options: LotOptions,
+) -> List<Site> {
+  var sites = List<Site>()
+  for i, road in street.roads {
+    if roads[road].is_bridge() { continue }
+    line = Segment { a: junctions[street.junctions[i]], b: junctions[street.junctions[i + 1]] }
+    verge = Verge.of(line, options) else continue
+    for part in 0..verge.parts {
+      sites.push(Site { road, verge, part, is_odd: true })
+      sites.push(Site { road, verge, part, is_odd: false })
+    }
+  }
+
+  sites
+}
 
 // A road in the direction of its street, and the number of parts that it's cut into.
 pub type Verge { line: Segment, setback: Int, pub readonly parts: Int }

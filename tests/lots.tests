@@ -1,0 +1,157 @@
+// The ticket's cases, through the package's public names.
+
+import streets { Block, Cell, Land, Layout, Lot, LotOptions, Point, Road, SiteReason, Street, Town }
+import ./maps { side_road }
+import ./model { at }
+
+fn land_where(cell_at: fn(Int, Int) -> Cell) -> Land { Land.new(20, 20, 10, cell_at) }
+
+fn plain() -> Land { land_where((_, _) => Cell { density: 100 }) }
+
+// Draws roads that run in order through some points.
+fn through(points: [Point]) -> Town {
+  Town { junctions: points, roads: List.filled_by(points.size - 1, i => side_road(i, i + 1)) }
+}
+
+fn the_road() -> Town { through([at(20, 100), at(100, 100)]) }
+
+fn lot(layout: Layout, street: Int, number: Int) -> Lot {
+  layout.lot_at(street, number) else panic("there's no lot {number} on street {street}")
+}
+
+fn numbers(layout: Layout) -> List<Int> { layout.lots.map(each => each.number) }
+
+fn refusals(layout: Layout) -> List<(Int, Int, SiteReason)> {
+  layout.refused.map(each => (Int(each.street), each.number, each.reason))
+}
+
+fn all_refused(street: Int, those: [Int], reason: SiteReason) -> List<(Int, Int, SiteReason)> {
+  those.map(number => (street, number, reason))
+}
+
+test "a straight road has numbered lots on both sides" {
+  layout = streets.lay_out(plain(), the_road())
+  expect layout.streets == [Street { roads: [0], junctions: [0, 1] }]
+  expect numbers(layout) == [1, 2, 3, 4, 5, 6, 7, 8] and layout.refused.is_empty()
+  expect layout.lots.all(each => each.block is none)
+
+  corners = [at(27, 94), at(42, 94), at(42, 70), at(27, 70)]
+  expect layout.lot_at(0, 1)
+    == Lot { street: 0, number: 1, road: 0, door: at(35, 100), corners, density: 100 }
+  expect lot(layout, 0, 8).corners == [at(78, 106), at(93, 106), at(93, 130), at(78, 130)]
+  expect lot(layout, 0, 8).door == at(86, 100)
+  expect [(0, 9), (1, 1), (0, 0), (-1, 1)].all(((street, n)) => layout.lot_at(street, n) is none)
+}
+
+test "a road that's drawn the other way is numbered from its other end" {
+  layout = streets.lay_out(plain(), through([at(100, 100), at(20, 100)]))
+  expect lot(layout, 0, 1).corners == [at(93, 106), at(78, 106), at(78, 130), at(93, 130)]
+}
+
+test "a short road or a bridge is a street with no sites" {
+  expect numbers(streets.lay_out(plain(), through([at(20, 100), at(48, 100)]))) == [1, 2]
+
+  bridge = Town { ..the_road(), roads: [Road { ..side_road(0, 1), water: 1 }] }
+  layout = streets.lay_out(plain(), each(through([at(20, 100), at(47, 100)]), bridge))
+  expect layout.streets.size == 1 and layout.lots.is_empty() and layout.refused.is_empty()
+}
+
+test "a slanting road's corners and doors are rounded" {
+  layout = streets.lay_out(plain(), through([at(30, 50), at(130, 100)]))
+  (first, last) = (lot(layout, 0, 1), lot(layout, 0, 12))
+  expect layout.lots.size == 12 and first.door == at(43, 56) and last.door == at(117, 94)
+  expect first.corners == [at(39, 48), at(52, 54), at(63, 33), at(50, 26)]
+  expect last.corners == [at(108, 96), at(121, 102), at(110, 124), at(97, 117)]
+}
+
+test "numbers count along the whole street" {
+  junctions = [at(100, 100), at(20, 100), at(160, 160), at(160, 40)]
+  roads = [side_road(0, 1), side_road(0, 2), side_road(0, 3)]
+  layout = streets.lay_out(plain(), Town { junctions, roads })
+  expect layout.streets.map(street => street.roads) == [[1, 0], [2]]
+  expect lot(layout, 0, 10).road == 0 and lot(layout, 0, 10).door == at(86, 100)
+  expect refusals(layout).has((0, 9, :taken)) and layout.lot_at(0, 9) is none
+}
+
+test "a site that touches water is tried again at half the depth" {
+  land = land_where((column, row) => {
+    is_water = (column, row) == (3, 7) or (column, row) == (5, 11)
+    Cell { density: 100, ground: if is_water { :water } else { :slope(0) } }
+  })
+
+  layout = streets.lay_out(land, the_road())
+  expect lot(layout, 0, 1).corners == [at(27, 94), at(42, 94), at(42, 82), at(27, 82)]
+  expect refusals(layout) == [(0, 4, :in_water)]
+  expect layout.lots[1..]
+    == streets.lay_out(plain(), the_road()).lots.filter(each => each.number is not (1 | 4))
+}
+
+test "ground is too steep if it is in any direction" {
+  land =
+    land_where((_, row) => Cell { density: 100, ground: :tilt(15, if row < 10 { 20 } else { 21 }) })
+  layout = streets.lay_out(land, the_road())
+  expect numbers(layout) == [1, 3, 5, 7]
+  expect refusals(layout) == all_refused(0, [2, 4, 6, 8], :too_steep)
+}
+
+test "a lot has to touch people" {
+  land = land_where((column, row) => Cell { density: if (column, row) == (4, 7) { 7 } else { 0 } })
+  layout = streets.lay_out(land, the_road())
+  expect layout.lots.map(each => (each.number, Int(each.density))) == [(1, 7), (3, 7)]
+  expect refusals(layout) == all_refused(0, [2, 4, 5, 6, 7, 8], :no_people)
+  expect streets.lay_out(land, the_road(), LotOptions { min_density: 0 }).lots.size == 8
+}
+
+test "lots between close roads are shallow, or refused" {
+  town = through([at(20, 100), at(100, 100), at(100, 128), at(20, 128)])
+  layout = streets.lay_out(plain(), town)
+  expect layout.lots.size == 13
+  expect [2, 4, 6, 8].all(number => lot(layout, 0, number).corners[2].y == 118)
+  expect refusals(layout) == all_refused(1, [2], :taken) + all_refused(2, [2, 4, 6, 8], :near_road)
+}
+
+test "a lot may reach the map's edge, and no further" {
+  fitting = streets.lay_out(plain(), through([at(20, 18), at(100, 18)]))
+  expect fitting.lots.size == 8
+  expect [1, 3, 5, 7].all(number => lot(fitting, 0, number).corners[2].y == 0)
+
+  over = streets.lay_out(plain(), through([at(20, 17), at(100, 17)]))
+  expect refusals(over) == all_refused(0, [1, 3, 5, 7], :off_map)
+}
+
+test "a town with no roads has no streets, lots or refusals" {
+  layout = streets.lay_out(plain(), Town { junctions: each([at(20, 100)], []), roads: [] })
+  expect layout.streets.is_empty() and layout.lots.is_empty() and layout.refused.is_empty()
+}
+
+test "a town that's drawn wrongly is an error" {
+  (land, town) = (plain(), the_road())
+  expect streets.lay_out(land, through([at(20, 100), at(200, 100)])) fails :junction_is_off_map(1)
+  expect streets.lay_out(land, Town {
+    junctions: [at(0, -1)],
+    roads: [],
+  }) fails :junction_is_off_map(0)
+
+  expect streets.lay_out(land, Town { ..town, roads: [side_road(1, 1)] }) fails :road_has_no_length(
+    0
+  )
+  expect streets.lay_out(land, through([
+    at(9, 9),
+    at(20, 100),
+    at(20, 100),
+  ])) fails :road_has_no_length(1)
+  expect streets.lay_out(land, Town {
+    ..town,
+    roads: [each(side_road(0, 2), side_road(2, 0))],
+  }) fails :road_names_missing_junction(0)
+
+  block = each(
+    Block { outline: [0, 1, 2], holes: [], area: 1.0 },
+    Block { outline: [0, 1], holes: [[2]], area: 1.0 },
+  )
+
+  expect streets.lay_out(land, Town {
+    ..town,
+    blocks: [block],
+  }) fails :block_names_missing_junction(0)
+}
