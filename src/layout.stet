@@ -6,9 +6,11 @@ import ./geometry { Segment, max_side }
 import ./growth { Town }
 import ./index { BucketSize }
 import ./land { Land }
+import ./locator { blocks_at }
 import ./lots { Lot, Lots }
 import ./options { LotOptions }
 import ./reason { SiteReason }
+import ./shapes { middle_of }
 import ./sites { Site, sites_along }
 
 // A site that didn't become a lot, and what stopped it at its full depth.
@@ -45,7 +47,17 @@ pub fn lay_out(land: Land, town: Town, options: LotOptions) -> Layout fails Town
     }
   }
 
-  Layout { streets, lots: lots.into_list(), refused }
+  Layout { streets, lots: with_blocks(lots.into_list(), town, options), refused }
+}
+
+// No road comes within 1 of a lot, so its middle is in the same block as the rest of it.
+fn with_blocks(take lots: List<Lot>, town: Town, options: LotOptions) -> List<Lot> {
+  middles = lots.map(lot => middle_of(lot.corners))
+  for i, block in blocks_at(middles, town.junctions, town.blocks, bucket_size(options)) {
+    lots[i].block = block
+  }
+
+  lots
 }
 
 fn try_site(edit lots: Lots, street: Size, number: Int, site: Site) fails SiteReason {

@@ -14,6 +14,12 @@ pub fn bounds_of(shape: Shape) -> Bounds {
   }
 }
 
+// Returns the point that's nearest to the mean of the corners.
+pub fn middle_of(shape: Shape) -> Point {
+  [a, b, c, d] = shape
+  Point { x: (a.x + b.x + c.x + d.x + 2).floor_div(4), y: (a.y + b.y + c.y + d.y + 2).floor_div(4) }
+}
+
 // Two shapes without dents touch, unless there's a gap between them along an edge of one.
 pub fn touch(s: Shape, t: Shape) -> Bool { not has_gap(s, t) and not has_gap(t, s) }
 

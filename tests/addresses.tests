@@ -138,21 +138,30 @@ pub fn is_inside(point: Point, corners: [Point]) -> Bool {
 // Returns the first block that has a point, by trying each in turn.
 pub fn block_at(point: Point, junctions: [Point], blocks: [Block]) -> Size? {
   blocks.find_where(block => {
-    loops = ([block.outline] + block.holes).map(corners => corners.map(id => junctions[id]))
-    loops.count(corners => is_inside(point, corners)) % 2 == 1
+    in_holes = block.holes.count(hole => is_inside(point, hole.map(id => junctions[id])))
+    is_inside(point, block.outline.map(id => junctions[id])) == (in_holes % 2 == 0)
   })
 }
 
 // Says whether two polygons have a point in common. A line is a polygon of two corners.
 pub fn overlap(s: [Point], t: [Point]) -> Bool {
+  if is_beyond(s, t, 0) or is_beyond(t, s, 0) { return false }
+
   is_inside(s[0], t)
     or is_inside(t[0], s)
     or s.any(corner => t.has(corner))
     or edges_of(s).any(((a, b)) => edges_of(t).any(((c, d)) => meet_badly(a, b, c, d)))
 }
 
+// This only saves time, on polygons that are plainly far apart.
+fn is_beyond(s: [Point], t: [Point], gap: Int) -> Bool {
+  s.all(p => t.all(q => p.x - q.x > gap)) or s.all(p => t.all(q => p.y - q.y > gap))
+}
+
 // Says whether two polygons are less than a distance apart.
 pub fn are_closer(s: [Point], t: [Point], distance: Int) -> Bool {
+  if is_beyond(s, t, distance) or is_beyond(t, s, distance) { return false }
+
   overlap(s, t) or has_corner_closer(s, t, distance) or has_corner_closer(t, s, distance)
 }
 

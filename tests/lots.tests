@@ -1,6 +1,11 @@
 // The ticket's cases, through the package's public names.
 
-import streets { Block, Cell, Land, Layout, Lot, LotOptions, Point, Road, SiteReason, Street, Town }
+import random
+import streets {
+  Block, Cell, Land, Layout, Limits, Lot, LotOptions, Options, Point, Road, SiteReason, Street,
+  Town,
+}
+import ./addresses
 import ./maps { side_road }
 import ./model { at }
 
@@ -71,6 +76,30 @@ test "numbers count along the whole street" {
   expect layout.streets.map(street => street.roads) == [[1, 0], [2]]
   expect lot(layout, 0, 10).road == 0 and lot(layout, 0, 10).door == at(86, 100)
   expect refusals(layout).has((0, 9, :taken)) and layout.lot_at(0, 9) is none
+}
+
+fn square_block() -> Town {
+  Town {
+    junctions: [at(60, 60), at(140, 60), at(140, 140), at(60, 140)],
+    roads: List.filled_by(4, i => side_road(i, (i + 1) % 4)),
+    blocks: [Block { outline: [0, 1, 2, 3], holes: [], area: 6400.0 }],
+  }
+}
+
+test "the lots inside a square of roads are in its block" {
+  layout = streets.lay_out(plain(), square_block())
+  expect layout.streets.size == 4 and layout.lots.size == 24
+  expect layout.lots.count(each => each.number % 2 == 1 and each.block is none) == 16
+  expect layout.lots.filter(each => each.block == 0).map(each => (Int(each.street), each.number))
+    == [(0, 2), (0, 4), (0, 6), (0, 8), (1, 6), (1, 8), (2, 6), (2, 8)]
+  expect layout.refused.map(each => each.reason) == List.filled(8, SiteReason.taken)
+}
+
+test "lots are in a block even if their road is no part of its outline" {
+  corners = [at(1, 1), at(1, 198), at(198, 198), at(198, 1)]
+  block = Block { outline: [2, 3, 4, 5], holes: [], area: 38_809.0 }
+  town = Town { ..the_road(), junctions: the_road().junctions + corners, blocks: [block] }
+  expect streets.lay_out(plain(), town).lots.map(each => each.block) == List<Size?>.filled(8, 0)
 }
 
 test "a site that touches water is tried again at half the depth" {
@@ -154,4 +183,27 @@ test "a town that's drawn wrongly is an error" {
     ..town,
     blocks: [block],
   }) fails :block_names_missing_junction(0)
+}
+
+test "the README's town has its streets and lots, each wholly in the block that it names" {
+  land = Land.new(100, 100, 20, (column, row) => {
+    if 60 <= column < 66 { return Cell { ground: :water } }
+    Cell { density: 60, ground: :slope(if row < 10 { 30 } else { 2 }) }
+  })
+
+  var rng = random.new(7)
+  options = Options { style: :grid(15.0), limits: Limits { max_grade: 10, longest_bridge: 150 } }
+  town = streets.grow(land, at(800, 1000), edit rng, options)
+  expect town.roads.size == 1478 and town.blocks.size == 696
+
+  layout = streets.lay_out(land, town)
+  expect layout.streets.size == 110
+  expect layout.lots.size == 3924 and layout.lots.size + layout.refused.size == 9342
+
+  // Every edge of a block is a road, so a lot that touches none is all in one place.
+  roads = town.roads.map(road => [town.junctions[road.from], town.junctions[road.to]])
+  for each in layout.lots {
+    expect not roads.any(road => addresses.overlap(each.corners, road))
+    expect each.block == addresses.block_at(each.corners[0], town.junctions, town.blocks)
+  }
 }
