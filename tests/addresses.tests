@@ -5,9 +5,13 @@ import random
 import /src/blocks { Block }
 import /src/chains { Street }
 import /src/geometry { Point }
+import /src/growth { Town }
 import /src/land { Cell, Land }
+import /src/layout { Refused }
+import /src/lots { Lot }
 import /src/network { Road }
 import /src/options { LotOptions }
+import /src/reason { SiteReason }
 import ./model { at, meet_badly }
 
 fn far_end(road: Road, junction: Size) -> Size {
@@ -190,9 +194,9 @@ pub fn cells_under(corners: [Point], land: Land) -> List<Cell> {
   (size, twice) = (land.cell_size, corners.map(point => at(2 * point.x, 2 * point.y)))
   var cells = List<Cell>()
   for y in 0..land.height by size {
+    if corners.all(point => point.y < y) or corners.all(point => point.y >= y + size) { continue }
     for x in 0..land.width by size {
       (left, right, top, bottom) = (2 * x - 1, 2 * (x + size) - 1, 2 * y - 1, 2 * (y + size) - 1)
-      if twice.all(point => point.x < left) or twice.all(point => point.x > right) { continue }
       if overlap(twice, [at(left, top), at(right, top), at(right, bottom), at(left, bottom)]) {
         cells.push(land.cell_at(at(x, y)) else panic("the cell is on the map"))
       }
@@ -208,4 +212,55 @@ pub fn is_steeper(cell: Cell, limit: Int) -> Bool {
     :slope(grade) => grade > limit
     :tilt(x, y) => F64(x * x + y * y).sqrt() > F64(limit)
   }
+}
+
+fn objection(
+  corners: [Point],
+  land: Land,
+  town: Town,
+  earlier: [Lot],
+  options: LotOptions,
+) -> SiteReason? {
+  if corners.any(point => not (0 <= point.x < land.width and 0 <= point.y < land.height)) {
+    return :off_map
+  }
+
+  cells = cells_under(corners, land)
+  if cells.any(cell => cell.ground == :water) { return :in_water }
+  if cells.any(cell => is_steeper(cell, options.max_grade)) { return :too_steep }
+  if not cells.any(cell => cell.density >= options.min_density) { return :no_people }
+  for Road { from, to, .. } in town.roads {
+    line = [town.junctions[from], town.junctions[to]]
+    if are_closer(corners, line, options.setback - 1) { return :near_road }
+  }
+
+  if earlier.any(lot => overlap(corners, lot.corners)) { :taken } else { none }
+}
+
+// Tries each site against every cell, road and lot. Each edge of a block has to be a road.
+pub fn lots_of(land: Land, town: Town, options: LotOptions) -> (List<Lot>, List<Refused>) {
+  var lots = List<Lot>(), refused = List<Refused>()
+  for street, chain in streets_of(town.junctions, town.roads) {
+    var k = 0
+    for i, road in chain.roads {
+      (a, b) = (town.junctions[chain.junctions[i]], town.junctions[chain.junctions[i + 1]])
+      for part in 0..if town.roads[road].water > 0 { 0 } else { parts_of(a, b, options) } {
+        k += 1
+        for (number, hand) in [(2 * k - 1, 1), (2 * k, -1)] {
+          tries = [options.depth, options.depth / 2].map(deep => site_of(a, b, part, hand, deep, options))
+          reasons = tries.map(site => objection(site.corners, land, town, lots, options))
+          if reasons.find(none) is some(allowed) {
+            Site { door, corners } = tries[allowed]
+            density = cells_under(corners, land).map(cell => cell.density).max() else panic("no cell")
+            block = block_at(corners[0], town.junctions, town.blocks)
+            lots.push(Lot { street, number, road, door, corners, density, block })
+          } else {
+            refused.push(Refused { street, number, reason: reasons[0] else panic("no reason") })
+          }
+        }
+      }
+    }
+  }
+
+  (lots, refused)
 }
