@@ -3,7 +3,8 @@
 A Stet package that grows a plausible town. You give it a map of people, water and slopes, a grid or
 radial style, and random numbers. Main roads extend toward people and sprout side streets, and each
 proposed stretch snaps, bends, shortens or bridges to fit. You get a connected road graph, the
-blocks that it encloses, and the reason that each rejected proposal failed.
+blocks that it encloses, and the reason that each rejected proposal failed. A second step lays out
+house lots, with street addresses.
 
 ## Using it
 Add it with `stet add PATH/TO/streets my/streets`, and then:
@@ -31,10 +32,16 @@ fn main() {
   for each in town.rejected.first_items(3) {
     Console.print("no road toward {each.proposal.toward}: {each.reason.explanation}")
   }
+
+  layout = streets.lay_out(land, town)
+  if layout.lot_at(0, 12) is some(lot) {
+    // The door is at (137, 819).
+    Console.print("deliver to number {lot.number}, street {lot.street}, at {lot.door}")
+  }
 }
 ```
 
-The demo draws a town in a valley, as `grid` or `radial`, from any seed:
+The demo draws a town and its lots in a valley, as `grid` or `radial`, from any seed:
 
     stet build demo/main.stet -o tmp/demo
     tmp/demo radial 1 > tmp/town.svg
@@ -82,6 +89,41 @@ of a river that you want crossed, since a road seldom meets a river squarely.
 A town of 25,000 blocks takes about half a second. One of 1.6 million takes 30 seconds and 1.3 GB.
 Villages with no way to them cost one search of the ground around them, which for 5 million blocks
 of open country takes 16 seconds and 1.5 GB.
+
+### Streets and lots
+`lay_out(land, town, options)` takes a grown town, or one that you draw as
+`Town { junctions, roads }`, with `blocks` if you like. It fails only if a junction is off the map,
+a road has no length, or a road or a block names a missing junction.
+
+Two roads of one kind join up at a junction if the way through turns by 45 degrees or less, the
+straightest pair first. A street is a whole chain of them. Each road but a bridge is cut into equal
+parts, with a site on either side that stops 1 short of the part's ends. Part k of a street has the
+numbers 2k − 1 and 2k. Heading toward greater x, the odd ones have the lesser y.
+
+| `LotOptions` | Default | Meaning |
+|-|-|-|
+| `frontage` | 16 | The least length of a part. At least 6 |
+| `depth` | 24 | How far a site runs back. At least 4 |
+| `setback` | 6 | The gap from a road to its sites, and from each of its ends to its parts. At least 2 |
+| `max_grade` | 25 | The steepest ground that a lot may touch, in any direction |
+| `min_density` | 1 | A lot has to touch a cell with this many people |
+
+Sites are tried street by street, in number order. One is refused for the first of these that
+applies: `off_map`, `in_water`, `too_steep`, `no_people`, `near_road` (less than the setback minus 1
+from any road) and `taken` (by an earlier lot). It's tried again at half the depth, and if that
+fails too, it's reported with the first reason and its number stays unused.
+
+| `Layout` | What's in it |
+|-|-|
+| `streets` | Each street's `roads`, and the `junctions` that it passes, in driving order |
+| `lots` | Each lot's `street`, `number`, `road`, `door`, `corners`, greatest `density` and any `block` |
+| `refused` | Each other site's `street`, `number` and `reason` |
+| `lot_at(street, number)` | The lot at an address, or none |
+
+A town of 60,000 blocks has a million sites, and takes about 1.5 seconds. One of a million blocks
+takes 22 seconds and 3 GB. Each site is compared with all the roads that pass close by, so a drawn
+town is slower where thousands crowd together: 1,000 roads at one junction take half a second, and
+4,000 take 7.
 
 ## What's proved
 These hold for every call of `grow`. src/rules.stet, src/measures.stet, src/obstacles.stet and

@@ -1,9 +1,9 @@
-// Grows a town in a made-up valley, and prints it as an SVG picture. Its arguments are a style,
-// which is grid or radial, and a seed.
+// Grows a town in a made-up valley, lays out its lots, and prints it as an SVG picture. Its
+// arguments are a style, which is grid or radial, and a seed.
 
 import markup
 import random
-import streets { Cell, Land, Options, Point, Reason, Style, Town }
+import streets { Cell, Land, Layout, Options, Point, Reason, SiteReason, Style, Town }
 
 // Lengths are in meters.
 const cell_size = 25
@@ -20,12 +20,19 @@ fn main() -> u8 {
   land = Land.new(columns, rows, cell_size, valley)
   var rng = random.new(seed)
   town = streets.grow(land, town_center, edit rng, Options { style })
+  layout = streets.lay_out(land, town)
 
-  Console.print(picture(land, town).xml())
+  Console.print(picture(land, town, layout).xml())
   Log.line("{town.junctions.size} junctions, {town.roads.size} roads and {town.blocks.size} blocks")
   for reason in Reason.all {
     count = town.rejected.count(each => each.reason == reason)
     if count > 0 { Log.line("{count} rejected as {reason}") }
+  }
+
+  Log.line("{layout.streets.size} streets and {layout.lots.size} lots")
+  for reason in SiteReason.all {
+    count = layout.refused.count(each => each.reason == reason)
+    if count > 0 { Log.line("{count} sites refused as {reason}") }
   }
 
   0
@@ -66,7 +73,7 @@ fn whole(x: F64) -> Int {
   x.round().to_int() else panic("the valley's numbers are finite")
 }
 
-fn picture(land: Land, town: Town) -> Html {
+fn picture(land: Land, town: Town, layout: Layout) -> Html {
   var shapes = List<Html>()
   for block in town.blocks {
     outline = ([block.outline] + block.holes).map(corners => path(town, corners) + "Z").join("")
@@ -86,6 +93,11 @@ fn picture(land: Land, town: Town) -> Html {
     }
   }
 
+  for lot in layout.lots {
+    corners = lot.corners.map(corner => "{corner.x},{corner.y}").join(" ")
+    shapes.push("<polygon points='{corners}' fill='#c98f66'/>")
+  }
+
   for road in town.roads.sorted_by(road => road.kind == :main) {
     color = if road.is_bridge() {
       "#b3392b"
@@ -95,7 +107,8 @@ fn picture(land: Land, town: Town) -> Html {
       "#857b70"
     }
 
-    width = if road.kind == :main { 16 } else { 7 }
+    // Any wider, and a main road would cover the front of its lots.
+    width = if road.kind == :main { 10 } else { 5 }
     shapes.push(
       "<path d='{path(town, [road.from, road.to])}' stroke='{color}' stroke-width='{width}'/>"
     )

@@ -247,11 +247,13 @@ pub fn lots_of(land: Land, town: Town, options: LotOptions) -> (List<Lot>, List<
       for part in 0..if town.roads[road].water > 0 { 0 } else { parts_of(a, b, options) } {
         k += 1
         for (number, hand) in [(2 * k - 1, 1), (2 * k, -1)] {
-          tries = [options.depth, options.depth / 2].map(deep => site_of(a, b, part, hand, deep, options))
+          tries =
+            [options.depth, options.depth / 2].map(deep => site_of(a, b, part, hand, deep, options))
           reasons = tries.map(site => objection(site.corners, land, town, lots, options))
           if reasons.find(none) is some(allowed) {
             Site { door, corners } = tries[allowed]
-            density = cells_under(corners, land).map(cell => cell.density).max() else panic("no cell")
+            density =
+              cells_under(corners, land).map(cell => cell.density).max() else panic("no cell")
             block = block_at(corners[0], town.junctions, town.blocks)
             lots.push(Lot { street, number, road, door, corners, density, block })
           } else {

@@ -199,6 +199,7 @@ test "the README's town has its streets and lots, each wholly in the block that 
   layout = streets.lay_out(land, town)
   expect layout.streets.size == 110
   expect layout.lots.size == 3924 and layout.lots.size + layout.refused.size == 9342
+  expect lot(layout, 0, 12).door == at(137, 819)
 
   // Every edge of a block is a road, so a lot that touches none is all in one place.
   roads = town.roads.map(road => [town.junctions[road.from], town.junctions[road.to]])
