@@ -104,5 +104,15 @@ pub fn grow(land: Land, start: Point, edit rng: Rng, options: Options = Options 
 // grown or drawn by hand.
 pub fn lay_out(land: Land, town: Town, options: LotOptions = LotOptions {}) -> Layout
     fails TownError {
+  claim terminates
+  claim never panics
+  claim succeeds == drawing.is_well_drawn(town, land)
+  claim if succeeds {
+    chains.have_each_road_once(result.streets, town.roads)
+      and lots.keep_clear(result.lots, land, layout.lines_of(town), options.max_grade)
+      and layout.are_in_order(result.lots)
+      and result.lists_every_site(town, options)
+  }
+
   layout.lay_out(land, town, options)
 }

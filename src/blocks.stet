@@ -12,6 +12,12 @@ import ./rules
 // the holes, and is exact, since it's a multiple of a half.
 pub data Block { outline: List<Size>, holes: List<List<Size>>, area: F64 }
 
+pub spec fn Block.has_corners_below(self, junction_count: Int) -> Bool {
+  every corner in @outline { corner < junction_count } and every hole in @holes {
+    every corner in hole { corner < junction_count }
+  }
+}
+
 // The roads have to be connected, and to meet only at junctions.
 pub fn find_blocks(junctions: [Point], roads: [Road]) -> List<Block> {
   proved require rules.meet_only_at_junctions(roads, junctions), rules.are_distinct(junctions)

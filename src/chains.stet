@@ -9,50 +9,126 @@ import ./rules
 // A ring ends at the junction where it began.
 pub data Street { roads: List<Size>, junctions: List<Size> }
 
+// Says that each of a street's roads links the junctions before and after it.
+pub spec fn Street.can_be_driven(self, roads: [Road]) -> Bool {
+  @junctions.size == @roads.size + 1 and every i, id in @roads {
+    id < roads.size and links(roads[id], @junctions[i], @junctions[i + 1])
+  }
+}
+
+spec fn links(road: Road, a: Int, b: Int) -> Bool {
+  (road.from == a and road.to == b) or (road.from == b and road.to == a)
+}
+
+pub spec fn have_each_road_once(streets: [Street], roads: [Road]) -> Bool {
+  every street in streets { street.roads.size >= 1 and street.can_be_driven(roads) }
+    and every id in 0..roads.size { times_listed(id, streets) == 1 }
+}
+
+spec fn times_listed(road: Int, streets: [Street]) -> Int {
+  streets.sum(street => street.roads.count(id => id == road))
+}
+
 // Streets are ordered by their earliest road, and run the way that it does.
 pub fn find_streets(junctions: [Point], roads: [Road]) -> List<Street> {
   proved require rules.link_two_junctions(roads, junctions.size)
+  claim have_each_road_once(result, roads)
 
-  starts = starts_of_sides(roads)
-  onward = join_roads(junctions, roads, starts)
+  onward = join_roads(junctions, roads)
   var streets = List<Street>(), is_used = List.filled(roads.size, false)
   for road in 0..roads.size {
+    invariant is_used.size == roads.size and every id in 0..road { is_used[id] }
+    invariant every id, used in is_used { times_listed(id, streets) == Int(used) }
+    invariant every street in streets { street.roads.size >= 1 and street.can_be_driven(roads) }
+
     if is_used[road] { continue }
     is_used[road] = true
 
     // Going ahead first leaves nothing behind on a ring, which then begins with this road.
-    ahead = follow(2 * road, onward, edit is_used)
-    behind = follow(2 * road + 1, onward, edit is_used)
-    sides = behind.reversed().map(side => Size(opposite(side))) + [Size(2 * road)] + ahead
-    streets.push(Street {
-      roads: sides.map(side => side / 2),
-      junctions: [starts[sides[0]]] + sides.map(side => starts[opposite(side)]),
-    })
+    ahead = follow(2 * road, roads, onward, edit is_used)
+    behind = follow(2 * road + 1, roads, onward, edit is_used)
+    streets.push(joined(behind, road, ahead, roads))
   }
 
   streets
 }
 
-// Lists the sides that come after one, up to the street's end or a road that's been used.
-fn follow(first: Size, onward: [Size?], edit is_used: [Bool]) -> List<Size> {
-  var sides = List<Size>(), side = first
+// Puts a road between the two parts of its street, which both lead away from it.
+fn joined(behind: Street, road: Size, ahead: Street, roads: [Road]) -> Street {
+  proved require behind.can_be_driven(roads), ahead.can_be_driven(roads), road < roads.size
+  proved require links(roads[road], behind.junctions[0], ahead.junctions[0])
+  claim result.roads.size >= 1 and result.can_be_driven(roads)
+  claim every other in 0..roads.size {
+    result.roads.count(id => id == other)
+      == behind.roads.count(id => id == other)
+        + Int(road == other)
+        + ahead.roads.count(id => id == other)
+  }
+
+  Street {
+    roads: behind.roads.reversed() + [road] + ahead.roads,
+    junctions: behind.junctions.reversed() + ahead.junctions,
+  }
+}
+
+// Drives on from the end of one side of a road, to the street's end or a road that's been used.
+fn follow(first: Size, roads: [Road], onward: [Size?], edit is_used: [Bool]) -> Street {
+  proved require first < 2 * roads.size, is_used.size == roads.size, lead_on(onward, roads)
+  claim result.can_be_driven(roads) and result.junctions[0] == end_of(first, roads)
+  claim is_used.size == roads.size and every road, used in is_used {
+    result.roads.count(id => id == road) == Int(used) - Int((old is_used)[road])
+  }
+
+  var street = Street { roads: [], junctions: [end_of(first, roads)] }, side = first
   while onward[side] is some(next) and not is_used[next / 2] {
+    invariant side < 2 * roads.size and street.can_be_driven(roads)
+    invariant street.junctions[0] == end_of(first, roads)
+      and street.junctions[street.roads.size] == end_of(side, roads)
+    invariant is_used.size == roads.size and every road, used in is_used {
+      street.roads.count(id => id == road) == Int(used) - Int((old is_used)[road])
+    }
+
+    decreases is_used.count(used => not used)
+
     is_used[next / 2] = true
-    sides.push(next)
+    street.roads.push(next / 2)
+    street.junctions.push(end_of(next, roads))
     side = next
   }
 
-  sides
+  street
+}
+
+fn end_of(side: Size, roads: [Road]) -> Size {
+  proved require side < 2 * roads.size
+
+  if side % 2 == 0 { roads[side / 2].to } else { roads[side / 2].from }
+}
+
+spec fn leaves(side: Int, junction: Int, roads: [Road]) -> Bool {
+  0 <= side < 2 * roads.size
+    and junction == if side % 2 == 0 { roads[side / 2].from } else { roads[side / 2].to }
+}
+
+// Says that wherever a street goes on, it's from the junction that it got to.
+spec fn lead_on(onward: [Size?], roads: [Road]) -> Bool {
+  onward.size == 2 * roads.size and every side, after in onward {
+    if after is some(next) { leaves(next, end_of(side, roads), roads) }
+  }
 }
 
 // For each side of a road, returns the side by which its street goes on, if it does.
-fn join_roads(junctions: [Point], roads: [Road], starts: [Size]) -> List<Size?> {
-  var onward = List<Size?>.filled(starts.size, none)
-  for leaving in group_by_start(starts, junctions.size) {
-    // The sort is stable, so ties stay in the order of their roads.
-    var ways = ways_through(leaving, junctions, roads, starts)
-    ways.sort_with((a, b) => a.bend.is_less_than(b.bend))
-    for Way { first, second, .. } in ways {
+fn join_roads(junctions: [Point], roads: [Road]) -> List<Size?> {
+  proved require rules.link_two_junctions(roads, junctions.size)
+  claim lead_on(result, roads)
+
+  var onward = List<Size?>.filled(2 * roads.size, none)
+  for junction, leaving in group_by_start(starts_of_sides(roads), junctions.size) {
+    invariant lead_on(onward, roads)
+
+    for Way { first, second, .. } in ways_through(junction, leaving, junctions, roads) {
+      invariant lead_on(onward, roads)
+
       if onward[opposite(first)] is none and onward[opposite(second)] is none {
         onward[opposite(first)] = second
         onward[opposite(second)] = first
@@ -66,18 +142,26 @@ fn join_roads(junctions: [Point], roads: [Road], starts: [Size]) -> List<Size?> 
 // Two sides that leave one junction, and could be joined.
 type Way { first: Size, second: Size, bend: Bend }
 
-// Lists the ways through a junction by their earlier road, and then by the other.
-fn ways_through(leaving: [Size], junctions: [Point], roads: [Road], starts: [Size]) -> List<Way> {
+// Lists the ways through a junction, straightest first.
+fn ways_through(junction: Size, leaving: [Size], junctions: [Point], roads: [Road]) -> List<Way> {
+  proved require junction < junctions.size, rules.link_two_junctions(roads, junctions.size)
+  proved require every side in leaving { leaves(side, junction, roads) }
+  claim every way in result {
+    leaves(way.first, junction, roads) and leaves(way.second, junction, roads)
+  }
+
   var ways = List<Way>()
   for i, first in leaving {
     for second in leaving[i + 1..] {
       if roads[first / 2].kind != roads[second / 2].kind { continue }
-      (from, to) = (junctions[starts[opposite(first)]], junctions[starts[opposite(second)]])
-      bend = Bend.of(from, junctions[starts[first]], to)
+      (from, to) = (junctions[end_of(first, roads)], junctions[end_of(second, roads)])
+      bend = Bend.of(from, junctions[junction], to)
       if bend.aside <= bend.ahead { ways.push(Way { first, second, bend }) }
     }
   }
 
+  // The sort is stable, so ties stay in the order of their earlier road, and then of the other.
+  ways.sort_with((a, b) => a.bend.is_less_than(b.bend))
   ways
 }
 

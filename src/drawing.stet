@@ -21,7 +21,18 @@ TownError is Shown {
   }
 }
 
+pub spec fn is_well_drawn(town: Town, land: Land) -> Bool {
+  every point in town.junctions { land.has(point) }
+    and every road in town.roads {
+      max(road.from, road.to) < town.junctions.size
+        and town.junctions[road.from] != town.junctions[road.to]
+    }
+    and every block in town.blocks { block.has_corners_below(town.junctions.size) }
+}
+
 pub fn check_town(town: Town, land: Land) fails TownError {
+  claim succeeds == is_well_drawn(town, land)
+
   junctions = town.junctions
   for id, point in junctions {
     if not land.has(point) { fail :junction_is_off_map(id) }

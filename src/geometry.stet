@@ -12,6 +12,14 @@ pub type Coordinate = Int where -4 * max_side <= it <= 4 * max_side
 
 pub data Point { x: Coordinate, y: Coordinate }
 
+pub spec fn is_on_the_largest_map(point: Point) -> Bool {
+  0 <= point.x < max_side and 0 <= point.y < max_side
+}
+
+pub spec fn are_on_the_largest_map(points: [Point]) -> Bool {
+  every point in points { is_on_the_largest_map(point) }
+}
+
 // A straight line that includes both of its ends.
 pub data Segment { a: Point, b: Point }
 

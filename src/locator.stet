@@ -17,12 +17,24 @@ pub fn blocks_at(
   blocks: [Block],
   spacing: BucketSize,
 ) -> List<Size?> {
+  proved require every block in blocks { block.has_corners_below(junctions.size) }
+  claim result.size == points.size
+
   (segments, owners) = edges_of(junctions, blocks)
   edges = Lines.new(segments, spacing)
 
   var stops = List<Stop>()
-  for id, edge in edges.segments { add_crossings(edge, id, spacing, edit stops) }
-  for id, point in points { stops.push(Stop.new(on_row(point, spacing), :point(id))) }
+  for id, edge in edges.segments {
+    invariant every stop in stops { stop.event is :edge(crossed) and crossed < owners.size }
+
+    add_crossings(edge, id, spacing, edit stops)
+  }
+
+  for id, point in points {
+    invariant every stop in stops { stop.event.is_among(owners.size, points.size) }
+
+    stops.push(Stop.new(on_row(point, spacing), :point(id)))
+  }
 
   // The sort is stable, so an edge is crossed before a point at the same place is looked up.
   stops.sort_by_int(stop => stop.order)
@@ -45,6 +57,9 @@ pub fn blocks_at(
 
 // Lists the edges of every outline and hole, and the block that each belongs to.
 fn edges_of(junctions: [Point], blocks: [Block]) -> (List<Segment>, List<Size>) {
+  proved require every block in blocks { block.has_corners_below(junctions.size) }
+  claim result.0.size == result.1.size
+
   var segments = List<Segment>(), owners = List<Size>()
   for id, block in blocks {
     for corners in [block.outline] + block.holes {
@@ -63,6 +78,13 @@ fn edges_of(junctions: [Point], blocks: [Block]) -> (List<Segment>, List<Size>) 
 type Stop { order: Int, event: Event }
 type Event = edge(Size) | point(Size)
 
+spec fn Event.is_among(self, edge_count: Int, point_count: Int) -> Bool {
+  match self {
+    :edge(id) => id < edge_count
+    :point(id) => id < point_count
+  }
+}
+
 fn Stop.new(place: Point, event: Event) -> Stop {
   Stop { order: place.y * max_side + place.x, event }
 }
@@ -73,16 +95,28 @@ fn on_row(point: Point, spacing: BucketSize) -> Point {
 
 // On each row that an edge crosses, this stops at the first whole number that's past it.
 fn add_crossings(edge: Segment, id: Size, spacing: BucketSize, edit stops: List<Stop>) {
+  claim never panics
+  claim every stop in stops { stop.event == :edge(id) or (old stops).has(stop) }
+
   (top, bottom) = if edge.a.y < edge.b.y { (edge.a, edge.b) } else { (edge.b, edge.a) }
   for row in top.y.ceil_div(spacing)..bottom.y.ceil_div(spacing) {
     y = row * spacing
+    prove top.y <= y < bottom.y
+    proof share_is_within(top.x - bottom.x, y - top.y, bottom.y - top.y)
     x = top.x - ((top.x - bottom.x) * (y - top.y)).floor_div(bottom.y - top.y)
     stops.push(Stop.new(Point { x, y }, :edge(id)))
   }
 }
 
+proof fn share_is_within(whole: Int, i: Int, n: Int) {
+  require 0 <= i < n
+  claim min(whole, 0) <= (whole * i).floor_div(n) <= max(whole, 0)
+}
+
 // Lists the edges that are crossed on the way between two points that have the same x.
 fn edges_between(low: Point, high: Point, edges: Lines) -> List<Size> {
+  claim every id in result { id < edges.segments.size }
+
   edges.near(Bounds { low, high }).filter(id => {
     edge = edges.segments[id]
     (edge.a.x <= low.x) != (edge.b.x <= low.x) and side_of(edge, low) != side_of(edge, high)

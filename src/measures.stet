@@ -44,7 +44,7 @@ internal spec fn Land.touches(self, line: Segment, i: Int, n: Int, column: Int, 
 }
 
 // Says that the fraction x / n is in a column or a row, whose edges lie halfway between points.
-spec fn is_in_band(x: Int, n: Int, cell: Int, size: Int) -> Bool {
+internal spec fn is_in_band(x: Int, n: Int, cell: Int, size: Int) -> Bool {
   n * (2 * cell * size - 1) <= 2 * x <= n * (2 * (cell + 1) * size - 1)
 }
 

@@ -1,5 +1,7 @@
 // Exact tests of what a site's shape touches, or comes near to.
 
+part gaps
+
 import ./geometry { Bounds, Point, Segment, max_side, turn }
 
 // Four corners that go round either way, with the edges and the ground between them. A site is at
@@ -21,7 +23,13 @@ pub fn middle_of(shape: Shape) -> Point {
 }
 
 // Two shapes without dents touch, unless there's a gap between them along an edge of one.
-pub fn touch(s: Shape, t: Shape) -> Bool { not has_gap(s, t) and not has_gap(t, s) }
+pub fn touch(s: Shape, t: Shape) -> Bool {
+  claim result or (share_no_point(s, t) and share_no_point(t, s))
+
+  proof gap_parts_shapes(s, t)
+  proof gap_parts_shapes(t, s)
+  not has_gap(s, t) and not has_gap(t, s)
+}
 
 // Looks for a gap that runs the way of one of the first shape's edges.
 fn has_gap(s: Shape, t: Shape) -> Bool {
@@ -48,8 +56,10 @@ fn extent(a: Point, b: Point, shape: Shape) -> (Int, Int) {
 // Says whether a line is less than a distance from a shape.
 pub fn is_near(shape: Shape, line: Segment, distance: Int) -> Bool {
   proved require 1 <= distance <= 2 * max_side
+  claim result or misses_line(shape, line)
 
-  if touch(shape, [line.a, line.b, line.b, line.a]) { return true }
+  if touch(shape, as_shape(line)) { return true }
+  proof line_is_a_shape(shape, line)
 
   // Otherwise they're closest at a corner of the shape, or at an end of the line.
   for i, corner in shape {
@@ -61,7 +71,11 @@ pub fn is_near(shape: Shape, line: Segment, distance: Int) -> Bool {
   false
 }
 
+fn as_shape(line: Segment) -> Shape { [line.a, line.b, line.b, line.a] }
+
 fn is_within(point: Point, line: Segment, distance: Int) -> Bool {
+  proved require 1 <= distance <= 2 * max_side
+
   Segment { a, b } = line
   along = (point.x - a.x) * (b.x - a.x) + (point.y - a.y) * (b.y - a.y)
   square = a.distance_squared(b)
