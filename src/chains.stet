@@ -81,12 +81,8 @@ fn follow(first: Size, roads: [Road], onward: [Size?], edit is_used: [Bool]) -> 
 
   var street = Street { roads: [], junctions: [end_of(first, roads)] }, side = first
   while onward[side] is some(next) and not is_used[next / 2] {
-    invariant side < 2 * roads.size and street.can_be_driven(roads)
     invariant street.junctions[0] == end_of(first, roads)
       and street.junctions[street.roads.size] == end_of(side, roads)
-    invariant is_used.size == roads.size and every road, used in is_used {
-      street.roads.count(id => id == road) == Int(used) - Int((old is_used)[road])
-    }
 
     decreases is_used.count(used => not used)
 
@@ -124,11 +120,7 @@ fn join_roads(junctions: [Point], roads: [Road]) -> List<Size?> {
 
   var onward = List<Size?>.filled(2 * roads.size, none)
   for junction, leaving in group_by_start(starts_of_sides(roads), junctions.size) {
-    invariant lead_on(onward, roads)
-
     for Way { first, second, .. } in ways_through(junction, leaving, junctions, roads) {
-      invariant lead_on(onward, roads)
-
       if onward[opposite(first)] is none and onward[opposite(second)] is none {
         onward[opposite(first)] = second
         onward[opposite(second)] = first

@@ -146,10 +146,6 @@ proof fn far_cell_is_missed(shape: Shape, column: Int, row: Int, land: Land) {
 proof fn band_is_between(x: Int, n: Int, cell: Int, size: Int, low: Int, high: Int) {
   require n > 0, size > 0, 0 <= low <= high, n * low <= x <= n * high, is_in_band(x, n, cell, size)
   claim low / size <= cell <= high / size
-
-  scaling_keeps_order(n, 2 * cell * size - 1, 2 * high)
-  scaling_keeps_order(n, 2 * low, 2 * (cell + 1) * size - 1)
-  prove cell * size <= high and low < (cell + 1) * size
 }
 
 proof fn cell_is_a_shape(shape: Shape, column: Int, row: Int, land: Land) {
@@ -162,7 +158,6 @@ proof fn cell_is_a_shape(shape: Shape, column: Int, row: Int, land: Land) {
   claim misses_cell(shape, column, row, land)
 
   prove every u: Mix { not is_in_cell(shape, u, column, row, land.cell_size) } by {
-    prove u.x(doubled(shape)) == 2 * u.x(shape) and u.y(doubled(shape)) == 2 * u.y(shape)
     is_outside_square(doubled(shape), u, left, top, side)
   }
 }
@@ -184,5 +179,7 @@ proof fn is_outside_square(shape: Shape, u: Mix, left: Int, top: Int, side: Int)
     and finer.y(shape) == side * u.y(shape)
   prove v.x(square(left, top, side)) == whole * left + x * side
   prove v.y(square(left, top, side)) == whole * top + y * side
+
+  // Those would be one point, in both shapes.
   do_not_meet(shape, finer, square(left, top, side), v)
 }

@@ -4,9 +4,7 @@ part covering
 
 import ./geometry { Bounds, Point, is_on_the_largest_map, max_side }
 import ./land { Density, Grade, Land, is_in_band }
-import ./shapes {
-  Mix, Shape, bounds_of, do_not_meet, is_in_bounds, scaling_keeps_order, share_no_point, touch,
-}
+import ./shapes { Mix, Shape, bounds_of, do_not_meet, is_in_bounds, share_no_point, touch }
 
 // What's in the cells that a shape touches. The density is the greatest of theirs.
 pub data Footprint { has_water: Bool = false, is_too_steep: Bool = false, density: Density = 0 }
@@ -25,11 +23,9 @@ pub fn Footprint.of(shape: Shape, land: Land, max_grade: Grade) -> Footprint? {
   var found = Footprint {}
   for row in low.y / land.cell_size..high.y / land.cell_size + 1 {
     invariant found.has_cells_before(low.x / land.cell_size, row, shape, land, max_grade)
-    invariant found.has_only_touched_cells(shape, land, max_grade)
 
     for column in low.x / land.cell_size..high.x / land.cell_size + 1 {
       invariant found.has_cells_before(column, row, shape, land, max_grade)
-      invariant found.has_only_touched_cells(shape, land, max_grade)
 
       cell = land.cell(column, row)
       with_cell = Footprint {

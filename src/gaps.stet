@@ -77,6 +77,7 @@ pub proof fn is_in_bounds(shape: Shape, u: Mix) {
   claim u.total() * low.x <= u.x(shape) <= u.total() * high.x
   claim u.total() * low.y <= u.y(shape) <= u.total() * high.y
 
+  // Along each axis, a mean of the corners is between the least and the greatest.
   mean_is_between(u, shape[0].x, shape[1].x, shape[2].x, shape[3].x, low.x, high.x)
   mean_is_between(u, shape[0].y, shape[1].y, shape[2].y, shape[3].y, low.y, high.y)
 }
@@ -96,7 +97,7 @@ proof fn is_in_extent(a: Point, b: Point, shape: Shape, u: Mix) {
   prove aside == u.a * p + u.b * q + u.c * r + u.d * s
 }
 
-pub proof fn scaling_keeps_order(n: Int, a: Int, b: Int) {
+proof fn scaling_keeps_order(n: Int, a: Int, b: Int) {
   require n > 0
   claim (a <= b) == (n * a <= n * b)
 }
@@ -135,6 +136,7 @@ pub proof fn far_shapes_share_no_point(s: Shape, t: Shape) {
       if meet(s, u, t, v) { p.overlaps(q) }
     }
   } by {
+    // The point is in both rectangles, so neither can begin after the other ends.
     is_in_bounds(s, u)
     is_in_bounds(t, v)
     scaling_keeps_order(u.total(), p.low.x, q.high.x)
@@ -157,10 +159,6 @@ pub proof fn far_line_is_missed(shape: Shape, line: Segment, around: Bounds) {
     }
   } by {
     is_in_bounds(shape, u)
-    scaling_keeps_order(u.total(), around.low.x, low.x)
-    scaling_keeps_order(u.total(), around.low.y, low.y)
-    scaling_keeps_order(u.total(), high.x, around.high.x)
-    scaling_keeps_order(u.total(), high.y, around.high.y)
   }
 }
 

@@ -53,10 +53,7 @@ pub fn lay_out(land: Land, town: Town, options: LotOptions) -> Layout fails Town
   var lots = Lots.new(land, options, segments_of(town), bucket_size(options))
   var refused = List<Refused>()
   for id, street in streets {
-    invariant identical(lots.land, land)
-      and lots.options == options
-      and lots.roads.segments == lines_of(town)
-    invariant are_in_order(lots.items) and every lot in lots.items { lot.street < id }
+    // The sites of the streets so far are listed once each, and nothing else is.
     invariant every other: Int {
       every number: Int {
         times_listed(other, number, lots.items, refused)
@@ -99,7 +96,6 @@ fn try_sites(street: Size, sites: [Site], edit lots: Lots, edit refused: List<Re
   }
 
   for i, site in sites {
-    invariant lots.have_same_setting(old lots) and are_in_order(lots.items)
     invariant every lot in lots.items {
       lot.street < street or (lot.street == street and lot.number <= i)
     }

@@ -3,7 +3,7 @@
 
 import ./geometry { Bounds, Coordinate, Point, Segment, max_side }
 import ./index { BucketSize, Index }
-import ./shapes { Share, misses_bounds, passes, scaling_keeps_order }
+import ./shapes { Share, misses_bounds, passes }
 
 // `owners` has the position of each piece's line.
 pub type Lines {
@@ -115,11 +115,10 @@ proof fn pieces_cover_line(line: Segment, count: Int, bounds: Bounds) {
       any piece in 0..count { piece_of(line, piece, count).overlaps(bounds) }
     }
   } by {
+    // The piece that has this point overlaps the rectangle along both axes.
     spec piece = min(share.i * count / share.n, count - 1)
-    prove 0 <= piece < count and piece * share.n <= share.i * count <= (piece + 1) * share.n
     range_overlaps(line.a.x, line.b.x, piece, count, share, bounds.low.x, bounds.high.x)
     range_overlaps(line.a.y, line.b.y, piece, count, share, bounds.low.y, bounds.high.y)
-    prove piece_of(line, piece, count).overlaps(bounds)
   }
 }
 
@@ -139,23 +138,4 @@ proof fn range_overlaps(
 
   claim max(low, range_of(from, to, piece, count).0)
     <= min(high, range_of(from, to, piece, count).1)
-
-  spec (start, end) = range_of(from, to, piece, count)
-  is_between_ends(to - from, piece, count, i, n, start - from, end - from)
-  scaling_keeps_order(n, start, high)
-  scaling_keeps_order(n, low, end)
-  scaling_keeps_order(n, low, high)
-}
-
-proof fn is_between_ends(change: Int, piece: Int, count: Int, i: Int, n: Int, low: Int, high: Int) {
-  require count > 0, n > 0, piece * n <= i * count <= (piece + 1) * n
-  require count * low <= change * piece <= count * high
-  require count * low <= change * (piece + 1) <= count * high
-  claim n * low <= i * change <= n * high
-
-  spec (past, short) = (i * count - piece * n, (piece + 1) * n - i * count)
-  prove count * (i * change) == short * (change * piece) + past * (change * (piece + 1))
-  prove (short + past) * (count * low) <= count * (i * change) <= (short + past) * (count * high)
-  scaling_keeps_order(count, n * low, i * change)
-  scaling_keeps_order(count, i * change, n * high)
 }

@@ -24,11 +24,7 @@ pub fn blocks_at(
   edges = Lines.new(segments, spacing)
 
   var stops = List<Stop>()
-  for id, edge in edges.segments {
-    invariant every stop in stops { stop.event is :edge(crossed) and crossed < owners.size }
-
-    add_crossings(edge, id, spacing, edit stops)
-  }
+  for id, edge in edges.segments { add_crossings(edge, id, spacing, edit stops) }
 
   for id, point in points {
     invariant every stop in stops { stop.event.is_among(owners.size, points.size) }
@@ -102,15 +98,9 @@ fn add_crossings(edge: Segment, id: Size, spacing: BucketSize, edit stops: List<
   for row in top.y.ceil_div(spacing)..bottom.y.ceil_div(spacing) {
     y = row * spacing
     prove top.y <= y < bottom.y
-    proof share_is_within(top.x - bottom.x, y - top.y, bottom.y - top.y)
     x = top.x - ((top.x - bottom.x) * (y - top.y)).floor_div(bottom.y - top.y)
     stops.push(Stop.new(Point { x, y }, :edge(id)))
   }
-}
-
-proof fn share_is_within(whole: Int, i: Int, n: Int) {
-  require 0 <= i < n
-  claim min(whole, 0) <= (whole * i).floor_div(n) <= max(whole, 0)
 }
 
 // Lists the edges that are crossed on the way between two points that have the same x.

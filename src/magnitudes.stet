@@ -35,14 +35,6 @@ proof fn product_fits(a: Int, most_a: Int, b: Int, most_b: Int) {
 proof fn along_fits(setback: Int, further: Int, halves: Int, n: Int) {
   require 0 <= setback <= max_side, -1 <= further <= 1, 0 <= halves <= n <= most_halves
   claim ((setback + further) * n - 2 * setback * halves).abs() <= too_far * n
-
-  product_fits(setback, max_side, n - 2 * halves, n)
-  product_fits(further, 1, n, n)
-}
-
-proof fn stays_on_map(start: Int, change: Int, halves: Int, n: Int) {
-  require 0 <= start < max_side, 0 <= start + change < max_side, 0 <= halves <= n
-  claim 0 <= start * n <= max_side * n and 0 <= start * n + change * halves <= max_side * n
 }
 
 proof fn offset_fits(dx: Int, dy: Int, halves: Int, along: Int, aside: Int, n: Int) {
@@ -54,10 +46,6 @@ proof fn offset_fits(dx: Int, dy: Int, halves: Int, along: Int, aside: Int, n: I
   spec other = dx * aside - dy * along
   product_fits(dx, max_side, along, too_far * most_halves)
   product_fits(dy, max_side, aside, too_far * most_halves)
-  product_fits(along, too_far * n, along, too_far * n)
-  product_fits(aside, too_far * n, aside, too_far * n)
-  prove 1 <= square <= most_square
-  prove scaled * scaled + other * other == square * (along * along + aside * aside)
   part_is_smaller(scaled, other, square, along * along + aside * aside, n * n)
 }
 
@@ -67,8 +55,6 @@ proof fn part_is_smaller(a: Int, b: Int, square: Int, reach: Int, unit: Int) {
     a * a + b * b == square * reach,
     reach <= 2 * too_far * too_far * unit
   claim a * a < farthest * farthest * (unit * square)
-
-  scaling_keeps_order(square, farthest * farthest * unit, reach)
 }
 
 proof fn terms_fit(whole: Int, scaled: Int, square: Int, n: Int) {
@@ -77,12 +63,4 @@ proof fn terms_fit(whole: Int, scaled: Int, square: Int, n: Int) {
     and 1 <= n * n * square <= most_halves * most_halves * most_square
   claim 0 <= scaled * scaled / (n * n * square) < farthest * farthest
   claim ((2 * whole + n).floor_div(2 * n)).abs() <= max_side
-
-  product_fits(n * n, most_halves * most_halves, square, most_square)
-  quotient_is_below(scaled * scaled, n * n * square, farthest * farthest)
-}
-
-proof fn quotient_is_below(a: Int, b: Int, limit: Int) {
-  require a >= 0, b > 0, a < limit * b
-  claim 0 <= a / b < limit
 }

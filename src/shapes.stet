@@ -26,6 +26,7 @@ pub fn middle_of(shape: Shape) -> Point {
 pub fn touch(s: Shape, t: Shape) -> Bool {
   claim result or (share_no_point(s, t) and share_no_point(t, s))
 
+  // The gap may be along an edge of either one.
   proof gap_parts_shapes(s, t)
   proof gap_parts_shapes(t, s)
   not has_gap(s, t) and not has_gap(t, s)

@@ -11,7 +11,6 @@ import ./geometry {
 import ./network { Road }
 import ./options { LotOptions }
 import ./rules
-import ./shapes { scaling_keeps_order }
 
 // Anything this far from a road is off even the largest map.
 const too_far = 2 * max_side
@@ -120,7 +119,6 @@ fn Verge.point(self, halves: Int, further: Int, aside: Int) -> Point {
 
   // That's halves / n of the whole road, and then along / n units.
   proof along_fits(@setback, further, halves, n)
-  proof product_fits(aside, too_far, n, n)
   along = (@setback + further) * n - 2 * @setback * halves
   Point {
     x: coordinate(a.x, dx, -dy, halves, along, aside * n, n),
@@ -143,7 +141,6 @@ fn coordinate(
   claim never panics
 
   proof offset_fits(ahead, across, halves, along, aside, n)
-  proof stays_on_map(start, ahead, halves, n)
   nearest(
     start * n + ahead * halves,
     ahead * along + across * aside,
@@ -162,7 +159,6 @@ fn nearest(whole: Int, scaled: Int, square: Int, n: Int) -> Int {
   proof terms_fit(whole, scaled, square, n)
   first = (2 * whole + n).floor_div(2 * n)
   size = Int(i128(scaled) * scaled / (i128(n * n) * square)).isqrt()
-  prove size < farthest
   second = if scaled >= 0 { size } else { -size - 1 }
 
   // This is how far the next half is beyond the first term, times 2n.
@@ -177,7 +173,5 @@ fn times_root_is_at_most(factor: Int, square: Int, limit: Int) -> Bool {
   proved require -most_limit <= limit <= most_limit
   claim never panics
 
-  proof product_fits(factor, most_factor, factor.abs(), most_factor)
-  proof product_fits(factor * factor.abs(), most_factor * most_factor, square, most_square)
   i128(factor) * factor.abs() * square <= i128(limit) * limit.abs()
 }
