@@ -2,7 +2,7 @@
 // A slanting road's length is a square root, so floats could round a corner the wrong way. All of
 // this is in whole numbers instead.
 
-part magnitudes
+part rounding
 
 import ./chains { Street }
 import ./geometry {
@@ -154,6 +154,8 @@ fn nearest(whole: Int, scaled: Int, square: Int, n: Int) -> Int {
   proved require can_round(whole, scaled, square, n)
   claim never panics
   claim -max_side - farthest <= result <= max_side + farthest
+  claim rounds_to_at_least(result, whole, scaled, square, n)
+    and not rounds_to_at_least(result + 1, whole, scaled, square, n)
 
   // Rounding each term down by itself loses less than 2, so one exact comparison settles it.
   proof terms_fit(whole, scaled, square, n)
@@ -164,6 +166,7 @@ fn nearest(whole: Int, scaled: Int, square: Int, n: Int) -> Int {
   // This is how far the next half is beyond the first term, times 2n.
   proof product_fits(second, farthest, n, most_halves)
   rest = 2 * second * n + (2 * first + 1) * n - 2 * whole
+  proof sum_is_near(whole, scaled, square, n, first, size)
   first + second + Int(times_root_is_at_most(rest, square, 2 * scaled))
 }
 

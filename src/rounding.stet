@@ -1,4 +1,5 @@
-// Proves that the products behind a site's corners fit, on the largest map and with any options.
+// Proves that a site's corners are rounded exactly, and that the products behind them fit, on the
+// largest map and with any options.
 
 part of sites
 
@@ -63,4 +64,39 @@ proof fn terms_fit(whole: Int, scaled: Int, square: Int, n: Int) {
     and 1 <= n * n * square <= most_halves * most_halves * most_square
   claim 0 <= scaled * scaled / (n * n * square) < farthest * farthest
   claim ((2 * whole + n).floor_div(2 * n)).abs() <= max_side
+}
+
+// Says that number - 1/2 is at most (whole + scaled / √square) / n. Both sides are multiplied out,
+// and then squared in a way that keeps their signs.
+spec fn rounds_to_at_least(number: Int, whole: Int, scaled: Int, square: Int, n: Int) -> Bool {
+  (left, right) = ((2 * number - 1) * n - 2 * whole, 2 * scaled)
+  left * left.abs() * square <= right * right.abs()
+}
+
+proof fn sum_is_near(whole: Int, scaled: Int, square: Int, n: Int, first: Int, size: Int) {
+  spec second = if scaled >= 0 { size } else { -size - 1 }
+  spec unit = n * n * square
+
+  require n >= 1, square >= 1, size >= 0, 2 * n * first <= 2 * whole + n < 2 * n * (first + 1)
+  require size * size <= scaled * scaled / unit < (size + 1) * (size + 1)
+
+  claim rounds_to_at_least(first + second, whole, scaled, square, n)
+  claim not rounds_to_at_least(first + second + 2, whole, scaled, square, n)
+
+  prove unit >= 1
+  prove size * size * unit <= scaled * scaled < (size + 1) * (size + 1) * unit
+  spec (low, high) = (2 * n * second, 2 * n * (second + 1))
+  prove low * low.abs() * square
+      <= 2 * scaled * (2 * scaled).abs()
+      <= high * high.abs() * square by {
+    cases scaled >= 0
+  }
+
+  squaring_keeps_order((2 * (first + second) - 1) * n - 2 * whole, low, square)
+  squaring_keeps_order((2 * (first + second + 2) - 1) * n - 2 * whole, high, square)
+}
+
+proof fn squaring_keeps_order(a: Int, b: Int, factor: Int) {
+  require factor >= 1
+  claim (a <= b) == (a * a.abs() * factor <= b * b.abs() * factor)
 }
