@@ -164,7 +164,24 @@ src/outlines.stet define their terms.
 - Given enough memory, it can only panic at the first two checks below. That takes the standard
   library's sort on trust.
 
-`stet add` counts 2 guards and 6 loops that only these proofs rule out, and 3 calls of `panic`, of
+These hold for every call of `lay_out`, on a grown town or a drawn one. src/gaps.stet and
+src/covering.stet define touching, for every point of a lot and its edges.
+
+**The streets and lots**
+- It fails just if the town has one of the faults above. It always ends, and given enough memory it
+  can't panic. That takes the standard library's sorts on trust.
+- Every road is in exactly one street, once, and a street's roads lead from each of its junctions
+  to the next. Which roads are joined is only tested.
+- No lot touches another lot, a road, water or ground that's too steep, and each is on the map.
+- Each road has as many sites as its length allows, and a bridge has none. Each number on a street,
+  from 1 to its count of sites, is a lot or is refused, once, and no other address is listed.
+- Lots are in order of their addresses, no two share one, and `lot_at` finds the one that's asked
+  for, if it exists.
+- A site is only refused if something stood against it at both depths, and its reason was true at
+  the full depth. This takes some things as the code finds them, and those are only tested: where a
+  site's corners are, and that what's found to touch it or be too near really does.
+
+`stet add` counts 2 guards and 7 loops that only these proofs rule out, and 3 calls of `panic`, of
 which one is proved unreachable. A program that imports the package proves its guards again, which
 takes about a minute the first time.
 
@@ -186,3 +203,9 @@ No input is known to fail the first two.
 - That `bent` and `shortened` name the right change, and that the smallest one that works is made.
   tests/referee.tests judges the reason or the adjustments of every proposal in many random towns.
 - That the blocks don't overlap, and cover all of the ground that the roads enclose.
+- Which roads join, and the order and direction of streets. Where each site is, and which number it
+  has. The last step of that, rounding to the nearest whole number, is proved exact.
+- That a lot keeps the setback minus 1 from every road and touches enough people, that a refusal
+  gives the first reason that applies, and each lot's road, door, density and block.
+  tests/layouts.tests compares whole layouts with a slow model's, for drawn and grown towns.
+- That laying out lots takes time in step with the town. test/lot_scaling.stet times four kinds.

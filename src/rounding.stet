@@ -86,6 +86,8 @@ proof fn sum_is_near(whole: Int, scaled: Int, square: Int, n: Int, first: Int, s
   prove unit >= 1
   prove size * size * unit <= scaled * scaled < (size + 1) * (size + 1) * unit
   spec (low, high) = (2 * n * second, 2 * n * (second + 1))
+
+  // The second term, times 2n, is between these two.
   prove low * low.abs() * square
       <= 2 * scaled * (2 * scaled).abs()
       <= high * high.abs() * square by {
