@@ -1,8 +1,11 @@
 # Notes
 
 ## Open questions about the spec
-- **Which block is a lot in, if a hand-drawn block's edge isn't a road and cuts through the lot, or
-  if blocks overlap?** Here it's the first block that has the lot's middle. A grown town has neither.
+- **When houses are numbered by the hundred, what follows a section of more than 50 parts?** Its
+  numbers run past its hundred, so part 51 of section 1 and part 1 of section 2 would both have 201
+  and 202, against rule 13. Here a section whose first number is already used carries on from the
+  last one instead: 101 to 220, then 221 to 228, then 301. Every other section has the ticket's
+  numbers. Starting at the next free hundred would also do, but would put later corners out by one.
 
 ## Rules that must always hold
 1. Roads meet only at a junction that they share. They never cross, touch or overlap elsewhere.
@@ -69,6 +72,11 @@ Rules 1 to 11 are about a grown town. Rules 12 to 14 hold for one that's drawn b
   still two, and a road between them has no length.
 - A hand-drawn road is a bridge if its `water` is more than 0, whatever the map has under it.
 - A hand-drawn block may turn either way. A lot in one of its holes isn't in it.
+- A lot is in the first block that has its middle, even if blocks overlap or one's edge cuts the lot.
 - If a town has several faults, the error is for the first among its junctions, then its roads, and
   then its blocks. A junction that's off the map is one even if nothing names it.
 - A least density of 0 allows lots where nobody lives.
+- Numbering by the hundred changes only the numbers, and a site's number doesn't depend on which
+  sites are refused.
+- A street that passes the same junction of three or more roads twice begins a section each time.
+  Two hand-drawn roads between the same junctions count as two.
