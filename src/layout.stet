@@ -13,7 +13,7 @@ import ./options { LotOptions }
 import ./reason { SiteReason }
 import ./rules
 import ./shapes { middle_of }
-import ./sites { Site, count_sites, sites_along }
+import ./sites { Site, count_roads, count_sites, sites_along }
 
 // A site that didn't become a lot, and what stopped it at its full depth.
 pub data Refused { street: Size, number: Int, reason: SiteReason }
@@ -50,6 +50,7 @@ pub fn lay_out(land: Land, town: Town, options: LotOptions) -> Layout fails Town
   check_town(town, land)
 
   streets = find_streets(town.junctions, town.roads)
+  road_counts = count_roads(town.roads, town.junctions.size)
   var lots = Lots.new(land, options, segments_of(town), bucket_size(options))
   var refused = List<Refused>()
   for id, street in streets {
@@ -61,7 +62,7 @@ pub fn lay_out(land: Land, town: Town, options: LotOptions) -> Layout fails Town
       }
     }
 
-    sites = sites_along(street, town.junctions, town.roads, options)
+    sites = sites_along(street, town.junctions, town.roads, road_counts, options)
     try_sites(id, sites, edit lots, edit refused)
   }
 
@@ -108,24 +109,24 @@ fn try_sites(street: Size, sites: [Site], edit lots: Lots, edit refused: List<Re
       }
     }
 
-    try_site(street, i + 1, site, edit lots, edit refused)
+    try_site(street, site, edit lots, edit refused)
   }
 }
 
-fn try_site(street: Size, number: Int, site: Site, edit lots: Lots, edit refused: List<Refused>) {
+fn try_site(street: Size, site: Site, edit lots: Lots, edit refused: List<Refused>) {
   spec depth = (old lots).options.depth
 
   proved require lots.options.setback <= max_side
-  claim (lots.add_one_to(old lots, street, number) and refused == old refused)
+  claim (lots.add_one_to(old lots, street, site.number) and refused == old refused)
     or (identical(lots, old lots)
       and refused.last() is some(Refused { reason, .. })
-      and refused == old refused + [Refused { street, number, reason }]
+      and refused == old refused + [Refused { street, number: site.number, reason }]
       and lots.stand_against(site, depth, reason)
       and any second: SiteReason { lots.stand_against(site, depth / 2, second) })
 
-  lots.add(street, number, site, lots.options.depth) catch reason {
-    lots.add(street, number, site, lots.options.depth / 2) catch _ {
-      refused.push(Refused { street, number, reason })
+  lots.add(street, site, lots.options.depth) catch reason {
+    lots.add(street, site, lots.options.depth / 2) catch _ {
+      refused.push(Refused { street, number: site.number, reason })
     }
   }
 }

@@ -104,19 +104,19 @@ pub fn Lots.new(
 }
 
 // Makes a lot of a site at some depth, which goes last in `items`. A failure changes nothing.
-pub fn Lots.add(edit self, street: Size, number: Int, site: Site, depth: Int) fails SiteReason {
+pub fn Lots.add(edit self, street: Size, site: Site, depth: Int) fails SiteReason {
   proved require depth >= 0, @options.setback <= max_side
   claim if fails reason {
     identical(self, old self) and (old self).stand_against(site, depth, reason)
   }
 
-  claim if succeeds { @add_one_to(old self, street, number) }
+  claim if succeeds { @add_one_to(old self, street, site.number) }
 
   corners = site.verge.corners(site.part, site.is_odd, depth) else fail :off_map
   density = @check(corners)
   door = site.verge.door(site.part)
   @index.put(@items.size, bounds_of(corners))
-  @items.push(Lot { street, number, road: site.road, door, corners, density })
+  @items.push(Lot { street, number: site.number, road: site.road, door, corners, density })
 }
 
 pub fn Lots.into_list(take self) -> List<Lot> { @items }

@@ -54,4 +54,6 @@ pub data LotOptions {
   max_grade: Grade = 25,
   // A lot has to touch a cell with this many people.
   min_density: Density = 1,
+  // Whether a street's numbers begin a new hundred at each junction of three or more roads.
+  by_the_hundred: Bool = false,
 }

@@ -19,23 +19,45 @@ const too_far = 2 * max_side
 const most_halves = max_side / 2
 
 // One side of one part of a road.
-pub data Site { road: Size, verge: Verge, part: Size, is_odd: Bool } where part < verge.parts
+pub data Site { number: Int, road: Size, verge: Verge, part: Size, is_odd: Bool }
+  where part < verge.parts
+
+// Returns the number of roads at each junction.
+pub fn count_roads(roads: [Road], junction_count: Size) -> List<Int> {
+  proved require rules.link_two_junctions(roads, junction_count)
+
+  var counts = List.filled(junction_count, 0)
+  for road in roads {
+    counts[road.from] += 1
+    counts[road.to] += 1
+  }
+
+  counts
+}
 
 // Lists a street's sites in the order of their numbers.
 pub fn sites_along(
   street: Street,
   junctions: [Point],
   roads: [Road],
+  road_counts: [Int],
   options: LotOptions,
 ) -> List<Site> {
   proved require street.can_be_driven(roads), are_on_the_largest_map(junctions)
-  proved require rules.link_two_junctions(roads, junctions.size)
+  proved require rules.link_two_junctions(roads, junctions.size), road_counts.size == junctions.size
   claim result.size == count_sites(street, junctions, roads, options)
   claim result.is_empty() or options.setback <= max_side
 
-  var sites = List<Site>()
+  var sites = List<Site>(), section = 0, last_number = 0
   for i, road in street.roads {
     invariant sites.size == street.roads[..i].sum(id => sites_on(id, junctions, roads, options))
+
+    if options.by_the_hundred and (i == 0 or road_counts[street.junctions[i]] >= 3) {
+      section += 1
+
+      // A long section runs past its hundred. The next carries on from it, so no number is reused.
+      last_number = max(last_number, 100 * section)
+    }
 
     if roads[road].is_bridge() { continue }
     line = Segment { a: junctions[street.junctions[i]], b: junctions[street.junctions[i + 1]] }
@@ -44,8 +66,9 @@ pub fn sites_along(
     for part in 0..verge.parts {
       invariant sites.size == before + 2 * part
 
-      sites.push(Site { road, verge, part, is_odd: true })
-      sites.push(Site { road, verge, part, is_odd: false })
+      sites.push(Site { number: last_number + 1, road, verge, part, is_odd: true })
+      sites.push(Site { number: last_number + 2, road, verge, part, is_odd: false })
+      last_number += 2
     }
   }
 

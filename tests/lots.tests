@@ -1,9 +1,9 @@
-// The ticket's cases, through the package's public names.
+// The tickets' cases, through the package's public names.
 
 import random
 import streets {
-  Block, Cell, Land, Layout, Limits, Lot, LotOptions, Options, Point, Road, SiteReason, Street,
-  Town,
+  Block, Cell, Density, Kind, Land, Layout, Limits, Lot, LotOptions, Options, Point, Road,
+  SiteReason, Street, Town,
 }
 import ./addresses
 import ./maps { side_road }
@@ -185,7 +185,7 @@ test "a town that's drawn wrongly is an error" {
   }) fails :block_names_missing_junction(0)
 }
 
-test "the README's town has its streets and lots, each wholly in the block that it names" {
+fn readme_town() -> (Land, Town) {
   land = Land.new(100, 100, 20, (column, row) => {
     if 60 <= column < 66 { return Cell { ground: :water } }
     Cell { density: 60, ground: :slope(if row < 10 { 30 } else { 2 }) }
@@ -194,6 +194,11 @@ test "the README's town has its streets and lots, each wholly in the block that 
   var rng = random.new(7)
   options = Options { style: :grid(15.0), limits: Limits { max_grade: 10, longest_bridge: 150 } }
   town = streets.grow(land, at(800, 1000), edit rng, options)
+  (land, town)
+}
+
+test "the README's town has its streets and lots, each wholly in the block that it names" {
+  (land, town) = readme_town()
   expect town.roads.size == 1478 and town.blocks.size == 696
 
   layout = streets.lay_out(land, town)
@@ -207,4 +212,111 @@ test "the README's town has its streets and lots, each wholly in the block that 
     expect not roads.any(road => addresses.overlap(each.corners, road))
     expect each.block == addresses.block_at(each.corners[0], town.junctions, town.blocks)
   }
+}
+
+const hundreds = LotOptions { by_the_hundred: true }
+
+fn numbers_on(layout: Layout, street: Int) -> List<Int> {
+  layout.lots.filter(each => each.street == street).map(each => each.number)
+}
+
+// Lists the numbers from the first of each pair to the second.
+fn runs(pairs: [(Int, Int)]) -> List<Int> {
+  pairs.flat_map(((first, last)) => List.filled_by(last - first + 1, i => first + i))
+}
+
+fn with_branch(take town: Town, from: Size, end: Point, kind: Kind = :side) -> Town {
+  town.roads.push(Road { from, to: town.junctions.size, kind, water: 0 })
+  town.junctions.push(end)
+  town
+}
+
+fn two_roads() -> Town { through([at(20, 100), at(100, 100), at(180, 100)]) }
+
+test "by the hundred, a street begins at 101" {
+  layout = streets.lay_out(plain(), the_road(), hundreds)
+  expect numbers(layout) == runs([(101, 108)])
+  expect lot(layout, 0, 101).corners == [at(27, 94), at(42, 94), at(42, 70), at(27, 70)]
+  expect lot(layout, 0, 101).door == at(35, 100)
+  expect layout.lot_at(0, each(1, 100, 109)) is none
+}
+
+test "a junction of two roads doesn't begin a hundred" {
+  layout = streets.lay_out(plain(), two_roads(), hundreds)
+  expect numbers(layout) == runs([(101, 116)]) and lot(layout, 0, 109).door == at(115, 100)
+}
+
+test "a junction of three roads begins a hundred" {
+  layout = streets.lay_out(plain(), with_branch(two_roads(), 1, at(100, 180), :main), hundreds)
+  expect numbers_on(layout, 0) == runs([(101, 108), (201, 208)])
+  expect lot(layout, 0, 201).door == at(115, 100) and layout.lot_at(0, 109) is none
+  expect refusals(layout) == all_refused(1, runs([(101, 104)]), :taken)
+  expect numbers_on(layout, 1) == runs([(105, 108)])
+}
+
+test "hundreds count in the street's direction" {
+  var town = with_branch(two_roads(), 1, at(100, 180), :main)
+  town.roads[0] = side_road(1, 0)
+  layout = streets.lay_out(plain(), town, hundreds)
+  expect town.junctions[layout.streets[0].junctions[0]] == at(180, 100)
+  expect lot(layout, 0, 101).door == at(166, 100) and lot(layout, 0, 201).door == at(86, 100)
+}
+
+test "a lone bridge uses up its hundred" {
+  var town = through([at(20, 100), at(80, 100), at(120, 100), at(180, 100)])
+  town.roads[1].water = 1
+  town = with_branch(with_branch(town, 1, at(80, 120)), 2, at(120, 120))
+  layout = streets.lay_out(plain(), town, hundreds)
+  expect numbers_on(layout, 0) == runs([(101, 106), (301, 306)])
+  expect layout.lots.size == 12 and layout.refused.is_empty()
+  expect lot(layout, 0, 301).door == at(134, 100) and layout.lot_at(0, 201) is none
+}
+
+fn ring() -> Town {
+  xs = [80, 120, 160, 160, 120, 80, 40, 40]
+  ys = [40, 40, 80, 120, 160, 160, 120, 80]
+  Town {
+    junctions: List.filled_by(8, i => at(xs[i], ys[i])),
+    roads: List.filled_by(8, i => side_road(i, (i + 1) % 8)),
+  }
+}
+
+test "a ring's hundreds begin and end where it does" {
+  layout = streets.lay_out(plain(), with_branch(ring(), 3, at(180, 120)), hundreds)
+  taken = [104, 108, 206, 212, 216]
+  expect refusals(layout) == all_refused(0, taken, :taken) and layout.lots.size == 19
+  expect numbers(layout) == runs([(101, 108), (201, 216)]).filter(number => not taken.has(number))
+  expect [101, 201, 215].map(number => lot(layout, 0, number).door)
+    == [at(100, 40), at(148, 132), at(68, 52)]
+}
+
+test "the README's town has the same lots by the hundred" {
+  (land, town) = readme_town()
+  layout = streets.lay_out(land, town, hundreds)
+  expect layout.streets.size == 110 and layout.lots.size == 3924 and layout.refused.size == 5418
+  expect lot(layout, 0, 204) == Lot { ..lot(streets.lay_out(land, town), 0, 12), number: 204 }
+  expect lot(layout, 0, 204).door == at(137, 819) and numbers(layout).max() == 3106
+}
+
+// Lays out a straight street whose sections have these counts of parts.
+fn with_sections(parts: [Int], density: Density = 100) -> Layout {
+  var town = through(List.filled_by(parts.size + 1, i => at(12 * i + 16 * parts[..i].sum(), 100)))
+  for id in 1..parts.size { town = with_branch(town, id, at(town.junctions[id].x, 101)) }
+  streets.lay_out(Land.new(1, 1, 10_000, (_, _) => Cell { density }), town, hundreds)
+}
+
+test "a long section runs past its hundred, and changes nothing if those numbers are free" {
+  expect numbers(with_sections([50, 4])) == runs([(101, 208)])
+  expect numbers(with_sections([4, 60])) == runs([(101, 108), (201, 320)])
+  expect numbers(with_sections([60, 0, 4])) == runs([(101, 220), (301, 308)])
+}
+
+test "a section whose first number is used carries on, so that no address is shared" {
+  expect numbers(with_sections([51, 4])) == runs([(101, 210)])
+  expect numbers(with_sections([110, 4, 4, 4])) == runs([(101, 336), (401, 408)])
+
+  layout = with_sections([60, 4, 4])
+  expect numbers(layout) == runs([(101, 228), (301, 308)])
+  expect [201, 220, 221, 301].map(number => lot(layout, 0, number).road) == [0, 0, 1, 2]
+  expect refusals(with_sections([60, 4, 4], 0)) == all_refused(0, numbers(layout), :no_people)
 }
