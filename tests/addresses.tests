@@ -1,4 +1,4 @@
-// Slow, plain versions of the rules for streets and lots, written from the ticket's words. Like
+// Slow, plain versions of the rules for streets and lots, written from the tickets' words. Like
 // model.tests, they call none of the package's code.
 
 import random
@@ -237,16 +237,29 @@ fn objection(
   if earlier.any(lot => overlap(corners, lot.corners)) { :taken } else { none }
 }
 
+// Sections count from 1. This is the one that a street's road i is in.
+fn section_of(street: Street, i: Int, roads: [Road]) -> Int {
+  1 + street.junctions[1..i + 1].count(id => {
+    roads.count(road => road.from == id or road.to == id) >= 3
+  })
+}
+
 // Tries each site against every cell, road and lot. Each edge of a block has to be a road.
 pub fn lots_of(land: Land, town: Town, options: LotOptions) -> (List<Lot>, List<Refused>) {
   var lots = List<Lot>(), refused = List<Refused>()
   for street, chain in streets_of(town.junctions, town.roads) {
-    var k = 0
+    var parts_in = Map<Int, Int>(), used = Set<Int>()
     for i, road in chain.roads {
+      s = if options.by_the_hundred { section_of(chain, i, town.roads) } else { 0 }
       (a, b) = (town.junctions[chain.junctions[i]], town.junctions[chain.junctions[i + 1]])
       for part in 0..if town.roads[road].water > 0 { 0 } else { parts_of(a, b, options) } {
-        k += 1
-        for (number, hand) in [(2 * k - 1, 1), (2 * k, -1)] {
+        parts_in.increment(s)
+        k = parts_in.get(s) else panic("it was just counted")
+        for (wanted, hand) in [(100 * s + 2 * k - 1, 1), (100 * s + 2 * k, -1)] {
+          // No address may be shared, so a site whose number is used gets the next that's free.
+          var number = wanted
+          while not used.add(number) { number += 1 }
+
           tries =
             [options.depth, options.depth / 2].map(deep => site_of(a, b, part, hand, deep, options))
           reasons = tries.map(site => objection(site.corners, land, town, lots, options))

@@ -1,7 +1,7 @@
 // Compares whole layouts with the slow model's, on random land and with random options.
 
 import random { Rng }
-import streets { Cell, Land, Layout, Limits, LotOptions, Options, Town }
+import streets { Cell, Land, Layout, Limits, Lot, LotOptions, Options, Refused, Town }
 import ./addresses
 import ./maps { random_land, random_roads, side_road }
 import ./model { at }
@@ -16,13 +16,26 @@ fn random_options(edit rng: Rng) -> LotOptions {
   }
 }
 
+// Numbers the town both ways, which has to change nothing else.
 fn expect_to_match_model(land: Land, town: Town, options: LotOptions) {
+  plain = checked_layout(land, town, options)
+  hundreds = checked_layout(land, town, LotOptions { ..options, by_the_hundred: true })
+  expect without_numbers(hundreds) == without_numbers(plain)
+}
+
+fn without_numbers(layout: Layout) -> (List<Lot>, List<Refused>) {
+  lots = layout.lots.map(lot => Lot { ..lot, number: 0 })
+  (lots, layout.refused.map(site => Refused { ..site, number: 0 }))
+}
+
+fn checked_layout(land: Land, town: Town, options: LotOptions) -> Layout {
   layout = streets.lay_out(land, town, options)
   expect layout.streets == addresses.streets_of(town.junctions, town.roads)
   expect (layout.lots, layout.refused) == addresses.lots_of(land, town, options)
   expect layout.lots.all(lot => layout.lot_at(lot.street, lot.number) == lot)
   expect layout.refused.all(site => layout.lot_at(site.street, site.number) is none)
   expect_no_harm(layout, land, town)
+  layout
 }
 
 // These are the rules that must always hold, whatever the others say.
@@ -66,6 +79,25 @@ test "any grown town has the model's lots" (seed: Int) {
     streets.grow(land, start, edit rng, options),
     random_options(edit rng),
   )
+}
+
+test "any street with long sections has the model's lots" (seed: Int) {
+  var rng = random.new(seed)
+  var town = Town { junctions: [at(0, 10)], roads: [] }
+  for id in 1..5 {
+    length = rng.choice([5, 40, 304, 310, 620]) else panic("there's a choice")
+    town.junctions.push(at(town.junctions[id - 1].x + length, 10))
+    town.roads.push(if rng.chance(0.5) { side_road(id - 1, id) } else { side_road(id, id - 1) })
+  }
+
+  for id in 0..5 {
+    if rng.chance(0.3) { continue }
+    town.roads.push(side_road(id, town.junctions.size))
+    town.junctions.push(at(town.junctions[id].x, 30))
+  }
+
+  land = Land.new(25, 1, 100, (_, _) => Cell { density: rng.below(3) })
+  expect_to_match_model(land, town, LotOptions { frontage: 6, depth: 4, setback: 2 })
 }
 
 fn largest_plain() -> Land { Land.new(1, 1, 1_000_000, (_, _) => Cell { density: 1 }) }

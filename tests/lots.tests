@@ -290,6 +290,14 @@ test "a ring's hundreds begin and end where it does" {
     == [at(100, 40), at(148, 132), at(68, 52)]
 }
 
+test "a street that passes a junction twice begins a hundred each time" {
+  var town = with_branch(with_branch(ring(), 0, at(20, 40)), 0, at(110, 10))
+  layout = streets.lay_out(plain(), town, hundreds)
+  expect layout.streets.size == 1 and layout.streets[0].junctions.count(id => id == 0) == 2
+  expect (numbers(layout) + layout.refused.map(each => each.number)).sorted()
+    == runs([(101, 106), (201, 224), (301, 302)])
+}
+
 test "the README's town has the same lots by the hundred" {
   (land, town) = readme_town()
   layout = streets.lay_out(land, town, hundreds)
