@@ -2,7 +2,7 @@
 // compared with every road, lot or block. To time another size, give the large map's side.
 
 import random
-import streets { Block, Cell, Land, Point, Road, Town }
+import streets { Block, Cell, Land, LotOptions, Point, Road, Town }
 import unix
 
 // The large map has 64 times the area. Its slower memory alone can double a site's time.
@@ -61,11 +61,11 @@ fn add_block(edit town: Town, points: [(Int, Int)], take holes: List<List<Size>>
 }
 
 // This counts CPU time, so other work on the machine makes little difference.
-fn time_per_site(plan: Plan, side: Int) -> F64 {
+fn time_per_site(plan: Plan, side: Int, options: LotOptions) -> F64 {
   land = Land.new(side / 20, side / 20, 20, (_, _) => Cell { density: 60 })
   town = town_of(plan, land)
   began = unix.Process.read_clock(:thread)
-  layout = streets.lay_out(land, town)
+  layout = streets.lay_out(land, town, options)
   time = unix.Process.read_clock(:thread) - began
 
   sites = layout.lots.size + layout.refused.size
@@ -83,9 +83,13 @@ fn main() -> u8 {
 
   var is_too_slow = false
   for plan in Plan.all {
-    slowdown = time_per_site(plan, side) / time_per_site(plan, default_side / 8)
-    Console.print("{plan}: a site takes {slowdown.to_fixed(1)} times as long in the large town")
-    if slowdown > most_slowdown { is_too_slow = true }
+    for by_the_hundred in [false, true] {
+      options = LotOptions { by_the_hundred }
+      slowdown = time_per_site(plan, side, options) / time_per_site(plan, default_side / 8, options)
+      name = if by_the_hundred { "{plan}, by the hundred" } else { "{plan}" }
+      Console.print("{name}: a site takes {slowdown.to_fixed(1)} times as long in the large town")
+      if slowdown > most_slowdown { is_too_slow = true }
+    }
   }
 
   if is_too_slow { 1 } else { 0 }
