@@ -13,7 +13,7 @@ import ./options { LotOptions }
 import ./reason { SiteReason }
 import ./rules
 import ./shapes { middle_of }
-import ./sites { Site, count_roads, count_sites, sites_along }
+import ./sites { Site, count_roads, has_number, have_rising_numbers, sites_along, times_used }
 
 // A site that didn't become a lot, and what stopped it at its full depth.
 pub data Refused { street: Size, number: Int, reason: SiteReason }
@@ -85,6 +85,7 @@ fn segments_of(town: Town) -> List<Segment> {
 // Makes a lot of each site along a street, or else says why not.
 fn try_sites(street: Size, sites: [Site], edit lots: Lots, edit refused: List<Refused>) {
   proved require sites.is_empty() or lots.options.setback <= max_side
+  proved require have_rising_numbers(sites)
   proved require are_in_order(lots.items), every lot in lots.items { lot.street < street }
   claim lots.have_same_setting(old lots)
   claim are_in_order(lots.items) and every lot in lots.items { lot.street <= street }
@@ -92,20 +93,20 @@ fn try_sites(street: Size, sites: [Site], edit lots: Lots, edit refused: List<Re
     every number: Int {
       times_listed(other, number, lots.items, refused)
         == times_listed(other, number, old lots.items, old refused)
-          + Int(other == street and 1 <= number <= sites.size)
+          + if other == street { times_used(number, sites) } else { 0 }
     }
   }
 
   for i, site in sites {
     invariant every lot in lots.items {
-      lot.street < street or (lot.street == street and lot.number <= i)
+      lot.street < street or (lot.street == street and i > 0 and lot.number <= sites[i - 1].number)
     }
 
     invariant every other: Int {
       every number: Int {
         times_listed(other, number, lots.items, refused)
           == times_listed(other, number, old lots.items, old refused)
-            + Int(other == street and 1 <= number <= i)
+            + if other == street { times_used(number, sites[..i]) } else { 0 }
       }
     }
 
@@ -178,7 +179,7 @@ spec fn has_site(
   options: LotOptions,
 ) -> Bool {
   0 <= street < streets.size
-    and 1 <= number <= count_sites(streets[street], town.junctions, town.roads, options)
+    and has_number(streets[street], number, town.junctions, town.roads, options)
 }
 
 spec fn times_listed(street: Int, number: Int, lots: [Lot], refused: [Refused]) -> Int {

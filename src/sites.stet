@@ -2,7 +2,7 @@
 // A slanting road's length is a square root, so floats could round a corner the wrong way. All of
 // this is in whole numbers instead.
 
-part rounding
+part numbering, rounding
 
 import ./chains { Street }
 import ./geometry {
@@ -25,9 +25,12 @@ pub data Site { number: Int, road: Size, verge: Verge, part: Size, is_odd: Bool 
 // Returns the number of roads at each junction.
 pub fn count_roads(roads: [Road], junction_count: Size) -> List<Int> {
   proved require rules.link_two_junctions(roads, junction_count)
+  claim result.size == junction_count and are_road_counts(result, roads)
 
   var counts = List.filled(junction_count, 0)
-  for road in roads {
+  for i, road in roads {
+    invariant counts.size == junction_count and are_road_counts(counts, roads[..i])
+
     counts[road.from] += 1
     counts[road.to] += 1
   }
@@ -45,12 +48,36 @@ pub fn sites_along(
 ) -> List<Site> {
   proved require street.can_be_driven(roads), are_on_the_largest_map(junctions)
   proved require rules.link_two_junctions(roads, junctions.size), road_counts.size == junctions.size
+  proved require are_road_counts(road_counts, roads)
+  claim have_rising_numbers(result)
+  claim every number: Int {
+    times_used(number, result) == Int(has_number(street, number, junctions, roads, options))
+  }
+
   claim result.size == count_sites(street, junctions, roads, options)
   claim result.is_empty() or options.setback <= max_side
 
   var sites = List<Site>(), section = 0, last_number = 0
   for i, road in street.roads {
     invariant sites.size == street.roads[..i].sum(id => sites_on(id, junctions, roads, options))
+    invariant 0 <= section <= i and 0 <= last_number <= 100 * section + sites.size
+    invariant have_rising_numbers(sites) and every site in sites { site.number <= last_number }
+    invariant if options.by_the_hundred {
+      section == sections_in(street, i, roads)
+        and last_number == last_by_hundreds(street, i, junctions, roads, options)
+    } else {
+      last_number == sites.size
+    }
+
+    invariant every number: Int {
+      times_used(number, sites) == Int(
+        if options.by_the_hundred {
+          is_used_by_hundreds(number, street, i, junctions, roads, options)
+        } else {
+          1 <= number <= last_number
+        }
+      )
+    }
 
     if options.by_the_hundred and (i == 0 or road_counts[street.junctions[i]] >= 3) {
       section += 1
@@ -62,9 +89,14 @@ pub fn sites_along(
     if roads[road].is_bridge() { continue }
     line = Segment { a: junctions[street.junctions[i]], b: junctions[street.junctions[i + 1]] }
     verge = Verge.of(line, options) else continue
-    spec before = sites.size
+    spec before = sites
+    spec start = last_number
     for part in 0..verge.parts {
-      invariant sites.size == before + 2 * part
+      invariant sites.size == before.size + 2 * part and last_number == start + 2 * part
+      invariant have_rising_numbers(sites) and every site in sites { site.number <= last_number }
+      invariant every number: Int {
+        times_used(number, sites) == times_used(number, before) + Int(start < number <= last_number)
+      }
 
       sites.push(Site { number: last_number + 1, road, verge, part, is_odd: true })
       sites.push(Site { number: last_number + 2, road, verge, part, is_odd: false })
