@@ -17,8 +17,7 @@ pub spec fn has_number(
   }
 }
 
-// Says that one of a street's first n roads has this number. Each has a run, with one for each
-// site.
+// Says that one of a street's first n roads has this number. Each has a run, one for each site.
 spec fn is_used_by_hundreds(
   number: Int,
   street: Street,

@@ -28,9 +28,7 @@ pub fn count_roads(roads: [Road], junction_count: Size) -> List<Int> {
   claim result.size == junction_count and are_road_counts(result, roads)
 
   var counts = List.filled(junction_count, 0)
-  for i, road in roads {
-    invariant counts.size == junction_count and are_road_counts(counts, roads[..i])
-
+  for road in roads {
     counts[road.from] += 1
     counts[road.to] += 1
   }
@@ -69,6 +67,7 @@ pub fn sites_along(
       last_number == sites.size
     }
 
+    // The numbers of the roads so far are used once each, and no others are.
     invariant every number: Int {
       times_used(number, sites) == Int(
         if options.by_the_hundred {
