@@ -107,6 +107,18 @@ numbers 2k − 1 and 2k. Heading toward greater x, the odd ones have the lesser 
 | `setback` | 6 | The gap from a road to its sites, and from each of its ends to its parts. At least 2 |
 | `max_grade` | 25 | The steepest ground that a lot may touch, in any direction |
 | `min_density` | 1 | A lot has to touch a cell with this many people |
+| `by_the_hundred` | false | Whether a street's numbers begin a new hundred at each corner |
+
+With `LotOptions { by_the_hundred: true }`, a number tells a driver how many corners to pass, so 301
+is the first house after the second one. A street is cut into sections at each junction that has
+three or more roads, of any kind or length. Sections count from 1 in the street's direction, and a
+ring's begin and end where it does. Part k of section s has the numbers 100s + 2k − 1 and 100s + 2k,
+and a section with no sites, such as a lone bridge, still uses up its hundred. Only the numbers
+change, and `refused` and `lot_at` use the new ones. Number 12 in the example becomes 204.
+
+A section of more than 50 parts runs past its hundred. No address is ever shared, so a later section
+whose first number is already used carries on from the last one. Sections of 60, 4 and 4 parts have
+101 to 220, 221 to 228, and 301 to 308.
 
 Sites are tried street by street, in number order. One is refused for the first of these that
 applies: `off_map`, `in_water`, `too_steep`, `no_people`, `near_road` (less than the setback minus 1
@@ -165,7 +177,8 @@ src/outlines.stet define their terms.
   library's sort on trust.
 
 These hold for every call of `lay_out`, on a grown town or a drawn one. src/gaps.stet and
-src/covering.stet define touching, for every point of a lot and its edges.
+src/covering.stet define touching, for every point of a lot and its edges. src/numbering.stet
+defines a street's numbers.
 
 **The streets and lots**
 - It fails just if the town has one of the faults above. It always ends, and given enough memory it
@@ -173,8 +186,9 @@ src/covering.stet define touching, for every point of a lot and its edges.
 - Every road is in exactly one street, once, and a street's roads lead from each of its junctions
   to the next. Which roads are joined is only tested.
 - No lot touches another lot, a road, water or ground that's too steep, and each is on the map.
-- Each road has as many sites as its length allows, and a bridge has none. Each number on a street,
-  from 1 to its count of sites, is a lot or is refused, once, and no other address is listed.
+- Each road has as many sites as its length allows, and a bridge has none. Each number on a street
+  is a lot or is refused, once, and no other address is listed. Those numbers run from 1 to its
+  count of sites, or by the hundred, they're the ones that its sections have, as described above.
 - Lots are in order of their addresses, no two share one, and `lot_at` finds the one that's asked
   for, if it exists.
 - A site is only refused if something stood against it at both depths, and its reason was true at
@@ -208,4 +222,7 @@ No input is known to fail the first two.
 - That a lot keeps the setback minus 1 from every road and touches enough people, that a refusal
   gives the first reason that applies, and each lot's road, door, density and block.
   tests/layouts.tests compares whole layouts with a slow model's, for drawn and grown towns.
-- That laying out lots takes time in step with the town. test/lot_scaling.stet times four kinds.
+- That numbering by the hundred changes nothing but the numbers. Those tests lay out each town both
+  ways.
+- That laying out lots takes time in step with the town. test/lot_scaling.stet times four kinds,
+  with both numberings.
