@@ -159,10 +159,10 @@ src/outlines.stet define their terms.
 **The proposals**
 - Each proposal is in `accepted` or in `rejected`, once and in order. There are at least four, and
   each accepted one adds one or two roads. Growth doesn't stop while a proposal is waiting.
-- A proposal is only rejected for a reason that was true of it at the time. So a town has no roads
-  only if something really stood against every proposal. This takes some things as the code finds
-  them, and those are only tested: where a stretch snaps to, the lengths and angles behind
-  `too_short` and `sharp_angle`, and the people and roads seen for `no_people` and `already_served`.
+- A proposal is only rejected for a reason that was true of its first try. That no bridge, bend or
+  shortening would have saved it is only tested. So are where a stretch aims and snaps to, the
+  lengths and angles behind `too_short` and `sharp_angle`, and the people and roads seen for
+  `no_people` and `already_served`.
 - A stretch is marked `bridged` just if it crossed water, and `snapped` just if it ended at an old
   junction or split an old road. It's only bent or shortened if something stopped its first try.
 
@@ -181,19 +181,21 @@ src/covering.stet define touching, for every point of a lot and its edges. src/n
 defines a street's numbers.
 
 **The streets and lots**
-- It fails just if the town has one of the faults above. It always ends, and given enough memory it
-  can't panic. That takes the standard library's sorts on trust.
+- `lay_out` fails just if the town has one of the faults above. It always ends, and given enough
+  memory it can't panic. That takes the standard library's sorts on trust.
 - Every road is in exactly one street, once, and a street's roads lead from each of its junctions
   to the next. Which roads are joined is only tested.
 - No lot touches another lot, a road, water or ground that's too steep, and each is on the map.
-- Each road has as many sites as its length allows, and a bridge has none. Each number on a street
-  is a lot or is refused, once, and no other address is listed. Those numbers run from 1 to its
-  count of sites, or by the hundred, they're the ones that its sections have, as described above.
+- Each street has as many sites as its roads' lengths allow, counting none for a bridge. They're
+  numbered from 1, or by the hundred as described above. Which road a site is beside, and which of
+  those numbers it gets, are only tested.
+- Each of a street's numbers is a lot or is refused, once, and no other address is listed.
 - Lots are in order of their addresses, no two share one, and `lot_at` finds the one that's asked
   for, if it exists.
 - A site is only refused if something stood against it at both depths, and its reason was true at
-  the full depth. This takes some things as the code finds them, and those are only tested: where a
-  site's corners are, and that what's found to touch it or be too near really does.
+  the full depth. This is proved just for the step that tries one site. It's only tested that
+  `lay_out` gives that step your options and the right corners, and that what's found to touch a
+  site or be too near really does. So the proofs alone don't promise that a good site becomes a lot.
 
 `stet add` counts 2 guards and 7 loops that only these proofs rule out, and 3 calls of `panic`, of
 which one is proved unreachable. A program that imports the package proves its guards again, which
@@ -212,7 +214,8 @@ No input is known to fail the first two.
   tests/villages.tests checks that every village on open ground gets a road.
 - That a detour is found wherever there's a wide enough strip, and isn't much longer than the
   shortest way. tests/strips.tests tries winding strips and scattered obstacles at many scales.
-- That growth uses those densities at any size, so that a town is the same in a larger unit.
+- That a town stays the same if every density, in the map and the options, is multiplied by the same
+  power of two.
 - That time grows in step with the map's area. test/scaling.stet times five kinds of region.
 - That `bent` and `shortened` name the right change, and that the smallest one that works is made.
   tests/referee.tests judges the reason or the adjustments of every proposal in many random towns.
