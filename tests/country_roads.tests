@@ -1,0 +1,39 @@
+// A country road that can't get to its village has to give up.
+
+import random
+import streets { Cell, Ground, Land, Point, Town }
+import ./model { at }
+
+const hillside: Ground = :tilt(0, 40)
+const village: Point = at(1010, 1810)
+
+// The map is 40,000 units long. The town is at one end, and the village is 800 beyond the edge of
+// its plain.
+fn long_valley(ground: Ground, is_level: fn(Int, Int) -> Bool) -> Land {
+  Land.new(2000, 100, 20, (column, row) => {
+    if (column, row) == (50, 90) { return Cell { density: 50 } }
+    if row >= 50 and not is_level(column, row) { return Cell { ground } }
+    Cell { density: if column < 20 and 20 <= row < 50 { 60 } else { 0 } }
+  })
+}
+
+fn town_in(valley: Land, seed: Int) -> Town {
+  var rng = random.new(seed)
+  streets.grow(valley, at(200, 700), edit rng)
+}
+
+test "a country road doesn't run on past its village, along a hillside, a shore or a cliff" {
+  valley = long_valley(each(hillside, :water, :slope(30)), (_, _) => false)
+  for seed in 1..=100 {
+    expect town_in(valley, seed).junctions.all(point => point.x <= 2000)
+  }
+}
+
+test "a village gets its detour, once the road along the hillside has given up" {
+  valley = long_valley(hillside, (column, row) => column < 10 or row >= 85)
+  for seed in 1..=100 {
+    town = town_in(valley, seed)
+    expect town.junctions.any(point => point.distance_squared(village) < 240 * 240)
+    expect town.junctions.all(point => point.x <= 2000)
+  }
+}
