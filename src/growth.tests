@@ -1,11 +1,11 @@
 import random
 import ./fit { Adjustment }
-import ./land { Cell }
+import ./land { Cell, Ground }
 import ./network { Limits }
 import ./snap
 import /tests/maps { random_terrain }
 import /tests/model { Terrain, at }
-import /tests/referee { Scene }
+import /tests/referee { CountryRoad, Scene }
 
 // What the ground and the roads can have against a stretch.
 const obstacle_reasons: List<Reason> = [
@@ -41,13 +41,22 @@ fn judged_town(
   var buds = Buds.new(start, options), villages = Villages.new(land, options)
   var scene = Scene { terrain, densities, options, junctions: [start], roads: [] }
   var accepted = List<Accepted>(), rejected = List<Rejected>()
+  var country_road: CountryRoad? = none, is_stretch_due = false
   loop {
+    expect not (is_stretch_due and buds.is_empty())
     is_full = scene.junctions.size == options.max_junctions
     if buds.is_empty() and not is_full and villages.next_link(network) is some(link) {
       buds.add_country_road(link, network)
+      way = [network.junctions[link.from]]
+      country_road = CountryRoad { village: link.village, way, detour_stretches: link.stops.size }
     }
 
     bud = buds.pop() else break
+    if bud.village is not none {
+      expect country_road is some(road) and not road.is_going_nowhere()
+      is_stretch_due = false
+    }
+
     Plan { proposal, objection } = planner.plan(bud, network, edit rng)
     end = snap.find_end(network, proposal.from, proposal.toward, options.reach())
     expect (objection == :town_full) == is_full
@@ -69,6 +78,11 @@ fn judged_town(
     }
 
     (scene.junctions, scene.roads) = (network.junctions, network.roads)
+    if bud.village is not none and edit country_road is some(road) {
+      road.way.push(stop)
+      is_stretch_due = scene.goes_on(road)
+    }
+
     buds.sprout(bud, stretch, network, edit rng)
     accepted.push(stretch)
   }
@@ -106,6 +120,33 @@ fn judged_town_on_rough_land(seed: Int, cell_size: Int) -> Town? {
 
 test "every proposal is listed, with its true reason or adjustments" (seed: Int) {
   _ = judged_town_on_rough_land(seed, each(1, 3, 20, 100_000))
+}
+
+// A straight edge cuts the map in two, at any angle. The start is on the level side, and there are
+// a few villages on either. A level gap through the other side may allow a detour.
+test "a country road ends just when eight stretches in a row get it no nearer" (seed: Int) {
+  var rng = random.new(seed)
+  cell_size = each(1, 20, 10_000)
+  (across_x, across_y) = (rng.between(-40, 40), rng.between(-40, 40))
+  obstacle = each(Ground.water, :slope(30), :tilt(across_x, across_y))
+  gap = rng.below(60)
+  grounds = List.filled_by(900, i => {
+    is_beyond = (i % 30 - 15) * across_x + (i / 30 - 15) * across_y > 0
+    if is_beyond and (i % 30 - gap).abs() > 1 { obstacle } else { Ground.slope(0) }
+  })
+
+  var terrain = Terrain { columns: 30, cell_size, grounds }
+  villages = List.filled_by(4, _ => rng.below(900))
+  for i in villages { terrain.grounds[i] = :slope(0) }
+
+  densities = List.filled_by(900, i => if villages.has(i) { 50 } else { 0 })
+  start = terrain.middle_of(15 * 30 + 15)
+  options = Options {
+    limits: Limits { longest_bridge: rng.below(3 * cell_size) },
+    block_size: rng.between(cell_size / 3 + 1, cell_size),
+  }
+
+  _ = judged_town(terrain, densities, start, options, seed)
 }
 
 // A quick run tries only a few seeds, so this one makes sure that no kind of entry goes unjudged.

@@ -81,6 +81,29 @@ pub fn Scene.adjustment_fault(self, stretch: Accepted, stop: Point, new_roads: I
   none
 }
 
+// `way` has where a road set out, and the end of each stretch so far. Its first few stretches may
+// be a detour.
+pub data CountryRoad { village: Point, way: List<Point>, detour_stretches: Int }
+
+// Says whether none of the last eight stretches got nearer to the village than the road had been.
+pub fn CountryRoad.is_going_nowhere(self) -> Bool {
+  if @way.size - 1 < @detour_stretches + 8 { return false }
+
+  distances = @way.map(point => distance_squared(point, @village))
+  distances.min() == distances[..distances.size - 8].min()
+}
+
+// Says whether a country road has to propose another stretch, after the one that it just built.
+pub fn Scene.goes_on(self, road: CountryRoad) -> Bool {
+  tip = road.way[road.way.size - 1]
+  has_arrived = 25 * distance_squared(tip, road.village) <= 4 * @options.block_size.pow(2)
+  main_roads = @roads.count(each => {
+    each.kind == :main and (@junctions[each.from] == tip or @junctions[each.to] == tip)
+  })
+
+  not has_arrived and main_roads == 1 and not road.is_going_nowhere()
+}
+
 data Line { a: Point, b: Point, kind: Kind }
 
 // The stretch, and then the halves of any road that it splits. They all end at the same point.
