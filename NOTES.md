@@ -6,6 +6,11 @@
   and 202, against rule 13. Here a section whose first number is already used carries on from the
   last one instead: 101 to 220, then 221 to 228, then 301. Every other section has the ticket's
   numbers. Starting at the next free hundred would also do, but would put later corners out by one.
+- **With a `block_size` of 1, may a town on open ground change?** The ticket says that such towns
+  keep their roads, and also that a country road which gets no nearer soon ends. A stretch of 1 is
+  too short to turn gently, so there a road can miss its village and run on, even on a plain. Here
+  it ends after eight stretches like any other, which changed 20 of 1,339 random towns with blocks
+  of 1. None changed with larger blocks.
 
 ## Rules that must always hold
 1. Roads meet only at a junction that they share. They never cross, touch or overlap elsewhere.
@@ -25,8 +30,9 @@
 12. No lot touches another lot, a road or water.
 13. Every road is in exactly one street, and no two lots share an address.
 14. Every site is a lot, or is reported with a true reason.
+15. A country road that gets no nearer to its village soon ends.
 
-Rules 1 to 11 are about a grown town. Rules 12 to 14 hold for one that's drawn by hand too.
+Rules 1 to 11 and 15 are about a grown town. Rules 12 to 14 hold for one that's drawn by hand too.
 
 ## Other rules that a user would notice
 - The same map, start, options and random numbers give the same town.
@@ -59,6 +65,8 @@ Rules 1 to 11 are about a grown town. Rules 12 to 14 hold for one that's drawn b
   there's a way. It's ordinary main road, from the junction that's about the nearest over open
   ground, and it doesn't stray far beyond the shortest way. The road that stopped short stays.
 - A detour goes into its village, unless that's much further than stopping within three blocks.
+- A road that goes on toward its village from the end of a detour is a country road again, so it
+  ends after eight stretches that get it no nearer than it has been.
 - A block is any ground that roads enclose, so it may be farmland, or the river between two bridges.
   Dead ends aren't part of its outline.
 - Where pairs of roads at a junction are equally straight, the pair with the earliest road joins

@@ -59,6 +59,11 @@ junction within three blocks of it, unless the town is full. Open ground is dry,
 slope limit whichever way it's crossed. A narrower way, or one that needs a new bridge or a tilted
 hillside, isn't promised.
 
+A country road ends once eight stretches in a row have each left it no nearer to its village than it
+had already been, counting where it set out. What it built stays. A detour isn't held to this, since
+it may have to lead away. So a village goes without a road if it has no such strip, and the only way
+to it is a longer wander, such as along a shore to a place that can be bridged.
+
 ### The options
 The defaults suit meters, and people per hectare.
 
@@ -212,6 +217,8 @@ No input is known to fail the first two.
 ## What's only tested
 - That roads grow wherever they should, sprout others, follow the style and reach people.
   tests/villages.tests checks that every village on open ground gets a road.
+- That a country road ends after eight stretches that get it no nearer, and no sooner without cause.
+  tests/referee.tests judges each one in random towns, beside shores, cliffs and hillsides.
 - That a detour is found wherever there's a wide enough strip, and isn't much longer than the
   shortest way. tests/strips.tests tries winding strips and scattered obstacles at many scales.
 - That a town stays the same if every density, in the map and the options, is multiplied by the same

@@ -26,6 +26,22 @@ pub data Bud {
   village: Point? = none,
   // Where its next stretch should end, if it's on a detour.
   stop: Point? = none,
+  // The square of the nearest that a country road has been to its village.
+  least_distance_squared: Int = 0,
+  // It gives up after this many more stretches, unless one gets it nearer than that.
+  until_giving_up: Steps = patience,
+}
+
+// A country road ends once this many stretches in a row have got it no nearer to its village.
+const patience = 8
+
+// Keeps count of a country road's progress, after a stretch. A detour may have to lead away.
+fn Bud.note_progress(edit self, end: Point, is_detour: Bool) {
+  village = @village else return
+  distance_squared = end.distance_squared(village)
+  is_excused = is_detour or distance_squared < @least_distance_squared
+  @until_giving_up = if is_excused { patience } else { max(@until_giving_up - 1, 0) }
+  @least_distance_squared = min(@least_distance_squared, distance_squared)
 }
 
 fn Bud.turns(self) -> [Vector; 2] { [@course.perpendicular(), -@course.perpendicular()] }
@@ -71,10 +87,18 @@ pub fn Buds.add_country_road(edit self, link: Link, network: Network) {
   claim if (old self).are_within(network.junctions.size) { @are_within(network.junctions.size) }
   claim @count() == (old self).count() + 1
 
-  course = vector.direction(network.junctions[link.from], link.village)
+  start = network.junctions[link.from]
   @later_stops = link.stops.reversed()
   stop = @later_stops.pop()
-  @add(Bud { from: link.from, kind: :main, time: 0.0, course, village: link.village, stop })
+  @add(Bud {
+    from: link.from,
+    kind: :main,
+    time: 0.0,
+    course: vector.direction(start, link.village),
+    village: link.village,
+    stop,
+    least_distance_squared: start.distance_squared(link.village),
+  })
 }
 
 pub fn Buds.is_empty(self) -> Bool { @waiting.is_empty() }
@@ -109,7 +133,8 @@ pub fn Buds.sprout(edit self, bud: Bud, stretch: Accepted, network: Network, edi
     bud.village is some(village) and vector.between(end, village).length() < @options.reach()
   village = if has_arrived { none } else { bud.village }
   stop = if bud.stop is none { none } else { @later_stops.pop() }
-  next = Bud { ..bud, from: stretch.to, course, heading, village, stop }
+  var next = Bud { ..bud, from: stretch.to, course, heading, village, stop }
+  next.note_progress(end, is_detour: bud.stop is not none)
   match bud.kind {
     :main => @sprout_from_main_road(next, network, urban_share, edit rng)
     :side => @sprout_from_side_street(next, stretch, urban_share, edit rng)
@@ -136,6 +161,8 @@ fn Buds.sprout_from_main_road(
     @add_side_street(tip.from, tip.course, streets_time, urban_share, edit rng)
     return
   }
+
+  if tip.village is not none and tip.until_giving_up == 0 { return }
 
   var next = Bud {
     ..tip,

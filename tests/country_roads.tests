@@ -1,7 +1,7 @@
 // A country road that can't get to its village has to give up.
 
 import random
-import streets { Cell, Ground, Land, Point, Town }
+import streets { Cell, Ground, Land, Limits, Options, Point, Town }
 import ./model { at }
 
 const hillside: Ground = :tilt(0, 40)
@@ -36,4 +36,17 @@ test "a village gets its detour, once the road along the hillside has given up" 
     expect town.junctions.any(point => point.distance_squared(village) < 240 * 240)
     expect town.junctions.all(point => point.x <= 2000)
   }
+}
+
+test "the town of README.md's example has the roads and blocks that it always had" {
+  land = Land.new(100, 100, 20, (column, row) => {
+    if 60 <= column < 66 { return Cell { ground: :water } }
+    Cell { density: 60, ground: :slope(if row < 10 { 30 } else { 2 }) }
+  })
+
+  var rng = random.new(7)
+  options = Options { style: :grid(15.0), limits: Limits { max_grade: 10, longest_bridge: 150 } }
+  town = streets.grow(land, at(800, 1000), edit rng, options)
+  expect town.roads.size == 1478
+  expect streets.lay_out(land, town).lot_at(0, 12)?.door == at(137, 819)
 }

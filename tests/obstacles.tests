@@ -59,13 +59,14 @@ test "no road gets over a ridge that has no pass" {
   expect town.junctions.all(point => point.x < 1900)
 }
 
-// The numbers here and in the next test are from before there were detours.
+// The road is nearest to the village at (1895, 1436), and goes eight stretches along the ridge.
 test "a village with no way to it gets no more proposals" {
   town = town_beside(steep, 1, (column, _) => 76 <= column <= 83)
-  expect (town.accepted.size, town.rejected.size) == (121, 102)
-  expect town.junctions.last() == at(1892, 1)
+  expect (town.accepted.size, town.rejected.size) == (111, 101)
+  expect town.junctions.last() == at(1896, 798)
 }
 
+// The numbers here are from before there were detours.
 test "hamlets on a plain get no detours" {
   var rng = random.new(1)
   land = Land.new(100, 100, 50, (_, _) => Cell { density: if rng.chance(0.02) { 20 } else { 0 } })
