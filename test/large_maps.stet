@@ -1,0 +1,33 @@
+// Checks that large maps which are hard on growth take only seconds.
+
+import random
+import streets { Cell, Land, Options, Point, Town }
+import unix
+
+const most_seconds = 10.0
+
+// This counts CPU time, so other work on the machine makes little difference.
+fn timed_town(land: Land, options: Options) -> (Town, F64) {
+  var rng = random.new(1)
+  began = unix.Process.read_clock(:thread)
+  town = streets.grow(land, Point { x: 10, y: 10 }, edit rng, options)
+  (town, F64(unix.Process.read_clock(:thread) - began) / 1.0e9)
+}
+
+// The river is too wide to bridge, and there are nearly a million villages beyond it.
+fn is_far_shore_quick(block_size: Int) -> Bool {
+  var people = random.new(5)
+  land = Land.new(4000, 4000, 2, (column, _) => {
+    if 1000 <= column < 1200 { return Cell { ground: :water } }
+    Cell { density: if people.chance(0.1) { 60 } else { 0 } }
+  })
+
+  (town, seconds) = timed_town(land, Options { block_size })
+  Console.print("a far shore, with blocks of {block_size}: {seconds.to_fixed(1)} s")
+  seconds < most_seconds and town.junctions.all(point => point.x < 2000)
+}
+
+fn main() -> u8 {
+  results = [is_far_shore_quick(200), is_far_shore_quick(80)]
+  if results.has(false) { 1 } else { 0 }
+}
