@@ -50,3 +50,24 @@ test "the town of README.md's example has the roads and blocks that it always ha
   expect town.roads.size == 1478
   expect streets.lay_out(land, town).lot_at(0, 12)?.door == at(137, 819)
 }
+
+// Each map is 10 blocks wide, and has up to a few hundred villages in a block. Most are on or
+// beyond a band of bad ground.
+test "a map has only a few proposals for each block, however finely it's drawn" (seed: Int) {
+  var rng = random.new(seed)
+  (block_cells, cell_size) = (rng.between(4, 30), rng.between(1, 1000))
+  (slant, share) = (rng.between(-10, 10), 0.02 + 0.4 * rng.float())
+  obstacle = each(Ground.water, :slope(30), :tilt(40, 0))
+  land = Land.new(10 * block_cells, 10 * block_cells, cell_size, (column, row) => {
+    is_bad = 2 * block_cells <= column + row * slant / 20 < 4 * block_cells
+    Cell {
+      density: if rng.chance(share) { rng.between(1, 100) } else { 0 },
+      ground: if is_bad { obstacle } else { :slope(0) },
+    }
+  })
+
+  block_size = block_cells * cell_size
+  options = Options { block_size, limits: Limits { longest_bridge: rng.below(2 * block_size) } }
+  town = streets.grow(land, at(0, 0), edit rng, options)
+  expect town.accepted.size + town.rejected.size < 10 * 100
+}
