@@ -59,8 +59,8 @@ Rules 1 to 11 and 15 are about a grown town. Rules 12 to 14 hold for one that's 
   only if it's the densest in its square.
 - A village's distance is to the middle of its densest cell.
 - When the town stops growing, a country road sets out for each village whose densest cell has no
-  streets within three blocks, densest first. It heads straight there, so it may end at a shore or
-  a cliff.
+  streets within three blocks, densest first, unless its plot has been given up. It heads straight
+  there, so it may end at a shore or a cliff.
 - After all of those, each village that still has no junction within three blocks gets a detour, if
   there's a way. It's ordinary main road, from the junction that's about the nearest over open
   ground, and it doesn't stray far beyond the shortest way. The road that stopped short stays.

@@ -64,6 +64,11 @@ had already been, counting where it set out. What it built stays. A detour isn't
 it may have to lead away. So a village goes without a road if it has no such strip, and the only way
 to it is a longer wander, such as along a shore to a place that can be bridged.
 
+A village gets up to two country roads: one from the nearest main road, and then one from the
+nearest junction. If the second is rejected as `too_steep` or `too_much_water`, the villages that
+are left in the same plot get none, and so add nothing to `rejected`. Plots are squares one block
+wide, counted from (0, 0). Those villages still get a detour if a wide enough strip leads to them.
+
 ### The options
 The defaults suit meters, and people per hectare.
 
@@ -224,6 +229,8 @@ No input is known to fail the first two.
 - That a town stays the same if every density, in the map and the options, is multiplied by the same
   power of two.
 - That time grows in step with the map's area. test/scaling.stet times five kinds of region.
+- That villages with no way to them cost little time and few proposals, however finely they're
+  drawn. test/cut_off.stet times four kinds of barrier.
 - That `bent` and `shortened` name the right change, and that the smallest one that works is made.
   tests/referee.tests judges the reason or the adjustments of every proposal in many random towns.
 - That the blocks don't overlap, and cover all of the ground that the roads enclose.

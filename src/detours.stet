@@ -15,6 +15,8 @@ pub type Detours {
   villages: Deque<Point> = Deque(),
   // This one is looked at again, in case other roads got in the way of its detour.
   latest: Point? = none,
+  // The villages that had no country road. There may be hundreds in a block, and most have no way.
+  untried: Set<Point> = Set(),
 }
 
 pub spec fn Detours.junctions_seen(self) -> Int { @router.junctions_seen() }
@@ -39,6 +41,13 @@ pub fn Detours.add(edit self, village: Point) {
   @villages.push_back(village)
 }
 
+pub fn Detours.add_untried(edit self, village: Point) {
+  claim @junctions_seen() == (old self).junctions_seen()
+
+  @untried.add(village)
+  @add(village)
+}
+
 // Returns the next detour to build, or none if there's no way to any village that isn't reached.
 pub fn Detours.next(edit self, network: Network) -> Detour? {
   proved require @junctions_seen() <= network.junctions.size
@@ -60,6 +69,7 @@ pub fn Detours.next(edit self, network: Network) -> Detour? {
     decreases @villages.size
 
     if @is_reached(village, network) { continue }
+    if @untried.has(village) and @router.is_cut_off(network, village, @radius) { continue }
     route = @router.search(network, village, @radius) else continue
     @latest = village
     return Detour { village, route }

@@ -104,7 +104,10 @@ pub fn grow(land: Land, start: Point, edit rng: Rng, options: Options) -> Town f
         proof rules.roads_are_limited(network.roads, network.junctions, land)
         accepted.push(stretch)
       }
-      :refused(entry) => rejected.push(entry)
+      :refused(entry) => {
+        if bud.village is some(village) { villages.note_refusal(village, entry.reason) }
+        rejected.push(entry)
+      }
     }
   }
 

@@ -65,6 +65,7 @@ fn judged_town(
       fit.fit(edit network, proposal, options.reach())
     } catch reason {
       expect scene.is_true(reason, proposal, end)
+      if bud.village is some(village) { villages.note_refusal(village, reason) }
       rejected.push(Rejected { proposal, reason })
       continue
     }

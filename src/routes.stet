@@ -16,8 +16,15 @@ pub data Route { from: Size, stops: List<Point> }
 
 pub type Radius = Int where 0 <= it <= 3 * max_side
 
-// `junctions` has those that a way may leave from, by their positions in the network's list.
-pub type Router { options: Options, lattice: Lattice, junctions: Index, pockets: Pockets }
+pub type Router {
+  options: Options,
+  lattice: Lattice,
+  // Those that a way may leave from, by their positions in the network's list.
+  junctions: Index,
+  pockets: Pockets,
+  // Points of the lattice that were found to be too near bad ground or a road for any way.
+  barred: Set<Point> = Set(),
+}
 
 pub fn Router.new(land: Land, options: Options) -> Router {
   claim result.junctions_seen() == 0
@@ -130,6 +137,31 @@ pub fn Router.search(edit self, network: Network, village: Point, radius: Radius
   }
 
   Route { from: departure.from, stops: @straightened(network, path_from(departure, onward)) }
+}
+
+// Says whether each point of the lattice that's less than `radius` from a village is barred or in a
+// pocket, so that no wide strip leads there. If so, the village waits as it does after a failed
+// search. This is far quicker than one, since it leaves out the village's own row and column.
+pub fn Router.is_cut_off(edit self, network: Network, village: Point, radius: Radius) -> Bool {
+  claim @junctions_seen() == (old self).junctions_seen()
+
+  var pockets_met = List<Size>()
+  xs = @lattice.lines_near(village.x, radius, network.land.width)
+  for y in @lattice.lines_near(village.y, radius, network.land.height) {
+    for x in xs {
+      point = Point { x, y }
+      if point.distance_squared(village) >= radius * radius { continue }
+      if @pockets.at(point) is some(pocket) {
+        pockets_met.push_unique(pocket)
+      } else if not @barred.has(point) {
+        if @is_clear(network, Segment { a: point, b: point }) { return false }
+        @barred.add(point)
+      }
+    }
+  }
+
+  @pockets.close(village, [], Set.of(pockets_met))
+  true
 }
 
 proof fn points_are_limited(onward: Map<Point, Point>, land: Land) {

@@ -75,3 +75,20 @@ test "villages with no way wait together, until a junction gives them one" {
   expect router.add_junction(network) == [at(65, 5), at(65, 25)]
   expect router.search(network, at(65, 25), 12)?.from == far_shore
 }
+
+test "a village that's found to be cut off waits for a way too" {
+  land = drawn(["..~.....~..", "..~.....~..", "..~.....~.."])
+  var network = Network.new(land, Limits {}, at(5, 15), 10)
+  var router = Router.new(land, Options { block_size: 4 })
+  _ = router.add_junction(network)
+  expect not router.is_cut_off(network, at(65, 25), 12)
+  expect router.search(network, at(65, 5), 12) is none
+  expect router.is_cut_off(network, at(65, 25), 12)
+
+  // This one is on the next island, which no search has been to.
+  expect not router.is_cut_off(network, at(95, 25), 12)
+
+  _ = network.build(0, :open(at(30, 15)), :main)
+  expect router.add_junction(network) == [at(65, 5), at(65, 25)]
+  expect not router.is_cut_off(network, at(65, 25), 12)
+}

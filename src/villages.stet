@@ -6,6 +6,7 @@ import ./land { Land }
 import ./nearest { Place, Places }
 import ./network { Network }
 import ./options { Count, Options }
+import ./reason { Reason }
 import ./vector
 
 // A village is a group of populated cells that lie side by side. The map is divided into squares
@@ -23,8 +24,18 @@ pub data Link { from: Size, village: Point, stops: List<Point> = [] }
 // kind, since side streets may hem the first one in. Detours come after all of these tries.
 data Try { village: Point, is_from_main_road: Bool }
 
-// The tries are taken from the end, where the densest villages are.
-pub type Villages { tries: List<Try>, options: Options, departures: Departures, detours: Detours }
+// The map is also divided into plots, which are squares one block wide.
+data Plot { column: Int, row: Int }
+
+pub type Villages {
+  // These are taken from the end, where the densest villages are.
+  tries: List<Try>,
+  options: Options,
+  departures: Departures,
+  detours: Detours,
+  // The plots in which the ground has stopped a village's last try. Their other villages get none.
+  given_up: Set<Plot> = Set(),
+}
 
 // Each link that's returned lowers this, taken in order. No map has more junctions than points.
 pub spec fn Villages.work_left(self, land: Land) -> (Int, Int, Int) {
@@ -123,7 +134,9 @@ pub fn Villages.next_link(edit self, network: Network) -> Link? {
   while @tries.pop() is some(Try { village, is_from_main_road }) {
     decreases @tries.size
 
-    if not @is_served(village, network) {
+    if @given_up.has(@plot_of(village)) {
+      if not is_from_main_road { @detours.add_untried(village) }
+    } else if not @is_served(village, network) {
       if not is_from_main_road { @detours.add(village) }
       @departures.catch_up(network)
       return Link { from: @departures.nearest(village, is_from_main_road), village }
@@ -132,6 +145,19 @@ pub fn Villages.next_link(edit self, network: Network) -> Link? {
 
   Detour { village, route } = try @detours.next(network)
   Link { from: route.from, village, stops: route.stops }
+}
+
+// Takes note that a stretch of the road to a village was refused. If only other roads were in its
+// way, a road to the next village may well get through.
+pub fn Villages.note_refusal(edit self, village: Point, reason: Reason) {
+  claim identical(self, Villages { ..old self, given_up: @given_up })
+
+  is_last_try = @tries.last()?.village != village
+  if is_last_try and reason is :too_steep | :too_much_water { @given_up.add(@plot_of(village)) }
+}
+
+fn Villages.plot_of(self, village: Point) -> Plot {
+  Plot { column: village.x / @options.block_size, row: village.y / @options.block_size }
 }
 
 // A road that only passes by on empty ground sprouts no streets, so it doesn't serve a village.

@@ -63,6 +63,36 @@ test "no village among hills and lakes is left with a strip to it and no road" (
   expect_no_strip_left(seed)
 }
 
+// A strip goes three quarters of the way round a hill, and ends near a plot that's full of
+// villages. Whichever of them is tried first may be too far up the hill to have a way.
+test "a village gets its detour even if it had no country road of its own" (seed: Int) {
+  var rng = random.new(seed)
+  cell_size = rng.between(1, 1000)
+  block_size = rng.between(4 * cell_size, 6 * cell_size)
+  columns = 16 * block_size / cell_size
+  var terrain = Terrain { columns, cell_size, grounds: List.filled(columns * columns, :slope(30)) }
+  end = at(2 * block_size, rng.between(3 * block_size, 5 * block_size))
+  bends = [(2, 14), (14, 14), (14, 2), (2, 2)].map(((x, y)) => at(x * block_size, y * block_size))
+  for i, bend in bends {
+    terrain.open_strip(bend, bends.get(i + 1) else end, block_size)
+  }
+
+  (left, top) = (rng.between(1, 3), rng.between(6, 7))
+  villages = List.filled_by(columns * columns, i => i).filter_map(i => {
+    middle = terrain.middle_of(i)
+    is_in_plot = (middle.x / block_size, middle.y / block_size) == (left, top)
+    if is_in_plot and (i % columns + i / columns) % 2 == 0 { some(middle) } else { none }
+  })
+
+  country = Country { terrain, start: bends[0], town_radius: 0, villages }
+  town = country.grow(any_options(edit rng, block_size), edit rng)
+  for village in villages {
+    if village.distance_squared(end) <= 8 * block_size * block_size {
+      expect has_road_near(town, village, block_size)
+    }
+  }
+}
+
 // This is rare. About one map in 25,000 needs a second detour to the same village.
 test "a detour that's cut short is followed by another" {
   expect_road_along_strip(19241)
