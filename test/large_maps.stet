@@ -27,7 +27,22 @@ fn is_far_shore_quick(block_size: Int) -> Bool {
   seconds < most_seconds and town.junctions.all(point => point.x < 2000)
 }
 
+fn are_hamlets_quick(main_spacing: Int, roads: Int) -> Bool {
+  var people = random.new(5)
+  land =
+    Land.new(2000, 2000, 100, (_, _) => Cell { density: if people.chance(0.01) { 20 } else { 0 } })
+  (town, seconds) = timed_town(land, Options { main_spacing })
+  Console.print("hamlets, with a spacing of {main_spacing}: {seconds.to_fixed(1)} s")
+  seconds < most_seconds and town.roads.size == roads
+}
+
 fn main() -> u8 {
-  results = [is_far_shore_quick(200), is_far_shore_quick(80)]
+  results = [
+    is_far_shore_quick(200),
+    is_far_shore_quick(80),
+    are_hamlets_quick(1000, roads: 383_179),
+    are_hamlets_quick(8, roads: 439_261),
+  ]
+
   if results.has(false) { 1 } else { 0 }
 }
