@@ -30,22 +30,27 @@ fn land_of(region: Region, side: Int) -> Land {
 }
 
 // This counts CPU time, so other work on the machine makes little difference.
-fn time_per_proposal(region: Region, side: Int) -> F64 {
+fn time_per_proposal(region: Region, side: Int, main_spacing: Int) -> F64 {
   land = land_of(region, side)
   long_bridges = Limits { longest_bridge: 6000, longest_side_bridge: 6000 }
-  options = if region == :lakes { Options { limits: long_bridges } } else { Options {} }
+  limits = if region == :lakes { long_bridges } else { Limits {} }
   var rng = random.new(1)
   began = unix.Process.read_clock(:thread)
-  town = streets.grow(land, Point { x: 10, y: 10 }, edit rng, options)
+  town = streets.grow(land, Point { x: 10, y: 10 }, edit rng, Options { limits, main_spacing })
   F64(unix.Process.read_clock(:thread) - began) / F64(town.accepted.size + town.rejected.size)
 }
 
 fn main() -> u8 {
   var is_too_slow = false
-  for region in Region.all {
-    slowdown = time_per_proposal(region, large_side) / time_per_proposal(region, small_side)
+  other_spacings = [1, 300, 1000, Int.max_value()].flat_map(spacing => {
+    [Region.city, :hamlets].map(region => (region, spacing))
+  })
+
+  for (region, spacing) in Region.all.map(region => (region, 8)) + other_spacings {
+    slowdown = time_per_proposal(region, large_side, spacing)
+      / time_per_proposal(region, small_side, spacing)
     Console.print(
-      "{region}: a proposal takes {slowdown.to_fixed(1)} times as long on the large map"
+      "{region}, spacing {spacing}: a proposal takes {slowdown.to_fixed(1)} times as long on the large map"
     )
     if slowdown > most_slowdown { is_too_slow = true }
   }
