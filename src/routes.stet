@@ -148,7 +148,11 @@ pub fn Router.is_cut_off(edit self, network: Network, village: Point, radius: Ra
   var pockets_met = List<Size>()
   xs = @lattice.lines_near(village.x, radius, network.land.width)
   for y in @lattice.lines_near(village.y, radius, network.land.height) {
+    invariant every id in pockets_met { id < @pockets.count() }
+
     for x in xs {
+      invariant every id in pockets_met { id < @pockets.count() }
+
       point = Point { x, y }
       if point.distance_squared(village) >= radius * radius { continue }
       if @pockets.at(point) is some(pocket) {
