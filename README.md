@@ -228,7 +228,8 @@ No input is known to fail the first two.
   shortest way. tests/strips.tests tries winding strips and scattered obstacles at many scales.
 - That a town stays the same if every density, in the map and the options, is multiplied by the same
   power of two.
-- That time grows in step with the map's area. test/scaling.stet times five kinds of region.
+- That time grows in step with the map's area, at any `main_spacing`. test/scaling.stet times five
+  kinds of region, and two of them at five spacings.
 - That villages with no way to them cost little time and few proposals, however finely they're
   drawn. test/cut_off.stet times four kinds of barrier.
 - That `bent` and `shortened` name the right change, and that the smallest one that works is made.

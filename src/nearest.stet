@@ -129,7 +129,7 @@ fn nearest_of(places: [Place], rival: Place?, target: Point) -> Place? {
   nearest
 }
 
-fn closest_point(square: Bounds, target: Point) -> Point {
+pub fn closest_point(square: Bounds, target: Point) -> Point {
   claim every point: Point {
     if square.has(point) {
       target.distance_squared(result) <= target.distance_squared(point)

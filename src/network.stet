@@ -4,6 +4,7 @@
 import ./geometry {
   Bounds, Point, Segment, clash, clash_is_real, meet_only_at_ends, share_only_ends,
 }
+import ./headings { Headings }
 import ./index { BucketSize, Index }
 import ./land { Grade, Land, Length, dry_line_keeps_to_its_bank }
 import ./obstacles { breaks_rule, line_breaks_rule }
@@ -52,6 +53,7 @@ pub type Network {
   pub readonly limits: Limits,
   pub readonly junctions: List<Point>,  // The first is the starting point.
   pub readonly roads: List<Road>,
+  pub readonly main_headings: Headings,
   taken: Set<Point>,
   index: Index,
 }
@@ -73,7 +75,15 @@ pub fn Network.new(land: Land, limits: Limits, start: Point, bucket_size: Bucket
 
   var taken = Set<Point>()
   taken.add(start)
-  Network { land, limits, junctions: [start], roads: [], taken, index: Index.new(bucket_size) }
+  Network {
+    land,
+    limits,
+    junctions: [start],
+    roads: [],
+    main_headings: Headings.new(bucket_size),
+    taken,
+    index: Index.new(bucket_size),
+  }
 }
 
 pub fn Network.segment(self, id: Size) -> Segment {
@@ -221,6 +231,7 @@ fn Network.extend(edit self, from: Size, point: Point, kind: Kind) -> Size fails
   @taken.add(point)
   @index.put(@roads.size, segment.bounds())
   @roads.push(Road { from, to, kind, water })
+  if kind == :main { @main_headings.add(segment) }
   to
 }
 
@@ -233,6 +244,7 @@ fn Network.connect(edit self, from: Size, to: Size, kind: Kind) -> Size fails Re
 
   @index.put(@roads.size, segment.bounds())
   @roads.push(Road { from, to, kind, water })
+  if kind == :main { @main_headings.add(segment) }
   to
 }
 
@@ -265,6 +277,12 @@ fn Network.join(edit self, from: Size, id: Size, point: Point, kind: Kind) -> Si
   @roads.push(Road { ..whole, from: to, water: second_water })
   @index.put(@roads.size, spur.bounds())
   @roads.push(Road { from, to, kind, water })
+  if kind == :main { @main_headings.add(spur) }
+  if whole.kind == :main {
+    @main_headings.add(first)
+    @main_headings.add(second)
+  }
+
   to
 }
 

@@ -2,7 +2,8 @@
 
 import random { Rng }
 import ./census { Census, degrees_between_looks }
-import ./geometry { Bounds, Point, Segment }
+import ./geometry { Point, Segment }
+import ./headings { Wanted }
 import ./land { Land }
 import ./network { Network }
 import ./vector { Vector }
@@ -96,17 +97,21 @@ pub fn turn(heading: Vector, wanted: Vector) -> Vector {
 // Roads whose directions have a larger cosine than this count as parallel.
 const parallel_cosine = 0.8
 
+// The same as an angle, rounded up.
+const parallel_degrees: F64 = parallel_cosine.acos().to_degrees().ceil()
+
 // Says whether a main road already runs through the area that a new branch would serve. `district`
 // is the distance that's wanted between main roads.
 pub fn is_served(network: Network, start: Point, course: Vector, district: F64) -> Bool {
   // A larger circle would only add ground that's off the map.
   radius = min(0.35 * district, F64(max(network.land.width, network.land.height)))
   center = vector.step(start, course, radius)
-  network.roads_near(vector.widened(Bounds { low: center, high: center }, radius)).any(id => {
+  wanted = Wanted { center, radius, course, degrees: parallel_degrees }
+  network.main_headings.any_square(wanted, square => network.roads_near(square).any(id => {
     Segment { a, b } = network.segment(id)
     along = vector.between(a, b)
     network.roads[id].kind == :main
       and along.dot(course).abs() > parallel_cosine * along.length()
       and (vector.between(center, a) + along.scale(0.5)).length() < radius
-  })
+  }))
 }

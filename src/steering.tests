@@ -1,6 +1,6 @@
 import random
 import ./land { Cell, Land }
-import ./network { Kind, Limits }
+import ./network { End, Kind, Limits }
 import /tests/model { at }
 
 // Steers a road that's going east from (500, 500), and returns its new angle.
@@ -31,4 +31,34 @@ fn is_served_by(kind: Kind, y: Int) -> Bool {
 test "only a main road that's parallel and near makes a branch needless" {
   expect is_served_by(:main, 380)
   expect not is_served_by(:main, 700) and not is_served_by(:side, 380)
+}
+
+// The roads are of all lengths, and many have been split, which bends them.
+test "a branch is needless just if a look at every road finds one that serves" (seed: Int) {
+  var rng = random.new(seed)
+  side = each(20, 1000, 1_000_000)
+  land = Land.new(1, 1, side, (_, _) => Cell {})
+  var network = Network.new(land, Limits {}, at(0, 0), rng.between(side / 50 + 1, 2 * side))
+  for _ in 0..150 {
+    point = at(rng.below(side), rng.below(side))
+    end: End = match rng.below(3) {
+      0 if not network.roads.is_empty() => :road(rng.below(network.roads.size), point)
+      1 => :junction(rng.below(network.junctions.size))
+      else => :open(point)
+    }
+
+    kind: Kind = if rng.chance(0.3) { :main } else { :side }
+    _ = network.build(rng.below(network.junctions.size), end, kind) catch :blocked { continue }
+    for _ in 0..10 {
+      (start, course) = (at(rng.below(side), rng.below(side)), vector.heading(360.0 * rng.float()))
+      district = 2.0 * F64(side) * rng.float()
+      center = vector.of(vector.step(start, course, 0.35 * district))
+      expect is_served(network, start, course, district) == network.roads.any(road => {
+        (a, b) = (vector.of(network.junctions[road.from]), vector.of(network.junctions[road.to]))
+        road.kind == :main
+          and (b - a).dot(course).abs() > 0.8 * (b - a).length()
+          and ((a + b).scale(0.5) - center).length() < 0.35 * district
+      })
+    }
+  }
 }
