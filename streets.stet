@@ -54,7 +54,7 @@ pub type Block = blocks.Block
 pub type Proposal = fit.Proposal
 pub type Accepted = fit.Accepted
 pub type Adjustment = fit.Adjustment
-pub type Rejected = growth.Rejected
+pub type Rejected = fit.Rejected
 pub type Reason = reason.Reason
 pub type Layout = layout.Layout
 pub type Street = chains.Street

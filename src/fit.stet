@@ -2,7 +2,7 @@
 
 import ./geometry { Point, Segment }
 import ./land { Length }
-import ./network { Kind, Network }
+import ./network { End, Kind, Network }
 import ./obstacles { is_obstacle }
 import ./reason { Reason }
 import ./rules
@@ -28,6 +28,32 @@ internal spec fn Accepted.is_true_of(self, before: Network, after: Network) -> B
     )
     and @adjustments.has(:snapped)
       == (@to < before.junctions.size or after.roads.size == before.roads.size + 2)
+}
+
+// A proposal that wasn't built. Its reason is true of the line to `first_end`, or of a half of
+// `split_road`.
+pub data Rejected {
+  proposal: Proposal,
+  reason: Reason,
+  // Where its first try ended, after any snap. If it had no try, this is where it was proposed
+  // toward.
+  first_end: Point,
+  // The junctions at the ends of an old road that it would have split there. They're positions in
+  // the list of junctions.
+  split_road: (Size, Size)?,
+}
+
+// Says that a rejection gives this end of a stretch, and any road that it splits.
+internal spec fn Rejected.lists(self, end: End, network: Network) -> Bool {
+  match end {
+    :open(point) => @first_end == point and @split_road is none
+    :junction(id) => network.junctions.get(id) == @first_end and @split_road is none
+    :road(id, point) => {
+      @first_end == point
+        and network.roads.get(id) is some(road)
+        and @split_road == (road.from, road.to)
+    }
+  }
 }
 
 // These are tried in order, so the smallest change that works is the one that's made.

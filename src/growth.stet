@@ -3,7 +3,7 @@
 import random { Rng }
 import ./blocks { Block, find_blocks }
 import ./buds { Bud, Buds }
-import ./fit { Accepted, Proposal }
+import ./fit { Accepted, Proposal, Rejected }
 import ./geometry { Point }
 import ./land { Land }
 import ./network { Network, Road, StartError }
@@ -15,8 +15,6 @@ import ./rules
 import ./snap
 import ./vector
 import ./villages { Villages }
-
-pub data Rejected { proposal: Proposal, reason: Reason }
 
 // The first junction is the starting point. Proposals are listed in the order they were made.
 pub data Town {
@@ -133,25 +131,24 @@ fn decide(planner: Planner, bud: Bud, edit network: Network, edit rng: Rng) -> V
         and stretch.is_true_of(old network, network)
         and not planner.options.is_full(old network.junctions.size)
     }
-    :refused(Rejected { proposal, reason }) => {
+    :refused(entry) => {
+      Rejected { proposal, reason, .. } = entry
+      first_end = snap.find_end(old network, proposal.from, proposal.toward, reach)
       identical(network, old network)
-        and (planner.is_objection(reason, bud, proposal, network)
-          or is_obstacle(
-            reason,
-            old network,
-            proposal.from,
-            snap.find_end(old network, proposal.from, proposal.toward, reach),
-            proposal.kind,
-            reach,
-          ))
+        and ((planner.is_objection(reason, bud, proposal, network)
+            and entry.lists(:open(proposal.toward), network))
+          or (is_obstacle(reason, old network, proposal.from, first_end, proposal.kind, reach)
+            and entry.lists(first_end, old network)))
     }
   }
 
   Plan { proposal, objection } = planner.plan(bud, network, edit rng)
-  if objection is some(reason) { return :refused(Rejected { proposal, reason }) }
+  if objection is some(reason) {
+    return :refused(Rejected { proposal, reason, first_end: proposal.toward, split_road: none })
+  }
 
   stretch = fit.fit(edit network, proposal, planner.options.reach()) catch reason {
-    return :refused(Rejected { proposal, reason })
+    return :refused(Rejected { proposal, reason, first_end: proposal.toward, split_road: none })
   }
 
   :built(stretch)

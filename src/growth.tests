@@ -65,8 +65,15 @@ fn judged_town(
       fit.fit(edit network, proposal, options.reach())
     } catch reason {
       expect scene.is_true(reason, proposal, end)
+      entry = town.rejected[rejected.size]
+      expect (entry.proposal, entry.reason) == (proposal, reason) and scene.upholds(entry)
+      if objection is none {
+        expect entry.first_end == network.point_of(end)
+        expect (entry.split_road is not none) == (end is :road(_, _))
+      }
+
       if bud.village is some(village) { villages.note_refusal(village, reason) }
-      rejected.push(Rejected { proposal, reason })
+      rejected.push(entry)
       continue
     }
 

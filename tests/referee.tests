@@ -1,7 +1,7 @@
 // Judges what a town says about its proposals, from the words in README.md and src/reason.stet.
 // Like the model, it calls none of the package's code.
 
-import /src/fit { Accepted, Proposal }
+import /src/fit { Accepted, Proposal, Rejected }
 import /src/geometry { Point }
 import /src/network { End, Kind, Road }
 import /src/options { Options }
@@ -15,6 +15,24 @@ pub data Scene {
   options: Options,
   junctions: List<Point>,
   roads: List<Road>,
+}
+
+// Says whether a rejection's reason is true, going only by what's listed with it.
+pub fn Scene.upholds(self, entry: Rejected) -> Bool {
+  Rejected { proposal, reason, first_end, split_road } = entry
+  is_untried = reason is :no_people | :already_served | :town_full
+  if is_untried and (first_end != proposal.toward or split_road is not none) { return false }
+
+  end: End = if split_road is some(ends) {
+    id = @roads.find_where(road => (road.from, road.to) == ends) else return false
+    :road(id, first_end)
+  } else if @junctions.find(first_end) is some(id) {
+    :junction(id)
+  } else {
+    :open(first_end)
+  }
+
+  @is_true(reason, proposal, end)
 }
 
 // Says whether a reason is true of a proposal, whose first try would have ended at `end`.

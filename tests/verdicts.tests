@@ -25,5 +25,5 @@ test "a stretch that's too steep once it has snapped lists the line that's too s
   expect town.roads.size == 82
   expect (start, entry.proposal.toward) == (at(233, 342), at(156, 321))
     and entry.reason == :too_steep
-  expect hilly_terrain().is_steeper(start, entry.proposal.toward, 12)
+  expect hilly_terrain().is_steeper(start, entry.first_end, 12)
 }
