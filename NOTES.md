@@ -21,7 +21,7 @@
 5. Junctions have whole-number coordinates on my map, and no two are in the same place.
 6. Each piece of ground that the roads enclose is in exactly one block.
 7. Every proposal is either built, or reported with the reason that it failed.
-8. The reasons and adjustments that I'm told are true ones.
+8. Every reason and adjustment that I'm told is true of what's listed with it.
 9. Growth comes to an end, on any map and with any options.
 10. A road never gets from one bank to the other without being a bridge.
 11. If a strip of open ground two blocks wide leads from any junction to within two blocks of a
@@ -51,6 +51,8 @@ Rules 1 to 11 and 15 are about a grown town. Rules 12 to 14 hold for one that's 
 - A rejected proposal's reason is what stopped its first try, before any bridge, bend or shortening.
 - A stretch that would split an old road answers for that road's halves too, so it may be rejected
   as too steep, too wet or blocked because one of them would be.
+- A rejection's `split_road` has that road's `from` and then its `to`. A later stretch may split the
+  road, so the finished town needn't have one between those two junctions.
 - A side street that's left out by chance, where people are sparse, is never proposed, so it isn't
   among the rejected.
 - Main roads branch only where the density is at least a fifth of `urban_density`.

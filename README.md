@@ -30,7 +30,7 @@ fn main() {
   }
 
   for each in town.rejected.first_items(3) {
-    Console.print("no road toward {each.proposal.toward}: {each.reason.explanation}")
+    Console.print("no road to {each.first_end}: {each.reason.explanation}")
   }
 
   layout = streets.lay_out(land, town)
@@ -94,7 +94,13 @@ of a river that you want crossed, since a road seldom meets a river squarely.
 | `roads` | Straight roads: `from`, `to`, `kind` (`:main` or `:side`) and the length of `water` under each |
 | `blocks` | Polygons: an `outline`, any `holes`, and an `area` |
 | `accepted` | Each proposal that was built, where it ended, and how it was adjusted |
-| `rejected` | Each other proposal, and its `reason`. src/reason.stet lists them |
+| `rejected` | Each other proposal, its `reason`, its `first_end` and any `split_road`. src/reason.stet lists the reasons |
+
+A rejection's `first_end` is the point where its first try ended, after any snap. If it would have
+split an old road there, `split_road` has that road's two junctions. The reason is true of the line
+from the proposal's junction to `first_end`, or of a half of that road, as the town stood at the
+time. A proposal that's refused before any try (`no_people`, `already_served` or `town_full`) gives
+the point that it was proposed toward, and no road.
 
 A town of 25,000 blocks takes about half a second. One of 1.6 million takes 30 seconds and 1.3 GB.
 Villages with no way to them cost one search of the ground around them, which for 5 million blocks
@@ -169,10 +175,10 @@ src/outlines.stet define their terms.
 **The proposals**
 - Each proposal is in `accepted` or in `rejected`, once and in order. There are at least four, and
   each accepted one adds one or two roads. Growth doesn't stop while a proposal is waiting.
-- A proposal is only rejected for a reason that was true of its first try. That no bridge, bend or
-  shortening would have saved it is only tested. So are where a stretch aims and snaps to, the
-  lengths and angles behind `too_short` and `sharp_angle`, and the people and roads seen for
-  `no_people` and `already_served`.
+- A proposal is only rejected for a reason that was true of its first try, and it lists where that
+  try ended and any road that it would have split. That no bridge, bend or shortening would have
+  saved it is only tested. So are where a stretch aims and snaps to, the lengths and angles behind
+  `too_short` and `sharp_angle`, and the people and roads seen for `no_people` and `already_served`.
 - A stretch is marked `bridged` just if it crossed water, and `snapped` just if it ended at an old
   junction or split an old road. It's only bent or shortened if something stopped its first try.
 

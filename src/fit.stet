@@ -43,6 +43,10 @@ pub data Rejected {
   split_road: (Size, Size)?,
 }
 
+internal fn Rejected.untried(proposal: Proposal, reason: Reason) -> Rejected {
+  Rejected { proposal, reason, first_end: proposal.toward, split_road: none }
+}
+
 // Says that a rejection gives this end of a stretch, and any road that it splits.
 internal spec fn Rejected.lists(self, end: End, network: Network) -> Bool {
   match end {
@@ -61,13 +65,15 @@ const bend_degrees: List<F64> = [15.0, -15.0, 30.0, -30.0, 45.0, -45.0, 60.0, -6
 const shortened_shares: List<F64> = [0.75, 0.5]
 
 // If no adjustment helps, this fails with what was wrong with the first try, and changes nothing.
-pub fn fit(edit network: Network, proposal: Proposal, reach: F64) -> Accepted fails Reason {
+pub fn fit(edit network: Network, proposal: Proposal, reach: F64) -> Accepted fails Rejected {
   spec first_end = snap.find_end(old network, proposal.from, proposal.toward, reach)
 
   proved require proposal.from < network.junctions.size
   claim never panics except [vector.strayed_from_the_map]
-  claim if fails reason {
-    is_obstacle(reason, old network, proposal.from, first_end, proposal.kind, reach)
+  claim if fails entry {
+    entry.proposal == proposal
+      and entry.lists(first_end, old network)
+      and is_obstacle(entry.reason, old network, proposal.from, first_end, proposal.kind, reach)
   }
 
   claim if succeeds { result.is_true_of(old network, network) }
@@ -88,38 +94,44 @@ pub fn fit(edit network: Network, proposal: Proposal, reach: F64) -> Accepted fa
       and network.adds_road_to(old network, proposal.from, result.to, proposal.kind)
   }
 
-  attempt(
-    edit network,
-    proposal,
-    Aim { point: proposal.toward, adjustment: none },
-    reach,
-  ) catch reason {
+  end = snap.find_end(network, proposal.from, proposal.toward, reach)
+  attempt(edit network, proposal, end, none, reach) catch reason {
     for aim in alternatives(network, proposal, reason) {
-      return attempt(edit network, proposal, aim, reach) catch _ { continue }
+      other_end = snap.find_end(network, proposal.from, aim.point, reach)
+      return attempt(edit network, proposal, other_end, aim.adjustment, reach) catch _ { continue }
     }
 
-    fail reason
+    split_road: (Size, Size)? = if end is :road(id, _) {
+      (network.roads[id].from, network.roads[id].to)
+    } else {
+      none
+    }
+
+    fail Rejected { proposal, reason, first_end: network.point_of(end), split_road }
   }
 }
 
 // A point to try for, and how it differs from the proposal.
 data Aim { point: Point, adjustment: Adjustment? }
 
-fn attempt(edit network: Network, proposal: Proposal, aim: Aim, reach: F64) -> Accepted
-    fails Reason {
-  spec stop = snap.find_end(old network, proposal.from, aim.point, reach)
-
-  proved require proposal.from < network.junctions.size
-  proved require aim.adjustment is none | some(:bent) | some(:shortened)
+fn attempt(
+  edit network: Network,
+  proposal: Proposal,
+  end: End,
+  change: Adjustment?,
+  reach: F64,
+) -> Accepted fails Reason {
+  proved require network.has_ends(proposal.from, end)
+  proved require change is none | some(:bent) | some(:shortened)
   claim if fails reason {
-    is_obstacle(reason, old network, proposal.from, stop, proposal.kind, reach)
+    is_obstacle(reason, old network, proposal.from, end, proposal.kind, reach)
   }
 
-  claim if succeeds { network.junctions[result.to] == (old network).point_of(stop) }
+  claim if succeeds { network.junctions[result.to] == (old network).point_of(end) }
   claim if succeeds { result.is_true_of(old network, network) }
   claim if succeeds {
-    result.adjustments.has(:bent) == (aim.adjustment == :bent)
-      and result.adjustments.has(:shortened) == (aim.adjustment == :shortened)
+    result.adjustments.has(:bent) == (change == :bent)
+      and result.adjustments.has(:shortened) == (change == :shortened)
   }
 
   claim if fails { identical(network, old network) }
@@ -128,7 +140,6 @@ fn attempt(edit network: Network, proposal: Proposal, aim: Aim, reach: F64) -> A
       and network.adds_road_to(old network, proposal.from, result.to, proposal.kind)
   }
 
-  end = snap.find_end(network, proposal.from, aim.point, reach)
   snap.check_shape(network, proposal.from, end, reach)
   to = network.build(proposal.from, end, proposal.kind)
 
@@ -139,7 +150,7 @@ fn attempt(edit network: Network, proposal: Proposal, aim: Aim, reach: F64) -> A
   )
 
   var adjustments = List<Adjustment>()
-  if aim.adjustment is some(adjustment) { adjustments.push(adjustment) }
+  if change is some(adjustment) { adjustments.push(adjustment) }
   if end is not :open(_) { adjustments.push(:snapped) }
   if network.roads[network.roads.size - 1].is_bridge() { adjustments.push(:bridged) }
   Accepted { proposal, to, adjustments }

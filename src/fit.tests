@@ -33,8 +33,8 @@ test "a stretch is shortened at the map's edge, or where it can't bend" {
 test "a main road is lengthened to bridge a river, if the bridge is short enough" {
   river = ".~~~~~.."
   expect eastward([river, river, river], 50) == (at(60, 15), [:bridged])
-  expect eastward([river, river, river], 49) fails Reason.too_much_water
-  expect eastward([river, river, river], 50, :side) fails Reason.too_much_water
+  expect eastward([river, river, river], 49) fails Rejected { reason: :too_much_water, .. }
+  expect eastward([river, river, river], 50, :side) fails Rejected { reason: :too_much_water, .. }
 }
 
 test "a bridge swings to where the river is narrower" {
@@ -46,14 +46,14 @@ test "a stretch that would slip through a diagonal stream bends, and bridges it"
   land = drawn([".~.", "~..", "..."])
   var network = Network.new(land, Limits {}, at(5, 5), 30)
   side_street = Proposal { from: 0, toward: at(20, 20), kind: :side }
-  expect fit(edit network, side_street, 8.0) fails Reason.too_much_water
+  expect fit(edit network, side_street, 8.0) fails Rejected { reason: :too_much_water, .. }
   expect fit(edit network, Proposal { ..side_street, kind: :main }, 8.0).adjustments
     == [:bent, :bridged]
 }
 
 test "a stretch that nothing helps fails for its first reason" {
-  expect eastward(["~~~~", ".^..", "~~~~"]) fails Reason.too_steep
-  expect eastward([".", ".", "."]) fails Reason.off_map
+  expect eastward(["~~~~", ".^..", "~~~~"]) fails Rejected { reason: :too_steep, .. }
+  expect eastward([".", ".", "."]) fails Rejected { reason: :off_map, .. }
 }
 
 test "a stretch that meets a road is snapped, and isn't built twice" {
@@ -64,7 +64,7 @@ test "a stretch that meets a road is snapped, and isn't built twice" {
   proposal = Proposal { from: corner, toward: at(25, 5), kind: :side }
   expect fit(edit network, proposal, 12.0) == Accepted { proposal, to: 3, adjustments: [:snapped] }
   expect network.junctions[3] == at(25, 0)
-  expect fit(edit network, proposal, 12.0) fails :already_linked
+  expect fit(edit network, proposal, 12.0) fails Rejected { reason: :already_linked, .. }
 }
 
 test "a shortened stretch says that it's a bridge, whether or not it snaps" {

@@ -10,7 +10,6 @@ import ./network { Network, Road, StartError }
 import ./obstacles { is_obstacle }
 import ./options { Options }
 import ./planner { Plan, Planner }
-import ./reason { Reason }
 import ./rules
 import ./snap
 import ./vector
@@ -143,12 +142,10 @@ fn decide(planner: Planner, bud: Bud, edit network: Network, edit rng: Rng) -> V
   }
 
   Plan { proposal, objection } = planner.plan(bud, network, edit rng)
-  if objection is some(reason) {
-    return :refused(Rejected { proposal, reason, first_end: proposal.toward, split_road: none })
-  }
+  if objection is some(reason) { return :refused(Rejected.untried(proposal, reason)) }
 
-  stretch = fit.fit(edit network, proposal, planner.options.reach()) catch reason {
-    return :refused(Rejected { proposal, reason, first_end: proposal.toward, split_road: none })
+  stretch = fit.fit(edit network, proposal, planner.options.reach()) catch entry {
+    return :refused(entry)
   }
 
   :built(stretch)

@@ -2,6 +2,7 @@ import random
 import ./fit { Adjustment }
 import ./land { Cell, Ground }
 import ./network { Limits }
+import ./reason { Reason }
 import ./snap
 import /tests/maps { random_terrain }
 import /tests/model { Terrain, at }
@@ -61,18 +62,17 @@ fn judged_town(
     end = snap.find_end(network, proposal.from, proposal.toward, options.reach())
     expect (objection == :town_full) == is_full
     stretch = {
-      if objection is some(reason) { fail reason }
+      if objection is some(reason) { fail Rejected.untried(proposal, reason) }
       fit.fit(edit network, proposal, options.reach())
-    } catch reason {
-      expect scene.is_true(reason, proposal, end)
-      entry = town.rejected[rejected.size]
-      expect (entry.proposal, entry.reason) == (proposal, reason) and scene.upholds(entry)
+    } catch entry {
+      expect scene.is_true(entry.reason, proposal, end)
+      expect entry.proposal == proposal and scene.upholds(entry)
       if objection is none {
         expect entry.first_end == network.point_of(end)
         expect (entry.split_road is not none) == (end is :road(_, _))
       }
 
-      if bud.village is some(village) { villages.note_refusal(village, reason) }
+      if bud.village is some(village) { villages.note_refusal(village, entry.reason) }
       rejected.push(entry)
       continue
     }

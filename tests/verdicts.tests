@@ -1,7 +1,7 @@
 // What a town says of a proposal has to be true of what's listed with it.
 
 import random
-import streets { Cell, Ground, Land, Options, Town }
+import streets { Cell, Ground, Land, Options, Point, Rejected, Town }
 import ./model { Terrain, at }
 
 // The south half of the map is a hillside.
@@ -18,12 +18,52 @@ fn hilly_town() -> Town {
   streets.grow(land, at(100, 100), edit rng, Options { style: :grid(15.0) })
 }
 
+// The start of a rejected proposal, and the point that it was toward.
+fn proposed(town: Town, entry: Rejected) -> (Point, Point) {
+  (town.junctions[entry.proposal.from], entry.proposal.toward)
+}
+
 test "a stretch that's too steep once it has snapped lists the line that's too steep" {
   town = hilly_town()
   entry = town.rejected[87]
-  start = town.junctions[entry.proposal.from]
   expect town.roads.size == 82
-  expect (start, entry.proposal.toward) == (at(233, 342), at(156, 321))
-    and entry.reason == :too_steep
-  expect hilly_terrain().is_steeper(start, entry.first_end, 12)
+  expect proposed(town, entry) == (at(233, 342), at(156, 321)) and entry.reason == :too_steep
+  expect entry.first_end == at(151, 300) and entry.split_road is none
+  expect hilly_terrain().is_steeper(at(233, 342), entry.first_end, 12)
+}
+
+test "a rejection names the road that it would have split" {
+  town = hilly_town()
+  entry = town.rejected[8]
+  expect proposed(town, entry) == (at(48, 293), at(125, 314)) and entry.reason == :sharp_angle
+  expect entry.first_end == at(111, 310)
+  expect entry.split_road.map(((from, to)) => (town.junctions[from], town.junctions[to]))
+    == (at(151, 300), at(73, 320))
+}
+
+test "a rejection that didn't snap gives the point that it was proposed toward" {
+  town = hilly_town()
+  entry = town.rejected[0]
+  expect proposed(town, entry) == (at(121, 23), at(167, -42)) and entry.reason == :off_map
+  expect entry.first_end == at(167, -42) and entry.split_road is none
+}
+
+fn pond_town() -> Town {
+  land = Land.new(30, 30, 20, (column, row) => {
+    if 11 <= column <= 12 and 16 <= row <= 17 {
+      Cell { ground: :water }
+    } else {
+      Cell { density: 60 }
+    }
+  })
+
+  var rng = random.new(1)
+  streets.grow(land, at(100, 100), edit rng)
+}
+
+test "so does one that was refused before any try" {
+  town = pond_town()
+  entry = town.rejected[7]
+  expect proposed(town, entry) == (at(580, 420), at(580, 340)) and entry.reason == :already_served
+  expect entry.first_end == at(580, 340) and entry.split_road is none
 }
