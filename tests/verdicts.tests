@@ -1,7 +1,7 @@
 // What a town says of a proposal has to be true of what's listed with it.
 
 import random
-import streets { Cell, Ground, Land, Options, Point, Rejected, Town }
+import streets { Accepted, Cell, Ground, Land, Options, Point, Rejected, Town }
 import ./model { Terrain, at }
 
 // The south half of the map is a hillside.
@@ -66,4 +66,27 @@ test "so does one that was refused before any try" {
   entry = town.rejected[7]
   expect proposed(town, entry) == (at(580, 420), at(580, 340)) and entry.reason == :already_served
   expect entry.first_end == at(580, 340) and entry.split_road is none
+}
+
+// The start of a stretch, the point that it was proposed toward, and its end.
+fn built(town: Town, stretch: Accepted) -> (Point, Point, Point) {
+  (town.junctions[stretch.proposal.from], stretch.proposal.toward, town.junctions[stretch.to])
+}
+
+test "a stretch that bends, and snaps back to where it was proposed, isn't bent" {
+  town = pond_town()
+  expect town.roads.size == 112
+  expect built(town, town.accepted[70]) == (at(260, 340), at(260, 420), at(260, 420))
+  expect town.accepted[70].adjustments == [:snapped]
+}
+
+test "a stretch that's shortened, and snaps further than it was proposed, isn't shortened" {
+  var rng = random.new(1689)
+  land = Land.new(30, 30, 20, (_, _) => {
+    if rng.chance(0.1) { Cell { ground: :water } } else { Cell { density: 60 } }
+  })
+
+  town = streets.grow(land, at(100, 100), edit rng)
+  expect built(town, town.accepted[110]) == (at(386, 360), at(386, 280), at(394, 269))
+  expect town.accepted[110].adjustments == [:snapped]
 }
