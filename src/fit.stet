@@ -1,6 +1,6 @@
 // Adjusts a proposed stretch until it suits the land and the roads around it, and builds it.
 
-import ./geometry { Point, Segment }
+import ./geometry { Point, Segment, turn }
 import ./land { Length }
 import ./network { End, Kind, Network }
 import ./obstacles { is_obstacle }
@@ -18,16 +18,17 @@ pub type Adjustment = bent | shortened | snapped | bridged
 pub data Accepted { proposal: Proposal, to: Size, adjustments: List<Adjustment> }
 
 // Says that a stretch is called bridged just if it crosses water, and snapped just if it ends at
-// an old junction or splits an old road.
+// an old junction or splits an old road. It's only called bent if it ends off the line of its
+// proposal, and shortened if it's shorter than that.
 internal spec fn Accepted.is_true_of(self, before: Network, after: Network) -> Bool {
-  @proposal.from < after.junctions.size
-    and @to < after.junctions.size
-    and @adjustments.has(:bridged) != after.land.is_no_wetter(
-      Segment { a: after.junctions[@proposal.from], b: after.junctions[@to] },
-      0,
-    )
+  start = after.junctions.get(@proposal.from) else return false
+  stop = after.junctions.get(@to) else return false
+  @adjustments.has(:bridged) != after.land.is_no_wetter(Segment { a: start, b: stop }, 0)
     and @adjustments.has(:snapped)
       == (@to < before.junctions.size or after.roads.size == before.roads.size + 2)
+    and not (@adjustments.has(:bent) and turn(start, @proposal.toward, stop) == 0)
+    and not (@adjustments.has(:shortened)
+      and start.distance_squared(stop) >= start.distance_squared(@proposal.toward))
 }
 
 // A proposal that wasn't built. Its reason is true of the line to `first_end`, or of a half of
