@@ -96,6 +96,10 @@ of a river that you want crossed, since a road seldom meets a river squarely.
 | `accepted` | Each proposal that was built, where it ended, and how it was adjusted |
 | `rejected` | Each other proposal, its `reason`, its `first_end` and any `split_road`. src/reason.stet lists the reasons |
 
+A stretch is marked `bent` or `shortened` if it took that change to get it built, unless a snap then
+brought it back to the line of its proposal, or left it no shorter than proposed. A snap alone gives
+it neither mark.
+
 A rejection's `first_end` is the point where its first try ended, after any snap. If it would have
 split an old road there, `split_road` has that road's two junctions. The reason is true of the line
 from the proposal's junction to `first_end`, or of a half of that road, as the town stood at the
@@ -180,7 +184,8 @@ src/outlines.stet define their terms.
   saved it is only tested. So are where a stretch aims and snaps to, the lengths and angles behind
   `too_short` and `sharp_angle`, and the people and roads seen for `no_people` and `already_served`.
 - A stretch is marked `bridged` just if it crossed water, and `snapped` just if it ended at an old
-  junction or split an old road. It's only bent or shortened if something stopped its first try.
+  junction or split an old road. It's only marked `bent` if it ends off the line of its proposal,
+  and `shortened` if it's shorter than proposed, and either only if something stopped its first try.
 
 **The blocks**
 - Each outline and hole is a loop of real roads that passes no junction twice. Outlines turn one
@@ -238,7 +243,7 @@ No input is known to fail the first two.
   kinds of region, and two of them at five spacings.
 - That villages with no way to them cost little time and few proposals, however finely they're
   drawn. test/cut_off.stet times four kinds of barrier.
-- That `bent` and `shortened` name the right change, and that the smallest one that works is made.
+- How far a stretch is bent or shortened, and that the smallest change that works is made.
   tests/referee.tests judges the reason or the adjustments of every proposal in many random towns.
 - That the blocks don't overlap, and cover all of the ground that the roads enclose.
 - Which roads join, and the order and direction of streets. Where each site is, and which number it

@@ -131,8 +131,10 @@ fn attempt(
   claim if succeeds { network.junctions[result.to] == (old network).point_of(end) }
   claim if succeeds { result.is_true_of(old network, network) }
   claim if succeeds {
-    result.adjustments.has(:bent) == (change == :bent)
-      and result.adjustments.has(:shortened) == (change == :shortened)
+    (start, stop) = (network.junctions[proposal.from], network.junctions[result.to])
+    is_shorter = start.distance_squared(stop) < start.distance_squared(proposal.toward)
+    result.adjustments.has(:bent) == (change == :bent and turn(start, proposal.toward, stop) != 0)
+      and result.adjustments.has(:shortened) == (change == :shortened and is_shorter)
   }
 
   claim if fails { identical(network, old network) }
@@ -150,8 +152,12 @@ fn attempt(
     network.land,
   )
 
+  // A snap may have undone the change.
+  (start, stop) = (network.junctions[proposal.from], network.junctions[to])
+  is_shorter = start.distance_squared(stop) < start.distance_squared(proposal.toward)
   var adjustments = List<Adjustment>()
-  if change is some(adjustment) { adjustments.push(adjustment) }
+  if change == :bent and turn(start, proposal.toward, stop) != 0 { adjustments.push(:bent) }
+  if change == :shortened and is_shorter { adjustments.push(:shortened) }
   if end is not :open(_) { adjustments.push(:snapped) }
   if network.roads[network.roads.size - 1].is_bridge() { adjustments.push(:bridged) }
   Accepted { proposal, to, adjustments }

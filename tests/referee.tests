@@ -74,9 +74,11 @@ pub fn Scene.adjustment_fault(self, stretch: Accepted, stop: Point, new_roads: I
     return "snapped is wrong"
   }
 
-  is_in_line = (stop.x - start.x) * (toward.y - start.y) == (stop.y - start.y) * (toward.x - start.x)
+  is_in_line =
+    (stop.x - start.x) * (toward.y - start.y) == (stop.y - start.y) * (toward.x - start.x)
   if adjustments.has(:bent) and is_in_line { return "it's straight, and says that it's bent" }
-  if adjustments.has(:shortened) and distance_squared(start, stop) >= distance_squared(start, toward) {
+  if adjustments.has(:shortened)
+      and distance_squared(start, stop) >= distance_squared(start, toward) {
     return "it's no shorter, and says that it's shortened"
   }
 
