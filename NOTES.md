@@ -1,11 +1,6 @@
 # Notes
 
 ## Open questions about the spec
-- **When houses are numbered by the hundred, what follows a section of more than 50 parts?** Its
-  numbers run past its hundred, so part 51 of section 1 and part 1 of section 2 would both have 201
-  and 202, against rule 13. Here a section whose first number is already used carries on from the
-  last one instead: 101 to 220, then 221 to 228, then 301. Every other section has the ticket's
-  numbers. Starting at the next free hundred would also do, but would put later corners out by one.
 - **With a `block_size` of 1, may a town on open ground change?** The ticket says that such towns
   keep their roads, and also that a country road which gets no nearer soon ends. A stretch of 1 is
   too short to turn gently, so there a road can miss its village and run on, even on a plain. Here
@@ -88,5 +83,7 @@ Rules 1 to 11 and 15 are about a grown town. Rules 12 to 14 hold for one that's 
 - A least density of 0 allows lots where nobody lives.
 - Numbering by the hundred changes only the numbers, and a site's number doesn't depend on which
   sites are refused.
+- A section whose first number is already used, by an earlier one of more than 50 parts, carries on
+  from the last number that was used.
 - A street that passes the same junction of three or more roads twice begins a section each time.
   Two hand-drawn roads between the same junctions count as two.
