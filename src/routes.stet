@@ -151,8 +151,6 @@ pub fn Router.is_cut_off(edit self, network: Network, village: Point, radius: Ra
     invariant every id in pockets_met { id < @pockets.count() }
 
     for x in xs {
-      invariant every id in pockets_met { id < @pockets.count() }
-
       point = Point { x, y }
       if point.distance_squared(village) >= radius * radius { continue }
       if @pockets.at(point) is some(pocket) {
