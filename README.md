@@ -106,7 +106,7 @@ from the proposal's junction to `first_end`, or of a half of that road, as the t
 time. A proposal that's refused before any try (`no_people`, `already_served` or `town_full`) gives
 the point that it was proposed toward, and no road.
 
-A town of 25,000 blocks takes about half a second. One of 1.6 million takes 30 seconds and 1.3 GB.
+A town of 25,000 blocks takes about half a second. One of 1.6 million takes 30 seconds and 1.4 GB.
 Villages with no way to them cost one search of the ground around them, which for 5 million blocks
 of open country takes 16 seconds and 1.5 GB.
 
@@ -218,7 +218,7 @@ defines a street's numbers.
   `lay_out` gives that step your options and the right corners, and that what's found to touch a
   site or be too near really does. So the proofs alone don't promise that a good site becomes a lot.
 
-`stet add` counts 2 guards and 7 loops that only these proofs rule out, and 3 calls of `panic`, of
+`stet add` counts 2 guards and 8 loops that only these proofs rule out, and 3 calls of `panic`, of
 which one is proved unreachable. A program that imports the package proves its guards again, which
 takes about a minute the first time.
 
