@@ -61,8 +61,8 @@ hillside, isn't promised.
 
 A country road ends once eight stretches in a row have each left it no nearer to its village than it
 had already been, counting where it set out. What it built stays. A detour isn't held to this, since
-it may have to lead away. So a village goes without a road if it has no such strip, and the only way
-to it is a longer wander, such as along a shore to a place that can be bridged.
+it may have to lead away. So a village may go without a road if it has no such strip, and the only
+way to it is a longer wander, such as along a shore to a place that can be bridged.
 
 A village gets up to two country roads: one from the nearest main road, and then one from the
 nearest junction. If the second is rejected as `too_steep` or `too_much_water`, the villages that

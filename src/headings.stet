@@ -30,7 +30,7 @@ pub fn Headings.add(edit self, road: Segment) {
   sector = only(sector_at(degrees_of(vector.between(road.a, road.b))))
   var side = @least_side
   loop {
-    decreases @whole_side * 2 - side
+    decreases 8 * max_side - side
 
     corner = Point { x: x - x % side, y: y - y % side }
     edit sectors = @squares.get_or_insert(Square { corner, side }, 0)

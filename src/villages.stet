@@ -150,8 +150,6 @@ pub fn Villages.next_link(edit self, network: Network) -> Link? {
 // Takes note that a stretch of the road to a village was refused. If only other roads were in its
 // way, a road to the next village may well get through.
 pub fn Villages.note_refusal(edit self, village: Point, reason: Reason) {
-  claim identical(self, Villages { ..old self, given_up: @given_up })
-
   is_last_try = @tries.last()?.village != village
   if is_last_try and reason is :too_steep | :too_much_water { @given_up.add(@plot_of(village)) }
 }

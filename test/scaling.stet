@@ -50,7 +50,7 @@ fn main() -> u8 {
     slowdown = time_per_proposal(region, large_side, spacing)
       / time_per_proposal(region, small_side, spacing)
     Console.print(
-      "{region}, spacing {spacing}: a proposal takes {slowdown.to_fixed(1)} times as long on the large map"
+      "{region}, spacing {spacing}: {slowdown.to_fixed(1)} times as long on the large map"
     )
     if slowdown > most_slowdown { is_too_slow = true }
   }
