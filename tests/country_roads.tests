@@ -38,6 +38,52 @@ test "a village gets its detour, once the road along the hillside has given up" 
   }
 }
 
+// A block of 1 is too short for a gentle turn, so a road can miss its village even on a plain.
+test "a country road that misses its village ends eight stretches on, and another gets there" {
+  land = Land.new(60, 60, 1, (column, row) => {
+    Cell { density: if (column, row) == (15, 19) { 50 } else { 0 } }
+  })
+
+  var rng = random.new(4)
+  town = streets.grow(land, at(5, 5), edit rng, Options { block_size: 1 })
+  expect town.junctions[..23].find_min_by(point => point.distance_squared(at(15, 19))) == 14
+  expect town.junctions[14] == at(11, 19) and town.junctions[22] == at(11, 27)
+  expect not town.roads.any(road => road.from == 22)
+  expect town.roads[22].from == 14 and town.junctions.has(at(15, 19))
+  expect town.roads.size == 29
+}
+
+// The lake is too wide to bridge. Beyond it are a village, and a smaller one if a cell is given.
+fn town_across_lake(smaller: (Int, Int)?) -> Town {
+  land = Land.new(100, 20, 20, (column, row) => {
+    if 20 <= column <= 59 { return Cell { ground: :water } }
+    Cell {
+      density: if (column, row) == (80, 8) {
+        50
+      } else if smaller == (column, row) {
+        40
+      } else {
+        0
+      },
+    }
+  })
+
+  var rng = random.new(1)
+  streets.grow(land, at(100, 200), edit rng)
+}
+
+fn count_too_wet(town: Town) -> Int { town.rejected.count(each => each.reason == :too_much_water) }
+
+test "a village gets no tries if the ground has stopped those of another in its plot" {
+  alone = town_across_lake(none)
+  expect (alone.roads.size, alone.rejected.size, count_too_wet(alone)) == (4, 6, 2)
+  expect town_across_lake((82, 10)) == alone
+
+  in_next_plot = town_across_lake((84, 10))
+  expect in_next_plot.roads == alone.roads
+  expect (in_next_plot.rejected.size, count_too_wet(in_next_plot)) == (8, 4)
+}
+
 test "the town of README.md's example has the roads and blocks that it always had" {
   land = Land.new(100, 100, 20, (column, row) => {
     if 60 <= column < 66 { return Cell { ground: :water } }

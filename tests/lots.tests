@@ -102,6 +102,33 @@ test "lots are in a block even if their road is no part of its outline" {
   expect streets.lay_out(plain(), town).lots.map(each => each.block) == List<Size?>.filled(8, 0)
 }
 
+test "a lot is in the first block that has its middle, though blocks overlap or an edge cuts it" {
+  corners = [at(0, 0), at(58, 0), at(58, 199), at(0, 199), at(199, 0), at(199, 199)]
+  narrow = Block { outline: [2, 3, 4, 5], holes: [], area: 11_542.0 }
+  wide = Block { outline: [2, 6, 7, 5], holes: [], area: 39_601.0 }
+  var town = Town {
+    ..the_road(),
+    junctions: the_road().junctions + corners,
+    blocks: [narrow, wide],
+  }
+
+  expect streets.lay_out(plain(), town).lots.map(each => each.block) == [0, 0, 0, 0, 1, 1, 1, 1]
+
+  town.blocks.reverse()
+  expect streets.lay_out(plain(), town).lots.map(each => each.block) == List<Size?>.filled(8, 0)
+}
+
+test "a road that's drawn over water has sites, unless it's said to be a bridge" {
+  land = land_where((column, _) => Cell {
+    density: 100,
+    ground: if column == 6 { :water } else { :slope(0) },
+  })
+
+  layout = streets.lay_out(land, the_road())
+  expect numbers(layout) == [1, 2, 3, 4, 7, 8]
+  expect refusals(layout) == all_refused(0, [5, 6], :in_water)
+}
+
 test "a site that touches water is tried again at half the depth" {
   land = land_where((column, row) => {
     is_water = (column, row) == (3, 7) or (column, row) == (5, 11)
@@ -185,6 +212,27 @@ test "a town that's drawn wrongly is an error" {
   }) fails :block_names_missing_junction(0)
 }
 
+fn error_of(town: Town) -> Text? {
+  _ = streets.lay_out(plain(), town) catch error { return "{error}" }
+  none
+}
+
+test "the error is for the first fault among the junctions, then the roads, then the blocks" {
+  var town = Town {
+    junctions: [at(20, 100), at(100, 100), at(200, 100)],
+    roads: [side_road(0, 0), side_road(0, 5)],
+    blocks: [Block { outline: [0, 1, 7], holes: [], area: 1.0 }],
+  }
+
+  expect error_of(town) == "junction 2 is off the map"
+  town.junctions[2] = at(199, 100)
+  expect error_of(town) == "road 0 has no length"
+  town.roads[0] = side_road(0, 1)
+  expect error_of(town) == "road 1 names a junction that the town doesn't have"
+  town.roads.truncate(1)
+  expect error_of(town) == "block 0 names a junction that the town doesn't have"
+}
+
 fn readme_town() -> (Land, Town) {
   land = Land.new(100, 100, 20, (column, row) => {
     if 60 <= column < 66 { return Cell { ground: :water } }
@@ -252,6 +300,15 @@ test "a junction of three roads begins a hundred" {
   expect lot(layout, 0, 201).door == at(115, 100) and layout.lot_at(0, 109) is none
   expect refusals(layout) == all_refused(1, runs([(101, 104)]), :taken)
   expect numbers_on(layout, 1) == runs([(105, 108)])
+}
+
+test "two roads between the same junctions count as two" {
+  town = Town { ..two_roads(), roads: two_roads().roads + [side_road(1, 2)] }
+  layout = streets.lay_out(plain(), town, hundreds)
+  expect layout.streets.map(street => street.roads) == [[0, 1], [2]]
+  expect numbers_on(layout, 0) == runs([(101, 108), (201, 208)])
+    and numbers_on(layout, 1).is_empty()
+  expect refusals(layout) == all_refused(1, runs([(101, 108)]), :taken)
 }
 
 test "hundreds count in the street's direction" {

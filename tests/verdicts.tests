@@ -41,6 +41,26 @@ test "a rejection names the road that it would have split" {
     == (at(151, 300), at(73, 320))
 }
 
+test "a level stretch is too steep if a half of the road that it would split is" {
+  grounds =
+    List.filled_by(1600, i => Ground.slope(if i % 5 == 3 and i / 40 % 5 == 3 { 30 } else { 0 }))
+  terrain = Terrain { columns: 40, cell_size: 1, grounds }
+  land =
+    Land.new(40, 40, 1, (column, row) => Cell { density: 60, ground: grounds[row * 40 + column] })
+  var rng = random.new(3)
+  town = streets.grow(land, at(20, 20), edit rng, Options { style: :grid(45.0), block_size: 6 })
+  entry = town.rejected[118]
+  expect town.roads.size == 173
+  expect proposed(town, entry) == (at(33, 21), at(29, 17)) and entry.reason == :too_steep
+  expect entry.first_end == at(30, 18)
+  expect entry.split_road.map(((from, to)) => (town.junctions[from], town.junctions[to]))
+    == (at(27, 19), at(34, 17))
+
+  // The half touches the corner of the steep cell at (28, 18).
+  expect not terrain.is_steeper(at(33, 21), entry.first_end, 0)
+  expect terrain.is_steeper(at(27, 19), entry.first_end, 12)
+}
+
 test "a rejection that didn't snap gives the point that it was proposed toward" {
   town = hilly_town()
   entry = town.rejected[0]
@@ -66,6 +86,16 @@ test "so does one that was refused before any try" {
   entry = town.rejected[7]
   expect proposed(town, entry) == (at(580, 420), at(580, 340)) and entry.reason == :already_served
   expect entry.first_end == at(580, 340) and entry.split_road is none
+}
+
+test "each proposal that a full town refuses gives the point that it was proposed toward" {
+  land = Land.new(30, 30, 20, (_, _) => Cell { density: 60 })
+  var rng = random.new(1)
+  town = streets.grow(land, at(300, 300), edit rng, Options { max_junctions: 2 })
+  expect town.roads.size == 1 and town.junctions[1] == at(380, 300) and town.rejected.size == 6
+  for Rejected { proposal, reason, first_end, split_road } in town.rejected {
+    expect reason == :town_full and first_end == proposal.toward and split_road is none
+  }
 }
 
 // The start of a stretch, the point that it was proposed toward, and its end.
