@@ -1,19 +1,22 @@
 // The places where roads are waiting to grow, and the rules for which ones a new stretch leaves.
 
 import random { Rng }
+import ./country_roads { CountryRoad }
 import ./fit { Accepted }
 import ./geometry { Point }
 import ./network { Kind, Network }
 import ./options { Options }
 import ./vector { Vector }
-import ./villages { Link }
 
 pub type Steps = Int where it >= 0
+
+// The sort of road that a bud would grow.
+pub type Role = side_street | main_road | country_road(CountryRoad)
 
 // A place where a road may grow. Earlier times go first, so the town spreads outward.
 pub data Bud {
   from: Size,
-  kind: Kind,
+  role: Role,
   time: F64,
   // The one of the style's four directions that the road follows. It strays only so far from that,
   // or it would curl back toward the crowds at the edge of town.
@@ -22,34 +25,41 @@ pub data Bud {
   heading: Vector? = none,
   // How many more stretches a main road runs before it branches.
   until_branch: Steps = 0,
-  // Where a country road is going. It's an ordinary main road once it gets there.
-  village: Point? = none,
-  // Where its next stretch should end, if it's on a detour.
-  stop: Point? = none,
-  // The square of the nearest that a country road has been to its village.
-  least_distance_squared: Int = 0,
-  // It gives up after this many more stretches, unless one gets it nearer than that.
-  until_giving_up: Steps = patience,
 }
 
-// A country road ends once this many stretches in a row have got it no nearer to its village.
-const patience = 8
+pub fn Bud.kind(self) -> Kind {
+  match @role {
+    :side_street => :side
+    :main_road | :country_road(_) => :main
+  }
+}
 
-// Keeps count of a country road's progress, after a stretch. A detour may have to lead away.
-fn Bud.note_progress(edit self, end: Point, is_detour: Bool) {
-  village = @village else return
-  distance_squared = end.distance_squared(village)
-  is_excused = is_detour or distance_squared < @least_distance_squared
-  @until_giving_up = if is_excused { patience } else { max(@until_giving_up - 1, 0) }
-  @least_distance_squared = min(@least_distance_squared, distance_squared)
+// Until a country road arrives, it keeps to no course and doesn't branch.
+pub fn Bud.is_bound_for_village(self) -> Bool {
+  @role is :country_road(road) and not road.has_arrived
+}
+
+// Moves a bud to the end of the stretch that it has just built.
+fn Bud.advance(edit self, to: Size, network: Network, options: Options) {
+  proved require @from < network.junctions.size, to < network.junctions.size, @from != to
+  claim @from == to
+
+  end = network.junctions[to]
+  heading = vector.direction(network.junctions[@from], end)
+  @course = options.style.align(end, if @is_bound_for_village() { heading } else { @course }, 0.0)
+  @heading = heading
+  @from = to
+  if edit @role is :country_road(road) {
+    road.advance(end, options.reach())
+    if road.is_finished() { @role = :main_road }
+  }
 }
 
 fn Bud.turns(self) -> [Vector; 2] { [@course.perpendicular(), -@course.perpendicular()] }
 
 fn is_sooner(a: Bud, b: Bud) -> Bool { a.time < b.time }
 
-// Only one road is on a detour at a time. `later_stops` has the rest of its way, last first.
-pub type Buds { options: Options, waiting: Heap<Bud>, later_stops: List<Point> = [] }
+pub type Buds { options: Options, waiting: Heap<Bud> }
 
 pub spec fn Buds.count(self) -> Int { @waiting.size }
 
@@ -66,13 +76,13 @@ pub fn Buds.new(start: Point, options: Options) -> Buds {
   ahead = options.style.align(start, vector.heading(0.0), 0.0)
   until_branch = options.main_spacing / 2
   for course in [ahead, -ahead, ahead.perpendicular(), -ahead.perpendicular()] {
-    buds.add(Bud { from: 0, kind: :main, time: 0.0, course, heading: course, until_branch })
+    buds.add(Bud { from: 0, role: :main_road, time: 0.0, course, heading: course, until_branch })
   }
 
   buds
 }
 
-fn Buds.add(edit self, bud: Bud) {
+fn Buds.add(edit self, take bud: Bud) {
   claim every count: Size {
     if (old self).are_within(count) and bud.from < count { @are_within(count) }
   }
@@ -82,23 +92,14 @@ fn Buds.add(edit self, bud: Bud) {
   @waiting.push(bud, is_sooner)
 }
 
-pub fn Buds.add_country_road(edit self, link: Link, network: Network) {
-  proved require link.from < network.junctions.size, network.junctions[link.from] != link.village
+pub fn Buds.add_country_road(edit self, take road: CountryRoad, network: Network) {
+  proved require road.can_set_out(network)
   claim if (old self).are_within(network.junctions.size) { @are_within(network.junctions.size) }
   claim @count() == (old self).count() + 1
 
-  start = network.junctions[link.from]
-  @later_stops = link.stops.reversed()
-  stop = @later_stops.pop()
-  @add(Bud {
-    from: link.from,
-    kind: :main,
-    time: 0.0,
-    course: vector.direction(start, link.village),
-    village: link.village,
-    stop,
-    least_distance_squared: start.distance_squared(link.village),
-  })
+  from = road.origin
+  course = vector.direction(network.junctions[from], road.village)
+  @add(Bud { from, role: :country_road(road), time: 0.0, course })
 }
 
 pub fn Buds.is_empty(self) -> Bool { @waiting.is_empty() }
@@ -117,7 +118,7 @@ pub fn Buds.pop(edit self) -> Bud? {
 }
 
 // Leaves buds at the end of a stretch that has just been built.
-pub fn Buds.sprout(edit self, bud: Bud, stretch: Accepted, network: Network, edit rng: Rng) {
+pub fn Buds.sprout(edit self, take bud: Bud, stretch: Accepted, network: Network, edit rng: Rng) {
   proved require bud.from < network.junctions.size,
     stretch.to < network.junctions.size,
     bud.from != stretch.to
@@ -125,25 +126,17 @@ pub fn Buds.sprout(edit self, bud: Bud, stretch: Accepted, network: Network, edi
   claim if (old self).are_within(network.junctions.size) { @are_within(network.junctions.size) }
   claim @count() >= (old self).count()
 
-  (start, end) = (network.junctions[bud.from], network.junctions[stretch.to])
-  urban_share = @options.urban_share(network.land, end)
-  heading = vector.direction(start, end)
-  course = @options.style.align(end, if bud.village is none { bud.course } else { heading }, 0.0)
-  has_arrived =
-    bud.village is some(village) and vector.between(end, village).length() < @options.reach()
-  village = if has_arrived { none } else { bud.village }
-  stop = if bud.stop is none { none } else { @later_stops.pop() }
-  var next = Bud { ..bud, from: stretch.to, course, heading, village, stop }
-  next.note_progress(end, is_detour: bud.stop is not none)
-  match bud.kind {
-    :main => @sprout_from_main_road(next, network, urban_share, edit rng)
-    :side => @sprout_from_side_street(next, stretch, urban_share, edit rng)
+  bud.advance(stretch.to, network, @options)
+  urban_share = @options.urban_share(network.land, network.junctions[stretch.to])
+  match bud.kind() {
+    :main => @sprout_from_main_road(bud, network, urban_share, edit rng)
+    :side => @sprout_from_side_street(bud, stretch, urban_share, edit rng)
   }
 }
 
 fn Buds.sprout_from_main_road(
   edit self,
-  tip: Bud,
+  take tip: Bud,
   network: Network,
   urban_share: F64,
   edit rng: Rng,
@@ -162,23 +155,21 @@ fn Buds.sprout_from_main_road(
     return
   }
 
-  if tip.village is not none and tip.until_giving_up == 0 { return }
+  if tip.role is :country_road(road) and road.has_given_up() { return }
 
-  var next = Bud {
-    ..tip,
-    time: tip.time + 1.0 + 0.1 * rng.float(),
-    until_branch: max(tip.until_branch - 1, 0),
-  }
-
-  if next.until_branch == 0 and next.village is none and urban_share >= least_share_to_branch {
-    next.until_branch = @branch_gap(edit rng)
+  tip.time = tip.time + 1.0 + 0.1 * rng.float()
+  tip.until_branch = max(tip.until_branch - 1, 0)
+  may_branch = urban_share >= least_share_to_branch and not tip.is_bound_for_village()
+  if may_branch and tip.until_branch == 0 {
+    tip.until_branch = @branch_gap(edit rng)
     for course in tip.turns() {
-      time = next.time + rng.float()
-      @add(Bud { from: tip.from, kind: :main, time, course, until_branch: @branch_gap(edit rng) })
+      time = tip.time + rng.float()
+      until_branch = @branch_gap(edit rng)
+      @add(Bud { from: tip.from, role: :main_road, time, course, until_branch })
     }
   }
 
-  @add(next)
+  @add(tip)
 }
 
 fn Buds.sprout_from_side_street(
@@ -207,7 +198,7 @@ fn Buds.add_side_street(
   edit rng: Rng,
 ) {
   if rng.float() < urban_share.sqrt() {
-    @add(Bud { from, kind: :side, time: time + rng.float(), course })
+    @add(Bud { from, role: :side_street, time: time + rng.float(), course })
   }
 }
 

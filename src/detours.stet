@@ -1,12 +1,11 @@
 // Finds ways round obstacles, to the villages that country roads couldn't head straight for.
 
+import ./country_roads { CountryRoad }
 import ./geometry { Point }
 import ./land { Land }
 import ./network { Network }
 import ./options { Options }
-import ./routes { Radius, Route, Router }
-
-pub data Detour { village: Point, route: Route }
+import ./routes { Radius, Router }
 
 // A village is reached once it has a junction less than `radius` away.
 pub type Detours {
@@ -49,11 +48,11 @@ pub fn Detours.add_untried(edit self, village: Point) {
 }
 
 // Returns the next detour to build, or none if there's no way to any village that isn't reached.
-pub fn Detours.next(edit self, network: Network) -> Detour? {
+pub fn Detours.next(edit self, network: Network) -> CountryRoad? {
   proved require @junctions_seen() <= network.junctions.size
   claim @junctions_seen() <= network.junctions.size
-  claim if result is some(Detour { village, route }) {
-    route.from < network.junctions.size and not network.junctions.has(village)
+  claim if result is some(road) {
+    road.origin < network.junctions.size and not network.junctions.has(road.village)
   }
 
   claim @is_further_than(old self)
@@ -70,9 +69,9 @@ pub fn Detours.next(edit self, network: Network) -> Detour? {
 
     if @is_reached(village, network) { continue }
     if @untried.has(village) and @router.is_cut_off(network, village, @radius) { continue }
-    route = @router.search(network, village, @radius) else continue
+    road = @router.search(network, village, @radius) else continue
     @latest = village
-    return Detour { village, route }
+    return road
   }
 
   none

@@ -60,7 +60,7 @@ pub fn grow(land: Land, start: Point, edit rng: Rng, options: Options) -> Town f
   }
 
   claim if succeeds {
-    options.is_full(result.junctions.size) or last Villages.next_link returned none
+    options.is_full(result.junctions.size) or last Villages.next_road returned none
   }
 
   var network = Network.new(land, options.limits, start, 2 * options.block_size)
@@ -91,7 +91,7 @@ pub fn grow(land: Land, start: Point, edit rng: Rng, options: Options) -> Town f
 
     // Once the town has stopped growing, a road sets out for the people it missed.
     if buds.is_empty() and not options.is_full(network.junctions.size) {
-      if villages.next_link(network) is some(link) { buds.add_country_road(link, network) }
+      if villages.next_road(network) is some(road) { buds.add_country_road(road, network) }
     }
 
     bud = buds.pop() else break
@@ -102,7 +102,7 @@ pub fn grow(land: Land, start: Point, edit rng: Rng, options: Options) -> Town f
         accepted.push(stretch)
       }
       :refused(entry) => {
-        if bud.village is some(village) { villages.note_refusal(village, entry.reason) }
+        if bud.role is :country_road(road) { villages.note_refusal(road.village, entry.reason) }
         rejected.push(entry)
       }
     }
@@ -126,7 +126,7 @@ fn decide(planner: Planner, bud: Bud, edit network: Network, edit rng: Rng) -> V
   // A verdict is true of the network as it stood, and a refusal leaves that alone.
   claim match result {
     :built(stretch) => {
-      network.adds_road_to(old network, bud.from, stretch.to, bud.kind)
+      network.adds_road_to(old network, bud.from, stretch.to, bud.kind())
         and stretch.is_true_of(old network, network)
         and not planner.options.is_full(old network.junctions.size)
     }

@@ -46,14 +46,14 @@ fn judged_town(
   loop {
     expect not (is_stretch_due and buds.is_empty())
     is_full = scene.junctions.size == options.max_junctions
-    if buds.is_empty() and not is_full and villages.next_link(network) is some(link) {
-      buds.add_country_road(link, network)
-      way = [network.junctions[link.from]]
-      country_road = CountryRoad { village: link.village, way, detour_stretches: link.stops.size }
+    if buds.is_empty() and not is_full and villages.next_road(network) is some(road) {
+      way = [network.junctions[road.origin]]
+      country_road = CountryRoad { village: road.village, way, detour_stretches: road.stops.size }
+      buds.add_country_road(road, network)
     }
 
     bud = buds.pop() else break
-    if bud.village is not none {
+    if bud.is_bound_for_village() {
       expect country_road is some(road) and not road.is_going_nowhere()
       is_stretch_due = false
     }
@@ -72,7 +72,7 @@ fn judged_town(
         expect (entry.split_road is not none) == (end is :road(_, _))
       }
 
-      if bud.village is some(village) { villages.note_refusal(village, entry.reason) }
+      if bud.role is :country_road(road) { villages.note_refusal(road.village, entry.reason) }
       rejected.push(entry)
       continue
     }
@@ -86,7 +86,7 @@ fn judged_town(
     }
 
     (scene.junctions, scene.roads) = (network.junctions, network.roads)
-    if bud.village is not none and edit country_road is some(road) {
+    if bud.is_bound_for_village() and edit country_road is some(road) {
       road.way.push(stop)
       is_stretch_due = scene.goes_on(road)
     }

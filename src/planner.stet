@@ -3,8 +3,8 @@
 import random { Rng }
 import ./buds { Bud }
 import ./census { Census }
+import ./country_roads { CountryRoad }
 import ./fit { Proposal }
-import ./geometry { Point }
 import ./land { Land }
 import ./network { Network }
 import ./options { Options }
@@ -41,13 +41,13 @@ pub spec fn Planner.is_objection(
   course = @options.style.align(start, bud.course, length)
   match reason {
     :town_full => @options.max_junctions is some(most) and network.junctions.size >= most
-    :no_people if bud.kind == :side => {
+    :no_people if bud.kind() == :side => {
       served = if network.land.has_dry_cell_at(proposal.toward) { proposal.toward } else { start }
       network.land.cell_at(served) is some(cell) and cell.density < @options.min_density
     }
     :no_people => not steering.has_people_ahead(@census, start, course, length)
     :already_served => {
-      bud.kind == :main
+      bud.kind() == :main
         and bud.heading is none
         and steering.is_served(network, start, course, F64(@options.main_spacing) * length)
     }
@@ -58,17 +58,14 @@ pub spec fn Planner.is_objection(
 pub fn Planner.plan(self, bud: Bud, network: Network, edit rng: Rng) -> Plan {
   proved require bud.from < network.junctions.size
   claim never panics except [vector.strayed_from_the_map]
-  claim result.proposal.from == bud.from and result.proposal.kind == bud.kind
+  claim result.proposal.from == bud.from and result.proposal.kind == bud.kind()
   claim if result.objection is some(reason) { @is_objection(reason, bud, result.proposal, network) }
   claim (result.objection == :town_full) == @options.is_full(network.junctions.size)
 
-  plan = match bud.kind {
-    :main if bud.stop is some(toward) => {
-      Plan { proposal: Proposal { from: bud.from, toward, kind: :main }, objection: none }
-    }
-    :main if bud.village is some(village) => @plan_country_road(bud, village, network, edit rng)
-    :main => @plan_main_road(bud, network, edit rng)
-    :side => @plan_side_street(bud, network)
+  plan = match bud.role {
+    :side_street => @plan_side_street(bud, network)
+    :main_road => @plan_main_road(bud, network, edit rng)
+    :country_road(road) => @plan_country_road(bud, road, network, edit rng)
   }
 
   if @options.is_full(network.junctions.size) {
@@ -79,7 +76,7 @@ pub fn Planner.plan(self, bud: Bud, network: Network, edit rng: Rng) -> Plan {
 }
 
 fn Planner.plan_main_road(self, bud: Bud, network: Network, edit rng: Rng) -> Plan {
-  proved require bud.from < network.junctions.size, bud.kind == :main
+  proved require bud.from < network.junctions.size, bud.kind() == :main
   claim if result.objection is some(reason) {
     reason != :town_full and @is_objection(reason, bud, result.proposal, network)
   }
@@ -116,7 +113,7 @@ fn Planner.plan_main_road(self, bud: Bud, network: Network, edit rng: Rng) -> Pl
 fn Planner.plan_country_road(
   self,
   bud: Bud,
-  village: Point,
+  road: CountryRoad,
   network: Network,
   edit rng: Rng,
 ) -> Plan {
@@ -124,13 +121,14 @@ fn Planner.plan_country_road(
 
   start = network.junctions[bud.from]
   length = F64(@options.block_size)
-  toward =
-    steering.approach(network.land, start, village, bud.heading else bud.course, length, edit rng)
+  heading = bud.heading else bud.course
+  toward = road.stops.first()
+    else steering.approach(network.land, start, road.village, heading, length, edit rng)
   Plan { proposal: Proposal { from: bud.from, toward, kind: :main }, objection: none }
 }
 
 fn Planner.plan_side_street(self, bud: Bud, network: Network) -> Plan {
-  proved require bud.from < network.junctions.size, bud.kind == :side
+  proved require bud.from < network.junctions.size, bud.kind() == :side
   claim if result.objection is some(reason) {
     reason != :town_full and @is_objection(reason, bud, result.proposal, network)
   }

@@ -1,6 +1,7 @@
 // Finds a short way over open ground from the roads to a village. It keeps away from other roads,
 // so each of its stretches can be built just as it's proposed.
 
+import ./country_roads { CountryRoad }
 import ./geometry { Bounds, Point, Segment, max_side }
 import ./index { Index }
 import ./land { Land }
@@ -10,9 +11,6 @@ import ./options { Options }
 import ./pockets { Pockets }
 import ./snap
 import ./vector
-
-// A way from a junction. Each stop is the end of a stretch.
-pub data Route { from: Size, stops: List<Point> }
 
 pub type Radius = Int where 0 <= it <= 3 * max_side
 
@@ -92,10 +90,12 @@ data Departure { from: Size, first_stop: Point, point: Point, cost: F64 }
 
 // Searches outward from a village, for a way that ends less than `radius` from it. `onward` has
 // each point that the search has been to, with the next one on its shortest way to the village.
-pub fn Router.search(edit self, network: Network, village: Point, radius: Radius) -> Route? {
+pub fn Router.search(edit self, network: Network, village: Point, radius: Radius) -> CountryRoad? {
   proved require @junctions_seen() <= network.junctions.size
   claim @junctions_seen() == (old self).junctions_seen()
-  claim if result is some(route) { route.from < network.junctions.size }
+  claim if result is some(road) {
+    road.origin < network.junctions.size and road.village == village
+  }
 
   var leads = Heap.of(@ends_near(network, village, radius), is_cheaper)
   var onward = Map<Point, Point>(), pockets_met = Set<Size>(), best: Departure? = none
@@ -136,7 +136,8 @@ pub fn Router.search(edit self, network: Network, village: Point, radius: Radius
     return none
   }
 
-  Route { from: departure.from, stops: @straightened(network, path_from(departure, onward)) }
+  stops = @straightened(network, path_from(departure, onward))
+  CountryRoad.new(network, departure.from, village, stops)
 }
 
 // Says whether each point of the lattice that's less than `radius` from a village is barred or in a

@@ -11,9 +11,9 @@ fn build_route(edit network: Network, village: Point, block_size: Int) -> F64? {
   var router = Router.new(network.land, options)
   for _ in network.junctions { _ = router.add_junction(network) }
 
-  route = try router.search(network, village, 3 * block_size)
-  var from = route.from, length = 0.0
-  for toward in route.stops {
+  road = try router.search(network, village, 3 * block_size)
+  var from = road.origin, length = 0.0
+  for toward in road.stops {
     length += vector.between(network.junctions[from], toward).length()
     stretch = fit.fit(edit network, Proposal { from, toward, kind: :main }, options.reach())
     expect stretch.adjustments.is_empty()
@@ -73,7 +73,7 @@ test "villages with no way wait together, until a junction gives them one" {
 
   far_shore = network.build(shore, :open(at(30, 15)), :main)
   expect router.add_junction(network) == [at(65, 5), at(65, 25)]
-  expect router.search(network, at(65, 25), 12)?.from == far_shore
+  expect router.search(network, at(65, 25), 12)?.origin == far_shore
 }
 
 test "a village that's found to be cut off waits for a way too" {

@@ -1,6 +1,7 @@
 // Finds the people whom the town didn't reach as it grew, and where a road to them should begin.
 
-import ./detours { Detour, Detours }
+import ./country_roads { CountryRoad }
+import ./detours { Detours }
 import ./geometry { Bounds, Point, Segment }
 import ./land { Land }
 import ./nearest { Place, Places }
@@ -15,10 +16,6 @@ const square_blocks = 8
 
 // A village doesn't need a road of its own if there are streets within this many blocks.
 const served_blocks = 3
-
-// A country road that's wanted, from a junction to the middle of a village's densest cell. One that
-// goes round obstacles has `stops`, where its stretches should end.
-pub data Link { from: Size, village: Point, stops: List<Point> = [] }
 
 // Each village gets a try from the nearest main road, and then one from the nearest road of any
 // kind, since side streets may hem the first one in. Detours come after all of these tries.
@@ -37,7 +34,7 @@ pub type Villages {
   given_up: Set<Plot> = Set(),
 }
 
-// Each link that's returned lowers this, taken in order. No map has more junctions than points.
+// Each road that's returned lowers this, taken in order. No map has more junctions than points.
 pub spec fn Villages.work_left(self, land: Land) -> (Int, Int, Int) {
   (@tries.size, land.width * land.height - @detours.junctions_seen(), @detours.villages_left())
 }
@@ -121,13 +118,10 @@ fn village_at(land: Land, spot: Spot) -> Village {
 }
 
 // Returns the next road to try, or none once each village has a road or has no way left to it.
-pub fn Villages.next_link(edit self, network: Network) -> Link? {
+pub fn Villages.next_road(edit self, network: Network) -> CountryRoad? {
   proved require @are_within(network)
   claim @are_within(network)
-  claim if result is some(link) {
-    link.from < network.junctions.size and network.junctions[link.from] != link.village
-  }
-
+  claim if result is some(road) { road.can_set_out(network) }
   claim @work_left(network.land) <= (old self).work_left(network.land)
   claim result is none or @work_left(network.land) < (old self).work_left(network.land)
 
@@ -139,12 +133,11 @@ pub fn Villages.next_link(edit self, network: Network) -> Link? {
     } else if not @is_served(village, network) {
       if not is_from_main_road { @detours.add(village) }
       @departures.catch_up(network)
-      return Link { from: @departures.nearest(village, is_from_main_road), village }
+      return CountryRoad.new(network, @departures.nearest(village, is_from_main_road), village)
     }
   }
 
-  Detour { village, route } = try @detours.next(network)
-  Link { from: route.from, village, stops: route.stops }
+  @detours.next(network)
 }
 
 // Takes note that a stretch of the road to a village was refused. If only other roads were in its

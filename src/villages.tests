@@ -63,9 +63,9 @@ fn tries_refused_as(reason: Reason) -> List<Int> {
   land = Land.new(120, 1, 1, (column, _) => Cell { density: densities.get(column) else 0 })
   network = Network.new(land, Limits {}, at(0, 0), 20)
   var villages = Villages.new(land, Options { block_size: 10 }), tried = List<Int>()
-  while villages.next_link(network) is some(link) {
-    tried.push(link.village.x)
-    villages.note_refusal(link.village, reason)
+  while villages.next_road(network) is some(road) {
+    tried.push(road.village.x)
+    villages.note_refusal(road.village, reason)
   }
 
   tried
