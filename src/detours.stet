@@ -67,7 +67,7 @@ pub fn Detours.next(edit self, network: Network) -> CountryRoad? {
   while @villages.pop_front() is some(village) {
     decreases @villages.size
 
-    if @is_reached(village, network) { continue }
+    if @has_junction_near(village, network) { continue }
     if @untried.has(village) and @router.is_cut_off(network, village, @radius) { continue }
     road = @router.search(network, village, @radius) else continue
     @latest = village
@@ -89,7 +89,7 @@ fn Detours.catch_up(edit self, network: Network) {
   }
 }
 
-fn Detours.is_reached(self, village: Point, network: Network) -> Bool {
+fn Detours.has_junction_near(self, village: Point, network: Network) -> Bool {
   proved require @junctions_seen() <= network.junctions.size
   claim if network.junctions.has(village) { result }
 

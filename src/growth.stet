@@ -3,6 +3,7 @@
 import random { Rng }
 import ./blocks { Block, find_blocks }
 import ./buds { Bud, Buds }
+import ./countryside { Countryside }
 import ./fit { Accepted, Proposal, Rejected }
 import ./geometry { Point }
 import ./land { Land }
@@ -13,7 +14,6 @@ import ./planner { Plan, Planner }
 import ./rules
 import ./snap
 import ./vector
-import ./villages { Villages }
 
 // The first junction is the starting point. Proposals are listed in the order they were made.
 pub data Town {
@@ -60,12 +60,12 @@ pub fn grow(land: Land, start: Point, edit rng: Rng, options: Options) -> Town f
   }
 
   claim if succeeds {
-    options.is_full(result.junctions.size) or last Villages.next_road returned none
+    options.is_full(result.junctions.size) or last Countryside.next_road returned none
   }
 
   var network = Network.new(land, options.limits, start, 2 * options.block_size)
   planner = Planner.new(land, options)
-  var buds = Buds.new(start, options), villages = Villages.new(land, options)
+  var buds = Buds.new(start, options), countryside = Countryside.new(land, options)
   var accepted = List<Accepted>(), rejected = List<Rejected>()
   loop {
     invariant network.junctions.first() == start
@@ -78,20 +78,20 @@ pub fn grow(land: Land, start: Point, edit rng: Rng, options: Options) -> Town f
     invariant Buds.pop.calls.size == decide.calls.size
     invariant network.roads.size <= rules.most_roads(land)
       and network.junctions.size <= land.width * land.height
-    invariant buds.are_within(network.junctions.size) and villages.are_within(network)
+    invariant buds.are_within(network.junctions.size) and countryside.is_within(network)
 
     // Each pass uses up some work on villages, or else builds a road, or else uses up a bud.
     decreases (
-      villages.work_left(land).0,
-      villages.work_left(land).1,
-      villages.work_left(land).2,
+      countryside.work_left(land).0,
+      countryside.work_left(land).1,
+      countryside.work_left(land).2,
       rules.most_roads(land) - network.roads.size,
       buds.count(),
     )
 
     // Once the town has stopped growing, a road sets out for the people it missed.
     if buds.is_empty() and not options.is_full(network.junctions.size) {
-      if villages.next_road(network) is some(road) { buds.add_country_road(road, network) }
+      if countryside.next_road(network) is some(road) { buds.add_country_road(road, network) }
     }
 
     bud = buds.pop() else break
@@ -102,7 +102,7 @@ pub fn grow(land: Land, start: Point, edit rng: Rng, options: Options) -> Town f
         accepted.push(stretch)
       }
       :refused(entry) => {
-        if bud.role is :country_road(road) { villages.note_refusal(road.village, entry.reason) }
+        if bud.role is :country_road(_) { countryside.note_refusal(entry.reason) }
         rejected.push(entry)
       }
     }

@@ -39,14 +39,14 @@ fn judged_town(
   rng = random.new(seed)
   planner = Planner.new(land, options)
   var network = Network.new(land, options.limits, start, 2 * options.block_size)
-  var buds = Buds.new(start, options), villages = Villages.new(land, options)
+  var buds = Buds.new(start, options), countryside = Countryside.new(land, options)
   var scene = Scene { terrain, densities, options, junctions: [start], roads: [] }
   var accepted = List<Accepted>(), rejected = List<Rejected>()
   var country_road: CountryRoad? = none, is_stretch_due = false
   loop {
     expect not (is_stretch_due and buds.is_empty())
     is_full = scene.junctions.size == options.max_junctions
-    if buds.is_empty() and not is_full and villages.next_road(network) is some(road) {
+    if buds.is_empty() and not is_full and countryside.next_road(network) is some(road) {
       way = [network.junctions[road.origin]]
       country_road = CountryRoad { village: road.village, way, detour_stretches: road.stops.size }
       buds.add_country_road(road, network)
@@ -72,7 +72,7 @@ fn judged_town(
         expect (entry.split_road is not none) == (end is :road(_, _))
       }
 
-      if bud.role is :country_road(road) { villages.note_refusal(road.village, entry.reason) }
+      if bud.role is :country_road(_) { countryside.note_refusal(entry.reason) }
       rejected.push(entry)
       continue
     }

@@ -49,7 +49,12 @@ pub spec fn Planner.is_objection(
     :already_served => {
       bud.kind() == :main
         and bud.heading is none
-        and steering.is_served(network, start, course, F64(@options.main_spacing) * length)
+        and steering.has_parallel_main_road(
+          network,
+          start,
+          course,
+          F64(@options.main_spacing) * length,
+        )
     }
     else => false
   }
@@ -101,7 +106,8 @@ fn Planner.plan_main_road(self, bud: Bud, network: Network, edit rng: Rng) -> Pl
   district = F64(@options.main_spacing) * length
   objection: Reason? = if heading is none {
     :no_people
-  } else if bud.heading is none and steering.is_served(network, start, course, district) {
+  } else if bud.heading is none
+      and steering.has_parallel_main_road(network, start, course, district) {
     :already_served
   } else {
     none

@@ -102,7 +102,12 @@ const parallel_degrees: F64 = parallel_cosine.acos().to_degrees().ceil()
 
 // Says whether a main road already runs through the area that a new branch would serve. `district`
 // is the distance that's wanted between main roads.
-pub fn is_served(network: Network, start: Point, course: Vector, district: F64) -> Bool {
+pub fn has_parallel_main_road(
+  network: Network,
+  start: Point,
+  course: Vector,
+  district: F64,
+) -> Bool {
   // A larger circle would only add ground that's off the map.
   radius = min(0.35 * district, F64(max(network.land.width, network.land.height)))
   center = vector.step(start, course, radius)

@@ -25,7 +25,7 @@ fn is_served_by(kind: Kind, y: Int) -> Bool {
   var network = Network.new(land, Limits {}, at(0, 300), 100)
   corner = network.build(0, :open(at(0, y)), :main)
   _ = network.build(corner, :open(at(200, y)), kind)
-  is_served(network, at(0, 300), vector.heading(0.0), 400.0)
+  has_parallel_main_road(network, at(0, 300), vector.heading(0.0), 400.0)
 }
 
 test "only a main road that's parallel and near makes a branch needless" {
@@ -53,7 +53,7 @@ test "a branch is needless just if a look at every road finds one that serves" (
       (start, course) = (at(rng.below(side), rng.below(side)), vector.heading(360.0 * rng.float()))
       district = 2.0 * F64(side) * rng.float()
       center = vector.of(vector.step(start, course, 0.35 * district))
-      expect is_served(network, start, course, district) == network.roads.any(road => {
+      expect has_parallel_main_road(network, start, course, district) == network.roads.any(road => {
         (a, b) = (vector.of(network.junctions[road.from]), vector.of(network.junctions[road.to]))
         road.kind == :main
           and (b - a).dot(course).abs() > 0.8 * (b - a).length()

@@ -38,7 +38,7 @@ fn deciding_time(network: Network, degrees: F64, district_blocks: F64) -> F64 {
   began = unix.Process.read_clock(:thread)
   for _ in 0..50_000 {
     start = Point { x: rng.between(12_000, 20_000), y: rng.between(12_000, 20_000) }
-    if steering.is_served(network, start, course, district) { served += 1 }
+    if steering.has_parallel_main_road(network, start, course, district) { served += 1 }
   }
 
   if served != (if degrees == 0.0 { 50_000 } else { 0 }) { panic("the roads only run eastward") }
