@@ -9,6 +9,7 @@ import ./land { Land }
 import ./network { Network }
 import ./options { Options }
 import ./reason { Reason }
+import ./routes { Goal }
 import ./vector
 import ./villages { find_villages }
 
@@ -21,7 +22,7 @@ const served_blocks = 3
 type Try = first(Point) | last(Point)
 
 // Plots are squares one block wide. The ground that stops the road to one village would most likely
-// stop those to the others in its plot, of which there may be hundreds.
+// stop those to the others in its plot.
 data Plot { column: Int, row: Int }
 
 pub type Countryside {
@@ -42,7 +43,7 @@ spec fn Countryside.tries_left(self) -> Int {
 
 // Each road that's returned lowers this, taken in order. No map has more junctions than points.
 pub spec fn Countryside.work_left(self, land: Land) -> (Int, Int, Int) {
-  (@tries_left(), land.width * land.height - @detours.junctions_seen(), @detours.villages_left())
+  (@tries_left(), land.width * land.height - @detours.junctions_seen(), @detours.goals_left())
 }
 
 // Says that a network has at least the junctions and roads that have been seen so far.
@@ -95,7 +96,7 @@ fn Countryside.move_to_next_try(edit self, network: Network) {
 
   if @current.take() is some(:first(village)) and not @has_streets_near(village, network) {
     @current = :last(village)
-    @detours.add(village)
+    @detours.add(Goal { village, effort: :thorough })
     return
   }
 
@@ -103,7 +104,8 @@ fn Countryside.move_to_next_try(edit self, network: Network) {
     decreases @waiting.size
 
     if @given_up.has(@plot_of(village)) {
-      @detours.add_untried(village)
+      // There may be hundreds of these in a block, and most have no way.
+      @detours.add(Goal { village, effort: :quick })
     } else if not @has_streets_near(village, network) {
       @current = :first(village)
       return

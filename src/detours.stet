@@ -5,27 +5,25 @@ import ./geometry { Point }
 import ./land { Land }
 import ./network { Network }
 import ./options { Options }
-import ./routes { Radius, Router }
+import ./routes { Goal, Radius, Router }
 
 // A village is reached once it has a junction less than `radius` away.
 pub type Detours {
   router: Router,
   radius: Radius,
-  villages: Deque<Point> = Deque(),
+  goals: Deque<Goal> = Deque(),
   // This one is looked at again, in case other roads got in the way of its detour.
-  latest: Point? = none,
-  // The villages that had no country road. There may be hundreds in a block, and most have no way.
-  untried: Set<Point> = Set(),
+  latest: Goal? = none,
 }
 
 pub spec fn Detours.junctions_seen(self) -> Int { @router.junctions_seen() }
 
-pub spec fn Detours.villages_left(self) -> Int { @villages.size }
+pub spec fn Detours.goals_left(self) -> Int { @goals.size }
 
-// Says that some work has been used up since before. Only a new junction brings a village back.
+// Says that some work has been used up since before. Only a new junction brings a goal back.
 pub spec fn Detours.is_further_than(self, before: Detours) -> Bool {
   @junctions_seen() > before.junctions_seen()
-    or (@junctions_seen() == before.junctions_seen() and @villages_left() < before.villages_left())
+    or (@junctions_seen() == before.junctions_seen() and @goals_left() < before.goals_left())
 }
 
 pub fn Detours.new(land: Land, options: Options, radius: Radius) -> Detours {
@@ -34,17 +32,10 @@ pub fn Detours.new(land: Land, options: Options, radius: Radius) -> Detours {
   Detours { router: Router.new(land, options), radius }
 }
 
-pub fn Detours.add(edit self, village: Point) {
+pub fn Detours.add(edit self, goal: Goal) {
   claim @junctions_seen() == (old self).junctions_seen()
 
-  @villages.push_back(village)
-}
-
-pub fn Detours.add_untried(edit self, village: Point) {
-  claim @junctions_seen() == (old self).junctions_seen()
-
-  @untried.add(village)
-  @add(village)
+  @goals.push_back(goal)
 }
 
 // Returns the next detour to build, or none if there's no way to any village that isn't reached.
@@ -58,19 +49,18 @@ pub fn Detours.next(edit self, network: Network) -> CountryRoad? {
   claim @is_further_than(old self)
     or (result is none
       and @junctions_seen() == (old self).junctions_seen()
-      and @villages_left() == (old self).villages_left())
+      and @goals_left() == (old self).goals_left())
 
   // Most towns need no detour, and then their junctions are never listed.
-  if @villages.is_empty() and @latest is none { return none }
+  if @goals.is_empty() and @latest is none { return none }
 
   if @router.junctions_seen() < network.junctions.size { @catch_up(network) }
-  while @villages.pop_front() is some(village) {
-    decreases @villages.size
+  while @goals.pop_front() is some(goal) {
+    decreases @goals.size
 
-    if @has_junction_near(village, network) { continue }
-    if @untried.has(village) and @router.is_cut_off(network, village, @radius) { continue }
-    road = @router.search(network, village, @radius) else continue
-    @latest = village
+    if @has_junction_near(goal.village, network) { continue }
+    road = @router.search(network, goal, @radius) else continue
+    @latest = goal
     return road
   }
 
@@ -81,11 +71,11 @@ fn Detours.catch_up(edit self, network: Network) {
   proved require @junctions_seen() <= network.junctions.size
   claim @junctions_seen() == network.junctions.size
 
-  if @latest.take() is some(village) { @villages.push_front(village) }
+  if @latest.take() is some(goal) { @goals.push_front(goal) }
   for id in @router.junctions_seen()..network.junctions.size {
     invariant @junctions_seen() == id
 
-    for village in @router.add_junction(network) { @villages.push_back(village) }
+    for goal in @router.add_junction(network) { @goals.push_back(goal) }
   }
 }
 

@@ -14,6 +14,13 @@ import ./vector
 
 pub type Radius = Int where 0 <= it <= 3 * max_side
 
+// How hard to look for a way to a village. A quick search gives up at once if no wide strip can
+// lead there, where a thorough one may still find a narrow way along the village's own row or
+// column.
+pub type Effort = quick | thorough
+
+pub data Goal { village: Point, effort: Effort }
+
 pub type Router {
   options: Options,
   lattice: Lattice,
@@ -39,9 +46,9 @@ fn link_distance(lattice: Lattice, options: Options) -> Int {
 
 pub fn Router.junctions_seen(self) -> Size { @junctions.items.size }
 
-// Lets ways leave from the network's next junction. Returns the villages that had no way, and may
+// Lets ways leave from the network's next junction. Returns the goals that had no way, and may
 // have one now.
-pub fn Router.add_junction(edit self, network: Network) -> List<Point> {
+pub fn Router.add_junction(edit self, network: Network) -> List<Goal> {
   proved require @junctions_seen() < network.junctions.size
   claim @junctions_seen() == (old self).junctions_seen() + 1
 
@@ -50,19 +57,19 @@ pub fn Router.add_junction(edit self, network: Network) -> List<Point> {
   @junctions.put(from, Bounds { low: junction, high: junction })
   if @pockets.is_empty() { return [] }
 
-  var villages = List<Point>()
+  var goals = List<Goal>()
   distance = link_distance(@lattice, @options)
   xs = @lattice.lines_near(junction.x, distance, network.land.width)
   for y in @lattice.lines_near(junction.y, distance, network.land.height) {
     for x in xs {
       pocket = @pockets.at(Point { x, y }) else continue
       if @first_stop(network, from, Point { x, y }) is not none {
-        villages.append(@pockets.open(pocket))
+        goals.append(@pockets.open(pocket))
       }
     }
   }
 
-  villages
+  goals
 }
 
 pub fn Router.has_junction_near(self, network: Network, point: Point, radius: Radius) -> Bool {
@@ -88,16 +95,20 @@ fn is_cheaper(a: Lead, b: Lead) -> Bool { a.cost < b.cost }
 // A way that leaves a junction for `first_stop`, and goes on to a point of the search.
 data Departure { from: Size, first_stop: Point, point: Point, cost: F64 }
 
-// Searches outward from a village, for a way that ends less than `radius` from it. `onward` has
-// each point that the search has been to, with the next one on its shortest way to the village.
-pub fn Router.search(edit self, network: Network, village: Point, radius: Radius) -> CountryRoad? {
+// Searches outward from a village, for a way that ends less than `radius` from it. If there's
+// none, the goal waits until `add_junction` returns it.
+pub fn Router.search(edit self, network: Network, goal: Goal, radius: Radius) -> CountryRoad? {
   proved require @junctions_seen() <= network.junctions.size
   claim @junctions_seen() == (old self).junctions_seen()
   claim if result is some(road) {
-    road.origin < network.junctions.size and road.village == village
+    road.origin < network.junctions.size and road.village == goal.village
   }
 
-  var leads = Heap.of(@ends_near(network, village, radius), is_cheaper)
+  if goal.effort == :quick and @wait_if_cut_off(network, goal, radius) { return none }
+
+  var leads = Heap.of(@ends_near(network, goal.village, radius), is_cheaper)
+
+  // `onward` has each point that the search has been to, and the next on its way to the village.
   var onward = Map<Point, Point>(), pockets_met = Set<Size>(), best: Departure? = none
   while leads.pop(is_cheaper) is some(lead) {
     invariant every point, _ in onward { network.land.has(point) }
@@ -132,20 +143,21 @@ pub fn Router.search(edit self, network: Network, village: Point, radius: Radius
 
   departure = best else {
     // `add_junction` only looks at the lattice, so no other point could be opened again.
-    @pockets.close(village, onward.keys().filter(point => @lattice.has(point)), pockets_met)
+    @pockets.close(goal, onward.keys().filter(point => @lattice.has(point)), pockets_met)
     return none
   }
 
   stops = @straightened(network, path_from(departure, onward))
-  CountryRoad.new(network, departure.from, village, stops)
+  CountryRoad.new(network, departure.from, goal.village, stops)
 }
 
-// Says whether each point of the lattice that's less than `radius` from a village is barred or in a
-// pocket, so that no wide strip leads there. If so, the village waits as it does after a failed
-// search. This is far quicker than one, since it leaves out the village's own row and column.
-pub fn Router.is_cut_off(edit self, network: Network, village: Point, radius: Radius) -> Bool {
+// A village is cut off if each point of the lattice that's less than `radius` from it is barred or
+// in a pocket. If so, this leaves it waiting, as a failed search would, and returns true. It's far
+// quicker than a search, since it leaves out the village's own row and column.
+fn Router.wait_if_cut_off(edit self, network: Network, goal: Goal, radius: Radius) -> Bool {
   claim @junctions_seen() == (old self).junctions_seen()
 
+  village = goal.village
   var pockets_met = List<Size>()
   xs = @lattice.lines_near(village.x, radius, network.land.width)
   for y in @lattice.lines_near(village.y, radius, network.land.height) {
@@ -163,7 +175,7 @@ pub fn Router.is_cut_off(edit self, network: Network, village: Point, radius: Ra
     }
   }
 
-  @pockets.close(village, [], Set.of(pockets_met))
+  @pockets.close(goal, [], Set.of(pockets_met))
   true
 }
 

@@ -5,13 +5,17 @@ import ./network { Limits }
 import /tests/maps { drawn }
 import /tests/model { at }
 
+fn thorough(village: Point) -> Goal { Goal { village, effort: :thorough } }
+
+fn quick(village: Point) -> Goal { Goal { village, effort: :quick } }
+
 // Builds the way that's found, and returns its length. No stretch may need adjusting.
 fn build_route(edit network: Network, village: Point, block_size: Int) -> F64? {
   options = Options { block_size }
   var router = Router.new(network.land, options)
   for _ in network.junctions { _ = router.add_junction(network) }
 
-  road = try router.search(network, village, 3 * block_size)
+  road = try router.search(network, thorough(village), 3 * block_size)
   var from = road.origin, length = 0.0
   for toward in road.stops {
     length += vector.between(network.junctions[from], toward).length()
@@ -65,15 +69,15 @@ test "villages with no way wait together, until a junction gives them one" {
   var router = Router.new(land, Options { block_size: 4 })
   expect router.add_junction(network) == []
   for village in [at(65, 5), at(65, 25), at(105, 15)] {
-    expect router.search(network, village, 12) is none
+    expect router.search(network, thorough(village), 12) is none
   }
 
   shore = network.build(0, :open(at(19, 15)), :main)
   expect router.add_junction(network) == []
 
   far_shore = network.build(shore, :open(at(30, 15)), :main)
-  expect router.add_junction(network) == [at(65, 5), at(65, 25)]
-  expect router.search(network, at(65, 25), 12)?.origin == far_shore
+  expect router.add_junction(network) == [thorough(at(65, 5)), thorough(at(65, 25))]
+  expect router.search(network, thorough(at(65, 25)), 12)?.origin == far_shore
 }
 
 test "a village that's found to be cut off waits for a way too" {
@@ -81,14 +85,14 @@ test "a village that's found to be cut off waits for a way too" {
   var network = Network.new(land, Limits {}, at(5, 15), 10)
   var router = Router.new(land, Options { block_size: 4 })
   _ = router.add_junction(network)
-  expect not router.is_cut_off(network, at(65, 25), 12)
-  expect router.search(network, at(65, 5), 12) is none
-  expect router.is_cut_off(network, at(65, 25), 12)
+  expect not router.wait_if_cut_off(network, quick(at(65, 25)), 12)
+  expect router.search(network, thorough(at(65, 5)), 12) is none
+  expect router.wait_if_cut_off(network, quick(at(65, 25)), 12)
 
   // This one is on the next island, which no search has been to.
-  expect not router.is_cut_off(network, at(95, 25), 12)
+  expect not router.wait_if_cut_off(network, quick(at(95, 25)), 12)
 
   _ = network.build(0, :open(at(30, 15)), :main)
-  expect router.add_junction(network) == [at(65, 5), at(65, 25)]
-  expect not router.is_cut_off(network, at(65, 25), 12)
+  expect router.add_junction(network) == [thorough(at(65, 5)), quick(at(65, 25))]
+  expect not router.wait_if_cut_off(network, quick(at(65, 25)), 12)
 }
