@@ -48,14 +48,28 @@ StartError is Shown {
   }
 }
 
+// The ways to find roads without going through them all.
+pub type Lookups { index: Index, pub readonly main_headings: Headings }
+
+// Records a road, in place of an old one or after the last. A network's roads change only through
+// this, which keeps the lookups in step with them.
+fn Lookups.record(edit self, edit roads: List<Road>, id: Size, road: Road, junctions: [Point]) {
+  proved require id <= roads.size, roads.size == @index.items.size
+  proved require road.from < junctions.size, road.to < junctions.size
+
+  if id == roads.size { roads.push(road) } else { roads[id] = road }
+  segment = Segment { a: junctions[road.from], b: junctions[road.to] }
+  @index.put(id, segment.bounds())
+  if road.kind == :main { @main_headings.add(segment) }
+}
+
 pub type Network {
   pub readonly land: read Land,
   pub readonly limits: Limits,
   pub readonly junctions: List<Point>,  // The first is the starting point.
   pub readonly roads: List<Road>,
-  pub readonly main_headings: Headings,
+  pub readonly lookups: Lookups,
   taken: Set<Point>,
-  index: Index,
 }
   claim @junctions.size >= 1 and rules.link_two_junctions(@roads, @junctions.size)
   claim rules.are_distinct(@junctions) and every point in @junctions { @taken.has(point) }
@@ -65,8 +79,10 @@ pub type Network {
   claim rules.only_bridges_change_banks(@roads, @junctions, @land)
   claim rules.are_connected(@roads, @junctions.size)
   claim rules.meet_only_at_junctions(@roads, @junctions)
-  claim @index.items.size == @roads.size
-  claim every id, road in @roads { @index.items[id] == rules.line_of(road, @junctions).bounds() }
+  claim @lookups.index.items.size == @roads.size
+  claim every id, road in @roads {
+    @lookups.index.items[id] == rules.line_of(road, @junctions).bounds()
+  }
 
 pub fn Network.new(land: Land, limits: Limits, start: Point, bucket_size: BucketSize) -> Network
     fails StartError {
@@ -75,15 +91,8 @@ pub fn Network.new(land: Land, limits: Limits, start: Point, bucket_size: Bucket
 
   var taken = Set<Point>()
   taken.add(start)
-  Network {
-    land,
-    limits,
-    junctions: [start],
-    roads: [],
-    main_headings: Headings.new(bucket_size),
-    taken,
-    index: Index.new(bucket_size),
-  }
+  lookups = Lookups { index: Index.new(bucket_size), main_headings: Headings.new(bucket_size) }
+  Network { land, limits, junctions: [start], roads: [], lookups, taken }
 }
 
 pub fn Network.segment(self, id: Size) -> Segment {
@@ -130,7 +139,7 @@ pub fn Network.roads_near(self, bounds: Bounds) -> List<Size> {
     if rules.line_of(road, @junctions).bounds().overlaps(bounds) { result.has(id) }
   }
 
-  @index.overlapping(bounds)
+  @lookups.index.overlapping(bounds)
 }
 
 // Lists the roads that end at a junction.
@@ -229,9 +238,7 @@ fn Network.extend(edit self, from: Size, point: Point, kind: Kind) -> Size fails
   to = @junctions.size
   @junctions.push(point)
   @taken.add(point)
-  @index.put(@roads.size, segment.bounds())
-  @roads.push(Road { from, to, kind, water })
-  if kind == :main { @main_headings.add(segment) }
+  @lookups.record(edit @roads, @roads.size, Road { from, to, kind, water }, @junctions)
   to
 }
 
@@ -242,9 +249,7 @@ fn Network.connect(edit self, from: Size, to: Size, kind: Kind) -> Size fails Re
   segment = Segment { a: @junctions[from], b: @junctions[to] }
   water = @check_road(segment, kind, none)
 
-  @index.put(@roads.size, segment.bounds())
-  @roads.push(Road { from, to, kind, water })
-  if kind == :main { @main_headings.add(segment) }
+  @lookups.record(edit @roads, @roads.size, Road { from, to, kind, water }, @junctions)
   to
 }
 
@@ -271,18 +276,11 @@ fn Network.join(edit self, from: Size, id: Size, point: Point, kind: Kind) -> Si
   to = @junctions.size
   @junctions.push(point)
   @taken.add(point)
-  @index.put(id, first.bounds())
-  @roads[id] = Road { ..whole, to, water: first_water }
-  @index.put(@roads.size, second.bounds())
-  @roads.push(Road { ..whole, from: to, water: second_water })
-  @index.put(@roads.size, spur.bounds())
-  @roads.push(Road { from, to, kind, water })
-  if kind == :main { @main_headings.add(spur) }
-  if whole.kind == :main {
-    @main_headings.add(first)
-    @main_headings.add(second)
-  }
-
+  first_half = Road { ..whole, to, water: first_water }
+  second_half = Road { ..whole, from: to, water: second_water }
+  @lookups.record(edit @roads, id, first_half, @junctions)
+  @lookups.record(edit @roads, @roads.size, second_half, @junctions)
+  @lookups.record(edit @roads, @roads.size, Road { from, to, kind, water }, @junctions)
   to
 }
 

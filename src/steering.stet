@@ -112,7 +112,7 @@ pub fn has_parallel_main_road(
   radius = min(0.35 * district, F64(max(network.land.width, network.land.height)))
   center = vector.step(start, course, radius)
   wanted = Wanted { center, radius, course, degrees: parallel_degrees }
-  network.main_headings.any_square(wanted, square => network.roads_near(square).any(id => {
+  network.lookups.main_headings.any_square(wanted, square => network.roads_near(square).any(id => {
     Segment { a, b } = network.segment(id)
     along = vector.between(a, b)
     network.roads[id].kind == :main
