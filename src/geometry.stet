@@ -45,6 +45,16 @@ pub fn Bounds.overlaps(self, other: Bounds) -> Bool {
     and max(@low.y, other.low.y) <= min(@high.y, other.high.y)
 }
 
+pub fn Bounds.closest_point(self, target: Point) -> Point {
+  claim every point: Point {
+    if @has(point) {
+      target.distance_squared(result) <= target.distance_squared(point)
+    }
+  }
+
+  Point { x: max(@low.x, min(target.x, @high.x)), y: max(@low.y, min(target.y, @high.y)) }
+}
+
 pub fn Segment.bounds(self) -> Bounds {
   Bounds {
     low: Point { x: min(@a.x, @b.x), y: min(@a.y, @b.y) },

@@ -3,7 +3,6 @@
 
 import ./geometry { Bounds, Point, Segment, max_side }
 import ./index { BucketSize }
-import ./nearest { closest_point }
 import ./vector { Vector }
 
 // Half a turn is cut into sectors, and a set of them has a bit for each.
@@ -78,7 +77,7 @@ fn Square.bounds(self) -> Bounds {
 }
 
 fn Square.distance_to(self, point: Point) -> F64 {
-  vector.between(point, closest_point(@bounds(), point)).length()
+  vector.between(point, @bounds().closest_point(point)).length()
 }
 
 // A square has more of this than its quarters do together, so a search comes to an end.

@@ -97,7 +97,7 @@ pub fn Places.nearest(self, target: Point) -> Place? {
         }
       }
 
-      if not is_nearer(closest_point(square, target), nearest, target) { continue }
+      if not is_nearer(square.closest_point(target), nearest, target) { continue }
       places = @squares.get(square) else continue
       nearest = nearest_of(places, nearest, target)
       smaller.extend(quarters(square))
@@ -127,19 +127,6 @@ fn nearest_of(places: [Place], rival: Place?, target: Point) -> Place? {
   }
 
   nearest
-}
-
-pub fn closest_point(square: Bounds, target: Point) -> Point {
-  claim every point: Point {
-    if square.has(point) {
-      target.distance_squared(result) <= target.distance_squared(point)
-    }
-  }
-
-  Point {
-    x: max(square.low.x, min(target.x, square.high.x)),
-    y: max(square.low.y, min(target.y, square.high.y)),
-  }
 }
 
 fn quarter_with(square: Bounds, point: Point) -> Bounds {
