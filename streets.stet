@@ -10,7 +10,6 @@ import random { Rng }
 import ./src/blocks
 import ./src/chains
 import ./src/drawing
-import ./src/fit
 import ./src/geometry
 import ./src/growth
 import ./src/land as ground
@@ -18,6 +17,7 @@ import ./src/layout
 import ./src/lots
 import ./src/network
 import ./src/options as choices
+import ./src/proposals
 import ./src/reason
 import ./src/rules
 import ./src/style
@@ -51,10 +51,10 @@ pub type Town = growth.Town
 pub type Road = network.Road
 pub type Kind = network.Kind
 pub type Block = blocks.Block
-pub type Proposal = fit.Proposal
-pub type Accepted = fit.Accepted
-pub type Adjustment = fit.Adjustment
-pub type Rejected = fit.Rejected
+pub type Proposal = proposals.Proposal
+pub type Accepted = proposals.Accepted
+pub type Adjustment = proposals.Adjustment
+pub type Rejected = proposals.Rejected
 pub type Reason = reason.Reason
 pub type Layout = layout.Layout
 pub type Street = chains.Street

@@ -2,10 +2,10 @@
 
 import random { Rng }
 import ./country_roads { CountryRoad }
-import ./fit { Accepted }
 import ./geometry { Point }
 import ./network { Kind, Network }
 import ./options { Options }
+import ./proposals { Accepted }
 import ./vector { Vector }
 
 pub type Steps = Int where it >= 0

@@ -4,13 +4,14 @@ import random { Rng }
 import ./blocks { Block, find_blocks }
 import ./buds { Bud, Buds }
 import ./countryside { Countryside }
-import ./fit { Accepted, Proposal, Rejected }
+import ./fit
 import ./geometry { Point }
 import ./land { Land }
 import ./network { Network, Road, StartError }
 import ./obstacles { is_obstacle }
 import ./options { Options }
 import ./planner { Plan, Planner }
+import ./proposals { Accepted, Proposal, Rejected }
 import ./rules
 import ./snap
 import ./vector

@@ -1,7 +1,7 @@
 import random
-import ./fit { Adjustment }
 import ./land { Cell, Ground }
 import ./network { Limits }
+import ./proposals { Adjustment }
 import ./reason { Reason }
 import ./snap
 import /tests/maps { random_terrain }

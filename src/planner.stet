@@ -4,10 +4,10 @@ import random { Rng }
 import ./buds { Bud }
 import ./census { Census }
 import ./country_roads { CountryRoad }
-import ./fit { Proposal }
 import ./land { Land }
 import ./network { Network }
 import ./options { Options }
+import ./proposals { Proposal }
 import ./reason { Reason }
 import ./steering
 import ./vector

@@ -1,7 +1,8 @@
 import random
-import ./fit { Proposal }
+import ./fit
 import ./land { Cell, Land }
 import ./network { Limits }
+import ./proposals { Proposal }
 import /tests/maps { drawn }
 import /tests/model { at }
 

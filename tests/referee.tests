@@ -1,10 +1,10 @@
 // Judges what a town says about its proposals, from the words in README.md and src/reason.stet.
 // Like the model, it calls none of the package's code.
 
-import /src/fit { Accepted, Proposal, Rejected }
 import /src/geometry { Point }
 import /src/network { End, Kind, Road }
 import /src/options { Options }
+import /src/proposals { Accepted, Proposal, Rejected }
 import /src/reason { Reason }
 import ./model { Terrain, at, meet_badly }
 
