@@ -46,33 +46,44 @@ pub fn fit(edit network: Network, proposal: Proposal, reach: F64) -> Accepted fa
 
   end = snap.find_end(network, proposal.from, proposal.toward, reach)
   attempt(edit network, proposal, end, none, reach) catch reason {
-    for aim in alternatives(network, proposal, reason) {
-      other_end = snap.find_end(network, proposal.from, aim.point, reach)
-      return attempt(edit network, proposal, other_end, aim.adjustment, reach) catch _ { continue }
-    }
-
-    split_road: (Size, Size)? = if end is :road(id, _) {
-      (network.roads[id].from, network.roads[id].to)
-    } else {
-      none
-    }
-
-    fail Rejected { proposal, reason, first_end: network.point_of(end), split_road }
+    retry(edit network, proposal, reason, reach)
+      else fail Rejected.tried(proposal, reason, end, network)
   }
 }
 
-// A point to try for, and how it differs from the proposal.
-data Aim { point: Point, adjustment: Adjustment? }
+// Builds the first alternative that works, for a proposal whose first try failed.
+fn retry(edit network: Network, proposal: Proposal, reason: Reason, reach: F64) -> Accepted? {
+  proved require proposal.from < network.junctions.size
+  claim match result {
+    some(stretch) => {
+      stretch.proposal == proposal
+        and stretch.is_true_of(old network, network)
+        and network.adds_road_to(old network, proposal.from, stretch.to, proposal.kind)
+    }
+    none => identical(network, old network)
+  }
+
+  for aim in alternatives(network, proposal, reason) {
+    end = snap.find_end(network, proposal.from, aim.point, reach)
+    return attempt(edit network, proposal, end, aim.change, reach) catch _ { continue }
+  }
+
+  none
+}
+
+// A point to try for, and how it differs from the proposal. A bridge straight ahead is no change.
+data Aim { point: Point, change: Change? }
+
+type Change = bent | shortened
 
 fn attempt(
   edit network: Network,
   proposal: Proposal,
   end: End,
-  change: Adjustment?,
+  change: Change?,
   reach: F64,
 ) -> Accepted fails Reason {
   proved require network.has_ends(proposal.from, end)
-  proved require change is none | some(:bent) | some(:shortened)
   claim if fails reason {
     is_obstacle(reason, old network, proposal.from, end, proposal.kind, reach)
   }
@@ -114,7 +125,6 @@ fn attempt(
 
 fn alternatives(network: Network, proposal: Proposal, reason: Reason) -> List<Aim> {
   proved require proposal.from < network.junctions.size
-  claim every aim in result { aim.adjustment is none | some(:bent) | some(:shortened) }
 
   start = network.junctions[proposal.from]
   along = vector.between(start, proposal.toward)
@@ -135,14 +145,14 @@ fn alternatives(network: Network, proposal: Proposal, reason: Reason) -> List<Ai
 fn bends(start: Point, along: Vector) -> List<Aim> {
   bend_degrees.map(degrees => Aim {
     point: vector.nearest_point(vector.of(start) + along.rotate(vector.heading(degrees))),
-    adjustment: :bent,
+    change: :bent,
   })
 }
 
 fn shortenings(start: Point, along: Vector) -> List<Aim> {
   shortened_shares.map(share => Aim {
     point: vector.nearest_point(vector.of(start) + along.scale(share)),
-    adjustment: :shortened,
+    change: :shortened,
   })
 }
 
@@ -153,7 +163,7 @@ fn bridges(network: Network, start: Point, along: Vector, kind: Kind) -> List<Ai
 
   ([0.0] + bend_degrees).filter_map(degrees => {
     point = try far_bank(network, start, along.rotate(vector.heading(degrees)), longest)
-    some(Aim { point, adjustment: if degrees == 0.0 { none } else { :bent } })
+    some(Aim { point, change: if degrees == 0.0 { none } else { :bent } })
   })
 }
 

@@ -14,12 +14,11 @@ pub spec fn is_obstacle(
   from: Size,
   end: End,
   kind: Kind,
-  shortest: F64,
+  reach: F64,
 ) -> Bool {
   opaque
 
-  breaks_rule(reason, network, from, end, kind)
-    or spoils_shape(reason, network, from, end, shortest)
+  breaks_rule(reason, network, from, end, kind) or spoils_shape(reason, network, from, end, reach)
 }
 
 // A stretch that splits a road also answers for the two halves.
@@ -91,13 +90,13 @@ pub spec fn spoils_shape(
   network: Network,
   from: Size,
   end: End,
-  shortest: F64,
+  reach: F64,
 ) -> Bool {
   if not network.has_ends(from, end) { return false }
 
   (start, stop) = (network.junctions[from], network.point_of(end))
   match reason {
-    :too_short => vector.between(start, stop).length() < shortest
+    :too_short => vector.between(start, stop).length() < reach
     :already_linked => network.has_neighbor(from, stop)
     :sharp_angle => any other: Point {
       (network.has_neighbor(from, other) and snap.is_sharp(start, stop, other))

@@ -43,6 +43,24 @@ internal fn Rejected.untried(proposal: Proposal, reason: Reason) -> Rejected {
   Rejected { proposal, reason, first_end: proposal.toward, split_road: none }
 }
 
+// `end` is where the first try would have ended, in the network as it stood.
+internal fn Rejected.tried(
+  proposal: Proposal,
+  reason: Reason,
+  end: End,
+  network: Network,
+) -> Rejected {
+  proved require network.has_ends(proposal.from, end)
+
+  split_road: (Size, Size)? = if end is :road(id, _) {
+    (network.roads[id].from, network.roads[id].to)
+  } else {
+    none
+  }
+
+  Rejected { proposal, reason, first_end: network.point_of(end), split_road }
+}
+
 // Says that a rejection gives this end of a stretch, and any road that it splits.
 internal spec fn Rejected.lists(self, end: End, network: Network) -> Bool {
   match end {

@@ -114,13 +114,14 @@ fn nearest_junction(network: Network, junctions: [Size], point: Point, reach: F6
   if vector.between(point, network.junctions[nearest]).length() < reach { nearest } else { none }
 }
 
-// Fails if a stretch would be a stub, repeat a road, or meet another at a sharp angle.
-pub fn check_shape(network: Network, from: Size, end: End, shortest: F64) fails Reason {
+// Fails if a stretch would be shorter than `reach`, repeat a road, or meet another at a sharp
+// angle.
+pub fn check_shape(network: Network, from: Size, end: End, reach: F64) fails Reason {
   proved require network.has_ends(from, end)
-  claim if fails reason { spoils_shape(reason, network, from, end, shortest) }
+  claim if fails reason { spoils_shape(reason, network, from, end, reach) }
 
   (start, stop) = (network.junctions[from], network.point_of(end))
-  if vector.between(start, stop).length() < shortest { fail :too_short }
+  if vector.between(start, stop).length() < reach { fail :too_short }
 
   neighbors = network.neighbors(from)
   if neighbors.has(stop) { fail :already_linked }
