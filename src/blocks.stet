@@ -5,6 +5,7 @@ part outlines
 import ./geometry { Point, turn }
 import ./network { Road }
 import ./rules
+import ./sides { are_sides_from, group_by_start, opposite, other_side, starts_of_sides }
 
 // A polygon whose corners are positions in the list of junctions. The outline turns the way that x
 // turns to y, and no junction is in it twice, so dead ends that reach into the block aren't part of
@@ -103,19 +104,6 @@ fn walk_around(
   walk
 }
 
-// Road r has two sides. Side 2r runs from its start to its end, and side 2r + 1 runs back.
-pub fn starts_of_sides(roads: [Road]) -> List<Size> {
-  List.filled_by(2 * roads.size, side => {
-    if side % 2 == 0 { roads[side / 2].from } else { roads[side / 2].to }
-  })
-}
-
-pub fn opposite(side: Int) -> Int {
-  claim result == other_side(side)
-
-  side ^ 1
-}
-
 // For each side of a road, returns the side that comes next around the same piece of ground.
 fn link_sides(junctions: [Point], starts: [Size]) -> List<Size> {
   proved require starts.size % 2 == 0, every start in starts { start < junctions.size }
@@ -135,19 +123,6 @@ fn link_sides(junctions: [Point], starts: [Size]) -> List<Size> {
   }
 
   next_sides
-}
-
-// Lists the sides that leave each junction, in order.
-pub fn group_by_start(starts: [Size], junction_count: Size) -> List<List<Size>> {
-  proved require every start in starts { start < junction_count }
-  claim never panics
-  claim result.size == junction_count
-    and every id, sides in result { are_sides_from(sides, id, starts) }
-
-  var leaving = List.filled(junction_count, List<Size>())
-  for side, start in starts { leaving[start].push(side) }
-
-  leaving
 }
 
 fn sort_by_angle(edit sides: [Size], center: Point, ends: [Point]) {

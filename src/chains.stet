@@ -1,9 +1,11 @@
 // Joins roads into streets, wherever one carries straight on from another.
 
-import ./blocks { group_by_start, opposite, starts_of_sides }
 import ./geometry { Point, turn }
 import ./network { Road }
 import ./rules
+import ./sides {
+  backward, end_of, forward, group_by_start, leaves, opposite, road_of, starts_of_sides,
+}
 
 // Both lists are in driving order, so `roads[i]` leads from `junctions[i]` to `junctions[i + 1]`.
 // A ring ends at the junction where it began.
@@ -45,8 +47,8 @@ pub fn find_streets(junctions: [Point], roads: [Road]) -> List<Street> {
     is_used[road] = true
 
     // Going ahead first leaves nothing behind on a ring, which then begins with this road.
-    ahead = follow(2 * road, roads, onward, edit is_used)
-    behind = follow(2 * road + 1, roads, onward, edit is_used)
+    ahead = follow(forward(road), roads, onward, edit is_used)
+    behind = follow(backward(road), roads, onward, edit is_used)
     streets.push(joined(behind, road, ahead, roads))
   }
 
@@ -80,30 +82,19 @@ fn follow(first: Size, roads: [Road], onward: [Size?], edit is_used: [Bool]) -> 
   }
 
   var street = Street { roads: [], junctions: [end_of(first, roads)] }, side = first
-  while onward[side] is some(next) and not is_used[next / 2] {
+  while onward[side] is some(next) and not is_used[road_of(next)] {
     invariant street.junctions[0] == end_of(first, roads)
       and street.junctions[street.roads.size] == end_of(side, roads)
 
     decreases is_used.count(used => not used)
 
-    is_used[next / 2] = true
-    street.roads.push(next / 2)
+    is_used[road_of(next)] = true
+    street.roads.push(road_of(next))
     street.junctions.push(end_of(next, roads))
     side = next
   }
 
   street
-}
-
-fn end_of(side: Size, roads: [Road]) -> Size {
-  proved require side < 2 * roads.size
-
-  if side % 2 == 0 { roads[side / 2].to } else { roads[side / 2].from }
-}
-
-spec fn leaves(side: Int, junction: Int, roads: [Road]) -> Bool {
-  0 <= side < 2 * roads.size
-    and junction == if side % 2 == 0 { roads[side / 2].from } else { roads[side / 2].to }
 }
 
 // Says that wherever a street goes on, it's from the junction that it got to.
@@ -120,12 +111,7 @@ fn join_roads(junctions: [Point], roads: [Road]) -> List<Size?> {
 
   var onward = List<Size?>.filled(2 * roads.size, none)
   for junction, leaving in group_by_start(starts_of_sides(roads), junctions.size) {
-    for Way { first, second, .. } in ways_through(junction, leaving, junctions, roads) {
-      if onward[opposite(first)] is none and onward[opposite(second)] is none {
-        onward[opposite(first)] = second
-        onward[opposite(second)] = first
-      }
-    }
+    for way in ways_through(junction, leaving, junctions, roads) { way.join(edit onward) }
   }
 
   onward
@@ -133,6 +119,16 @@ fn join_roads(junctions: [Point], roads: [Road]) -> List<Size?> {
 
 // Two sides that leave one junction, and could be joined.
 type Way { first: Size, second: Size, bend: Bend }
+
+// Has a street go on by this way, in both directions, unless either road is already joined here.
+fn Way.join(self, edit onward: [Size?]) {
+  proved require onward.size % 2 == 0, @first < onward.size, @second < onward.size
+
+  if onward[opposite(@first)] is none and onward[opposite(@second)] is none {
+    onward[opposite(@first)] = @second
+    onward[opposite(@second)] = @first
+  }
+}
 
 // Lists the ways through a junction, straightest first.
 fn ways_through(junction: Size, leaving: [Size], junctions: [Point], roads: [Road]) -> List<Way> {
@@ -145,7 +141,7 @@ fn ways_through(junction: Size, leaving: [Size], junctions: [Point], roads: [Roa
   var ways = List<Way>()
   for i, first in leaving {
     for second in leaving[i + 1..] {
-      if roads[first / 2].kind != roads[second / 2].kind { continue }
+      if roads[road_of(first)].kind != roads[road_of(second)].kind { continue }
       (from, to) = (junctions[end_of(first, roads)], junctions[end_of(second, roads)])
       bend = Bend.of(from, junctions[junction], to)
       if bend.aside <= bend.ahead { ways.push(Way { first, second, bend }) }

@@ -98,10 +98,6 @@ spec fn triangle(corners: [Size], i: Int, junctions: [Point]) -> Int {
 
 const largest_turn = 2 * (8 * geometry.max_side) * (8 * geometry.max_side)
 
-spec fn other_side(side: Int) -> Int {
-  if side % 2 == 0 { side + 1 } else { side - 1 }
-}
-
 // Says that each side is one way along a road, and that no two go the same way along the same one.
 spec fn are_sides_of(starts: [Size], roads: [Road]) -> Bool {
   opaque
@@ -160,13 +156,6 @@ spec fn are_linked_before(starts: [Size], next_sides: [Size], junction: Int) -> 
       }
     }
   }
-}
-
-// Says that a list has each side that leaves a junction, once.
-spec fn are_sides_from(sides: [Size], junction: Int, starts: [Size]) -> Bool {
-  is_simple(sides)
-    and every side in sides { side < starts.size and starts[side] == junction }
-    and every side, start in starts { start != junction or sides.has(side) }
 }
 
 proof fn links_one_more(junction: Size, sides: [Size], starts: [Size], was: [Size], now: [Size]) {
