@@ -84,7 +84,7 @@ fn segments_of(town: Town) -> List<Segment> {
 
 // Makes a lot of each site along a street, or else says why not.
 fn try_sites(street: Size, sites: [Site], edit lots: Lots, edit refused: List<Refused>) {
-  proved require sites.is_empty() or lots.options.setback <= max_side
+  proved require sites.is_empty() or lots.options.setback_fits_a_map()
   proved require have_rising_numbers(sites)
   proved require are_in_order(lots.items), every lot in lots.items { lot.street < street }
   claim lots.have_same_setting(old lots)
@@ -117,7 +117,7 @@ fn try_sites(street: Size, sites: [Site], edit lots: Lots, edit refused: List<Re
 fn try_site(street: Size, site: Site, edit lots: Lots, edit refused: List<Refused>) {
   spec depth = (old lots).options.depth
 
-  proved require lots.options.setback <= max_side
+  proved require lots.options.setback_fits_a_map()
   claim (lots.add_one_to(old lots, street, site.number) and refused == old refused)
     or (identical(lots, old lots)
       and refused.last() is some(Refused { reason, .. })

@@ -3,7 +3,7 @@
 import ./footprint {
   Footprint, has_density_below, is_on_map, is_on_open_ground, touches_steep_ground, touches_water,
 }
-import ./geometry { Bounds, Point, Segment, max_side }
+import ./geometry { Bounds, Point, Segment }
 import ./index { BucketSize, Index }
 import ./land { Density, Land }
 import ./lines { Lines }
@@ -67,7 +67,7 @@ spec fn Lots.is_true_of(self, shape: Shape, reason: SiteReason) -> Bool {
     :in_water => touches_water(shape, @land)
     :too_steep => touches_steep_ground(shape, @land, @options.max_grade)
     :no_people => has_density_below(shape, @land, @options.min_density)
-    :near_road => @options.setback <= max_side
+    :near_road => @options.setback_fits_a_map()
       and any road in @roads.segments { is_near(shape, road, @options.setback - 1) }
     :taken => any lot in @items { touch(shape, lot.corners) }
   }
@@ -105,7 +105,7 @@ pub fn Lots.new(
 
 // Makes a lot of a site at some depth, which goes last in `items`. A failure changes nothing.
 pub fn Lots.add(edit self, street: Size, site: Site, depth: Int) fails SiteReason {
-  proved require depth >= 0, @options.setback <= max_side
+  proved require depth >= 0, @options.setback_fits_a_map()
   claim if fails reason {
     identical(self, old self) and (old self).stand_against(site, depth, reason)
   }
@@ -123,7 +123,7 @@ pub fn Lots.into_list(take self) -> List<Lot> { @items }
 
 // Returns the greatest density under a shape, or fails if it can't be a lot.
 fn Lots.check(self, shape: Shape) -> Density fails SiteReason {
-  proved require @options.setback <= max_side
+  proved require @options.setback_fits_a_map()
   claim if fails reason { @is_true_of(shape, reason) }
   claim if succeeds {
     is_on_open_ground(shape, @land, @options.max_grade)
@@ -141,7 +141,7 @@ fn Lots.check(self, shape: Shape) -> Density fails SiteReason {
 }
 
 fn Lots.is_near_road(self, shape: Shape) -> Bool {
-  proved require @options.setback <= max_side, is_on_map(shape, @land)
+  proved require @options.setback_fits_a_map(), is_on_map(shape, @land)
   claim if result { @is_true_of(shape, :near_road) } else { misses_all(shape, @roads.segments) }
 
   gap = @options.setback - 1

@@ -57,3 +57,8 @@ pub data LotOptions {
   // Whether a street's numbers begin a new hundred at each junction of three or more roads.
   by_the_hundred: Bool = false,
 }
+
+// A user may give any setback, however large. But the search for roads near a site reaches that far
+// around it, and has to stay within a Coordinate's range, so the steps that try a site need this.
+// It rules nothing out, since a road only has sites if it's over twice as long as the setback.
+internal spec fn LotOptions.setback_fits_a_map(self) -> Bool { @setback <= max_side }

@@ -53,7 +53,7 @@ pub fn sites_along(
   }
 
   claim result.size == count_sites(street, junctions, roads, options)
-  claim result.is_empty() or options.setback <= max_side
+  claim result.is_empty() or options.setback_fits_a_map()
 
   var sites = List<Site>(), section = 0, last_number = 0
   for i, road in street.roads {
