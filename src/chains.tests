@@ -1,5 +1,5 @@
 import random
-import /tests/addresses
+import /tests/lot_model
 import /tests/maps { random_roads, side_road }
 import /tests/model { at }
 
@@ -51,5 +51,5 @@ test "any roads make the streets that the model does" (seed: Int) {
   side = each(3, 6, 1000)
   junctions = List.filled_by(rng.between(1, 12), _ => at(rng.below(side), rng.below(side)))
   roads = random_roads(edit rng, junctions, rng.below(40))
-  expect find_streets(junctions, roads) == addresses.streets_of(junctions, roads)
+  expect find_streets(junctions, roads) == lot_model.streets_of(junctions, roads)
 }

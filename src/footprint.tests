@@ -1,5 +1,5 @@
 import random
-import /tests/addresses { random_site }
+import /tests/lot_model { random_site }
 import /tests/maps { drawn, random_land }
 import /tests/model { at }
 
@@ -30,8 +30,8 @@ test "any site's footprint has the cells that the model finds" (seed: Int) {
   expect (found is none) == shape.any(corner => not (0 <= corner.x < 42 and 0 <= corner.y < 42))
 
   Footprint { has_water, is_too_steep, density } = found else return
-  cells = addresses.cells_under(shape, land)
+  cells = lot_model.cells_under(shape, land)
   expect has_water == cells.any(cell => cell.ground == :water)
-  expect is_too_steep == cells.any(cell => addresses.is_steeper(cell, limit))
+  expect is_too_steep == cells.any(cell => lot_model.is_steeper(cell, limit))
   expect cells.map(cell => cell.density).max() == density
 }

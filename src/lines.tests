@@ -1,5 +1,5 @@
 import random
-import /tests/addresses
+import /tests/lot_model
 import /tests/model { at }
 
 test "every line that passes through a rectangle is listed, once" (seed: Int) {
@@ -14,7 +14,7 @@ test "every line that passes through a rectangle is listed, once" (seed: Int) {
   found = lines.near(Bounds { low, high })
   for id, Segment { a, b } in segments {
     is_through =
-      a != b and addresses.overlap([a, b], [low, at(high.x, low.y), high, at(low.x, high.y)])
+      a != b and lot_model.overlap([a, b], [low, at(high.x, low.y), high, at(low.x, high.y)])
     expect Int(is_through) <= found.count(other => other == id) <= 1
   }
 }

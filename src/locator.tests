@@ -1,5 +1,5 @@
 import random
-import /tests/addresses
+import /tests/lot_model
 import /tests/model { at }
 
 test "a point in a hole is in the block that fills it, whichever way the loops turn" {
@@ -28,5 +28,5 @@ test "every point is in the block that the model finds" (seed: Int) {
 
   points = List.filled_by(144, i => at(i / 12, i % 12))
   expect blocks_at(points, junctions, blocks, each(1, 3, 5, 100))
-    == points.map(point => addresses.block_at(point, junctions, blocks))
+    == points.map(point => lot_model.block_at(point, junctions, blocks))
 }

@@ -1,5 +1,5 @@
 import random
-import /tests/addresses { random_site }
+import /tests/lot_model { random_site }
 import /tests/model { at }
 
 fn square(x: Int, y: Int, side: Int) -> Shape {
@@ -31,7 +31,7 @@ test "any two sites touch just if the model says so" (seed: Int) {
   var rng = random.new(seed)
   for _ in 0..50 {
     (s, t) = (random_site(edit rng, at(50, 50)), random_site(edit rng, at(50, 50)))
-    expect touch(s, t) == addresses.overlap(s, t)
+    expect touch(s, t) == lot_model.overlap(s, t)
   }
 }
 
@@ -42,6 +42,6 @@ test "any line is near a site just if the model says so" (seed: Int) {
     (a, b) = (at(rng.between(30, 70), rng.between(30, 70)), at(rng.below(100), rng.below(100)))
     if a == b { continue }
     expect is_near(shape, Segment { a, b }, distance)
-      == addresses.are_closer(shape, [a, b], distance)
+      == lot_model.are_closer(shape, [a, b], distance)
   }
 }

@@ -1,5 +1,5 @@
 import random
-import /tests/addresses
+import /tests/lot_model
 import /tests/model { at }
 
 fn verge_of(a: Point, b: Point, options: LotOptions = LotOptions {}) -> Verge {
@@ -39,12 +39,12 @@ test "any road has the sites that the model measures" (seed: Int) {
   b = at(a.x + scale * dx, a.y + scale * dy)
   options = LotOptions { frontage: rng.between(6, 20), setback: rng.between(2, 7) }
   found = Verge.of(Segment { a, b }, options)
-  expect (found?.parts else 0) == addresses.parts_of(a, b, options)
+  expect (found?.parts else 0) == lot_model.parts_of(a, b, options)
 
   verge = found else return
   for part in 0..verge.parts {
     (is_odd, depth) = (rng.chance(0.5), rng.between(2, 40))
-    site = addresses.site_of(a, b, part, if is_odd { 1 } else { -1 }, depth, options)
+    site = lot_model.site_of(a, b, part, if is_odd { 1 } else { -1 }, depth, options)
     expect verge.door(part) == site.door and verge.corners(part, is_odd, depth) == site.corners
   }
 }

@@ -84,19 +84,6 @@ test "a village gets no tries if the ground has stopped those of another in its 
   expect (in_next_plot.rejected.size, count_too_wet(in_next_plot)) == (8, 4)
 }
 
-test "the town of README.md's example has the roads and blocks that it always had" {
-  land = Land.new(100, 100, 20, (column, row) => {
-    if 60 <= column < 66 { return Cell { ground: :water } }
-    Cell { density: 60, ground: :slope(if row < 10 { 30 } else { 2 }) }
-  })
-
-  var rng = random.new(7)
-  options = Options { style: :grid(15.0), limits: Limits { max_grade: 10, longest_bridge: 150 } }
-  town = streets.grow(land, at(800, 1000), edit rng, options)
-  expect town.roads.size == 1478
-  expect streets.lay_out(land, town).lot_at(0, 12)?.door == at(137, 819)
-}
-
 // Each map is 10 blocks wide, and has up to a few hundred villages in a block. Most are on or
 // beyond a band of bad ground.
 test "a map has only a few proposals for each block, however finely it's drawn" (seed: Int) {

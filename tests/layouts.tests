@@ -2,7 +2,7 @@
 
 import random { Rng }
 import streets { Cell, Land, Layout, Limits, Lot, LotOptions, Options, Refused, Town }
-import ./addresses
+import ./lot_model
 import ./maps { random_land, random_roads, side_road }
 import ./model { at }
 
@@ -30,8 +30,8 @@ fn without_numbers(layout: Layout) -> (List<Lot>, List<Refused>) {
 
 fn checked_layout(land: Land, town: Town, options: LotOptions) -> Layout {
   layout = streets.lay_out(land, town, options)
-  expect layout.streets == addresses.streets_of(town.junctions, town.roads)
-  expect (layout.lots, layout.refused) == addresses.lots_of(land, town, options)
+  expect layout.streets == lot_model.streets_of(town.junctions, town.roads)
+  expect (layout.lots, layout.refused) == lot_model.lots_of(land, town, options)
   expect layout.lots.all(lot => layout.lot_at(lot.street, lot.number) == lot)
   expect layout.refused.all(site => layout.lot_at(site.street, site.number) is none)
   expect_no_harm(layout, land, town)
@@ -46,9 +46,9 @@ fn expect_no_harm(layout: Layout, land: Land, town: Town) {
 
   roads = town.roads.map(road => [town.junctions[road.from], town.junctions[road.to]])
   for i, lot in layout.lots {
-    expect not layout.lots[..i].any(other => addresses.overlap(lot.corners, other.corners))
-    expect not roads.any(road => addresses.overlap(lot.corners, road))
-    expect addresses.cells_under(lot.corners, land).all(cell => cell.ground != :water)
+    expect not layout.lots[..i].any(other => lot_model.overlap(lot.corners, other.corners))
+    expect not roads.any(road => lot_model.overlap(lot.corners, road))
+    expect lot_model.cells_under(lot.corners, land).all(cell => cell.ground != :water)
   }
 }
 

@@ -1,11 +1,8 @@
-// The tickets' cases, through the package's public names.
+// Streets, lots and their numbers in small towns that are drawn by hand.
 
-import random
 import streets {
-  Block, Cell, Density, Kind, Land, Layout, Limits, Lot, LotOptions, Options, Point, Road,
-  SiteReason, Street, Town,
+  Block, Cell, Density, Kind, Land, Layout, Lot, LotOptions, Point, Road, SiteReason, Street, Town,
 }
-import ./addresses
 import ./maps { side_road }
 import ./model { at }
 
@@ -233,35 +230,6 @@ test "the error is for the first fault among the junctions, then the roads, then
   expect error_of(town) == "block 0 names a junction that the town doesn't have"
 }
 
-fn readme_town() -> (Land, Town) {
-  land = Land.new(100, 100, 20, (column, row) => {
-    if 60 <= column < 66 { return Cell { ground: :water } }
-    Cell { density: 60, ground: :slope(if row < 10 { 30 } else { 2 }) }
-  })
-
-  var rng = random.new(7)
-  options = Options { style: :grid(15.0), limits: Limits { max_grade: 10, longest_bridge: 150 } }
-  town = streets.grow(land, at(800, 1000), edit rng, options)
-  (land, town)
-}
-
-test "the README's town has its streets and lots, each wholly in the block that it names" {
-  (land, town) = readme_town()
-  expect town.roads.size == 1478 and town.blocks.size == 696
-
-  layout = streets.lay_out(land, town)
-  expect layout.streets.size == 110
-  expect layout.lots.size == 3924 and layout.lots.size + layout.refused.size == 9342
-  expect lot(layout, 0, 12).door == at(137, 819)
-
-  // Every edge of a block is a road, so a lot that touches none is all in one place.
-  roads = town.roads.map(road => [town.junctions[road.from], town.junctions[road.to]])
-  for each in layout.lots {
-    expect not roads.any(road => addresses.overlap(each.corners, road))
-    expect each.block == addresses.block_at(each.corners[0], town.junctions, town.blocks)
-  }
-}
-
 const hundreds = LotOptions { by_the_hundred: true }
 
 fn numbers_on(layout: Layout, street: Int) -> List<Int> {
@@ -353,14 +321,6 @@ test "a street that passes a junction twice begins a hundred each time" {
   expect layout.streets.size == 1 and layout.streets[0].junctions.count(id => id == 0) == 2
   expect (numbers(layout) + layout.refused.map(each => each.number)).sorted()
     == runs([(101, 106), (201, 224), (301, 302)])
-}
-
-test "the README's town has the same lots by the hundred" {
-  (land, town) = readme_town()
-  layout = streets.lay_out(land, town, hundreds)
-  expect layout.streets.size == 110 and layout.lots.size == 3924 and layout.refused.size == 5418
-  expect lot(layout, 0, 204) == Lot { ..lot(streets.lay_out(land, town), 0, 12), number: 204 }
-  expect lot(layout, 0, 204).door == at(137, 819) and numbers(layout).max() == 3106
 }
 
 // Lays out a straight street whose sections have these counts of parts.

@@ -81,7 +81,7 @@ fn pond_town() -> Town {
   streets.grow(land, at(100, 100), edit rng)
 }
 
-test "so does one that was refused before any try" {
+test "a rejection that had no try gives the point that it was proposed toward" {
   town = pond_town()
   entry = town.rejected[7]
   expect proposed(town, entry) == (at(580, 420), at(580, 340)) and entry.reason == :already_served

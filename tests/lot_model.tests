@@ -1,4 +1,4 @@
-// Slow, plain versions of the rules for streets and lots, written from the tickets' words. Like
+// Slow, plain versions of the rules for streets and lots, written from README.md's words. Like
 // model.tests, they call none of the package's code.
 
 import random

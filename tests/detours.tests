@@ -66,7 +66,7 @@ test "a village with no way to it gets no more proposals" {
   expect town.junctions.last() == at(1896, 798)
 }
 
-// The numbers here are from before there were detours.
+// These are the counts with no detour, so one would show.
 test "hamlets on a plain get no detours" {
   var rng = random.new(1)
   land = Land.new(100, 100, 50, (_, _) => Cell { density: if rng.chance(0.02) { 20 } else { 0 } })
@@ -75,7 +75,7 @@ test "hamlets on a plain get no detours" {
   expect town.junctions.last() == at(1440, 60)
 }
 
-test "a country road still bridges a river" {
+test "a country road bridges a river that has no way round" {
   town = town_beside(:water, each(1..=100), (column, _) => 76 <= column <= 79)
   expect reaches_village(town) and town.roads.any(road => road.is_bridge())
 }
