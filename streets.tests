@@ -82,7 +82,8 @@ test "a town on any land, at any scale, keeps every rule" (seed: Int) {
   cell_size = each(1, 9, 100_000)
   terrain = random_terrain(edit rng, 10, cell_size, 0.5 * rng.float())
   hamlets = List.filled_by(rng.below(20), _ => rng.below(100))
-  land = land_of(terrain, each(none, some(hamlets)))
+  is_crowded = each(true, false)
+  land = land_of(terrain, i => if is_crowded or hamlets.has(i) { 100 } else { 0 })
   start = at(rng.below(land.width), rng.below(land.height))
   if not terrain.is_dry(start) { return }
 
@@ -204,7 +205,7 @@ test "options at the ends of their ranges still give a sound town" {
     max_junctions: 30,
   }
 
-  town = town_on(land_of(terrain), each(at(0, 0), at(side - 1, side - 1)), options)
+  town = town_on(land_of(terrain, _ => 100), each(at(0, 0), at(side - 1, side - 1)), options)
   expect model.broken_rule(town.junctions, town.roads, terrain, limits) is none
   expect model.block_fault(town.junctions, town.roads, town.blocks) is none
 }
@@ -212,7 +213,8 @@ test "options at the ends of their ranges still give a sound town" {
 test "country roads through rough land keep every rule" (seed: Int) {
   var rng = random.new(seed)
   terrain = random_terrain(edit rng, 30, 10, 0.3)
-  land = land_of(terrain, List.filled_by(8, _ => rng.below(900)))
+  hamlets = List.filled_by(8, _ => rng.below(900))
+  land = land_of(terrain, i => if hamlets.has(i) { 100 } else { 0 })
   start = at(rng.below(land.width), rng.below(land.height))
   if not terrain.is_dry(start) { return }
 
@@ -245,7 +247,8 @@ test "a village off to one side of the start gets one road, which goes into it" 
 test "long stretches and bridges at the corners of the largest map stay in range" (seed: Int) {
   var rng = random.new(seed)
   terrain = random_terrain(edit rng, 8, 125_000, rng.float())
-  land = land_of(terrain, each(none, some([0, 7, 56, 63])))
+  is_crowded = each(true, false)
+  land = land_of(terrain, i => if is_crowded or i is 0 | 7 | 56 | 63 { 100 } else { 0 })
   start = at(each(0, 999_999), if rng.chance(0.5) { 0 } else { 999_999 })
   if not terrain.is_dry(start) { return }
 
@@ -354,6 +357,6 @@ test "only bridges get from one bank to another, however the water lies" (seed: 
   terrain = Terrain { columns: 12, cell_size: rng.between(1, 5), grounds }
   limits = Limits { longest_bridge: if rng.chance(0.5) { 0 } else { 6 } }
   options = Options { style: :grid(45.0), limits, block_size: rng.between(2, 6) }
-  town = town_on(land_of(terrain), at(0, 0), options, seed)
+  town = town_on(land_of(terrain, _ => 100), at(0, 0), options, seed)
   expect model.broken_rule(town.junctions, town.roads, terrain, limits) is none
 }

@@ -1,10 +1,10 @@
 import random
-import ./land { Cell, Ground }
+import ./land { Ground }
 import ./network { Limits }
 import ./proposals { Adjustment }
 import ./reason { Reason }
 import ./snap
-import /tests/maps { random_terrain }
+import /tests/maps { land_of, random_terrain }
 import /tests/model { Terrain, at }
 import /tests/referee { CountryRoad, Scene }
 
@@ -28,11 +28,7 @@ fn judged_town(
   options: Options,
   seed: Int,
 ) -> Town {
-  land = Land.new(terrain.columns, terrain.columns, terrain.cell_size, (column, row) => {
-    index = row * terrain.columns + column
-    Cell { density: densities[index], ground: terrain.grounds[index] }
-  })
-
+  land = land_of(terrain, i => densities[i])
   var rng = random.new(seed)
   town = grow(land, start, edit rng, options)
 

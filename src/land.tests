@@ -62,7 +62,7 @@ test "the longest road on the largest map is measured exactly" {
 test "a survey gives the lowest limits that the model says a road meets" (seed: Int) {
   var rng = random.new(seed)
   terrain = random_terrain(edit rng, 5, each(1, 2, 7, 200_000), 0.9)
-  land = land_of(terrain)
+  land = land_of(terrain, _ => 100)
   for _ in 0..30 {
     a = at(rng.below(land.width), rng.below(land.height))
     b = at(rng.below(land.width), rng.below(land.height))

@@ -28,7 +28,7 @@ test "a line is only open if it keeps a quarter of a block from bad ground and t
 test "the model allows any road along an open line" (seed: Int) {
   var rng = random.new(seed)
   terrain = random_terrain(edit rng, 5, rng.between(1, 9), 0.3)
-  land = land_of(terrain)
+  land = land_of(terrain, _ => 100)
   lattice = Lattice.new(land, rng.between(1, 9))
   for _ in 0..30 {
     a = at(rng.below(land.width), rng.below(land.height))

@@ -72,7 +72,7 @@ test "a bridge isn't split if that would bend a half between two water cells" {
 test "no series of wild requests breaks a rule, and a refusal changes nothing" (seed: Int) {
   var rng = random.new(seed)
   terrain = random_terrain(edit rng, 5, each(1, 3), 0.3)
-  land = land_of(terrain)
+  land = land_of(terrain, _ => 100)
   limits = Limits { max_grade: 20, longest_bridge: 3, longest_side_bridge: rng.below(6) }
   var network = Network.new(land, limits, at(2, 2), rng.between(1, 4)) catch :in_water { return }
   for _ in 0..150 {

@@ -3,6 +3,7 @@
 import random
 import streets { Cell, Ground, Land, Limits, Options, Point, Town }
 import ./model { at }
+import ./towns { has_road_near }
 
 const hillside: Ground = :tilt(0, 40)
 const village: Point = at(1010, 1810)
@@ -33,7 +34,7 @@ test "a village gets its detour, once the road along the hillside has given up" 
   valley = long_valley(hillside, (column, row) => column < 10 or row >= 85)
   for seed in 1..=100 {
     town = town_in(valley, seed)
-    expect town.junctions.any(point => point.distance_squared(village) < 240 * 240)
+    expect has_road_near(town, village)
     expect town.junctions.all(point => point.x <= 2000)
   }
 }

@@ -3,6 +3,7 @@
 import random
 import streets { Cell, Ground, Land, Options, Point, Town }
 import ./model { at, shortest_drives }
+import ./towns { has_road_near }
 
 const steep: Ground = :slope(30)
 const village: Point = at(3512, 1512)
@@ -89,7 +90,7 @@ test "a way is found on the largest map, however many blocks fit in a cell" {
   var rng = random.new(1)
   options = Options { urban_density: Int.max_value() }
   town = streets.grow(land, at(0, 0), edit rng, options)
-  expect town.junctions.any(point => point.distance_squared(at(625_000, 125_000)) < 240 * 240)
+  expect has_road_near(town, at(625_000, 125_000))
 }
 
 test "a detour that ends in front of a village doesn't wander on along the cliff" {
@@ -102,7 +103,7 @@ test "a detour that ends in front of a village doesn't wander on along the cliff
 
   var rng = random.new(each(1..=20))
   town = streets.grow(land, at(890, 2500), edit rng)
-  expect town.junctions.any(point => point.distance_squared(at(3512, 2512)) < 240 * 240)
+  expect has_road_near(town, at(3512, 2512))
   expect town.junctions.all(point => point.x < 3000 or (point.y - 2512).abs() < 400)
 }
 
@@ -118,5 +119,5 @@ test "a way that only opens up later is taken" (seed: Int) {
 
   var rng = random.new(seed)
   town = streets.grow(land, at(100, 100), edit rng)
-  expect town.junctions.any(point => point.distance_squared(at(3762, 137)) < 240 * 240)
+  expect has_road_near(town, at(3762, 137))
 }

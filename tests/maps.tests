@@ -2,7 +2,7 @@
 
 import random
 import /src/geometry { Point }
-import /src/land { Cell, Ground, Land }
+import /src/land { Cell, Density, Ground, Land }
 import /src/network { Kind, Road }
 import ./model { Terrain }
 
@@ -32,14 +32,17 @@ pub fn random_terrain(edit rng: random.Rng, side: Int, cell_size: Int, roughness
   Terrain { columns: side, cell_size, grounds }
 }
 
-// `populated` lists the cells that have people, or is none if they all do.
-pub fn land_of(terrain: Terrain, populated: List<Int>? = none) -> Land {
-  side = terrain.columns
-  Land.new(side, side, terrain.cell_size, (column, row) => {
-    index = row * side + column
-    is_empty = populated is some(cells) and not cells.has(index)
-    Cell { density: if is_empty { 0 } else { 100 }, ground: terrain.grounds[index] }
+// `density_of` is given a cell's position in the terrain's list.
+pub fn land_of(terrain: Terrain, density_of: fn(Int) -> Density) -> Land {
+  Terrain { columns, cell_size, grounds } = terrain
+  Land.new(columns, grounds.size / columns, cell_size, (column, row) => {
+    index = row * columns + column
+    Cell { density: density_of(index), ground: grounds[index] }
   })
+}
+
+pub fn level_terrain(columns: Int, rows: Int, cell_size: Int) -> Terrain {
+  Terrain { columns, cell_size, grounds: List.filled(columns * rows, :slope(0)) }
 }
 
 pub fn side_road(from: Size, to: Size) -> Road { Road { from, to, kind: :side, water: 0 } }
@@ -60,8 +63,6 @@ pub fn random_roads(edit rng: random.Rng, junctions: [Point], tries: Int) -> Lis
 
 // Makes a square map like `random_terrain`'s, whose cells have from 0 to 9 people.
 pub fn random_land(edit rng: random.Rng, side: Int, cell_size: Int, roughness: F64) -> Land {
-  grounds = random_terrain(edit rng, side, cell_size, roughness).grounds
-  Land.new(side, side, cell_size, (column, row) => {
-    Cell { density: rng.below(10), ground: grounds[row * side + column] }
-  })
+  terrain = random_terrain(edit rng, side, cell_size, roughness)
+  land_of(terrain, _ => rng.below(10))
 }

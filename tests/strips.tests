@@ -2,22 +2,13 @@
 // has to get a road.
 
 import random { Rng }
-import streets { Cell, Ground, Land, Limits, Options, Point, Town }
+import streets { Ground, Options, Point, Town }
+import ./maps { land_of }
 import ./model { Terrain, at }
+import ./towns { any_options, has_road_near }
 
 // Each map is this many blocks wide.
 const map_blocks = 24
-
-fn any_options(edit rng: Rng, block_size: Int) -> Options {
-  center = at(rng.below(map_blocks * block_size), rng.below(map_blocks * block_size))
-  Options {
-    style: if rng.chance(0.5) { :grid(360.0 * rng.float()) } else { :radial(center) },
-    limits: Limits { longest_bridge: if rng.chance(0.5) { 0 } else { rng.below(4 * block_size) } },
-    block_size,
-    main_spacing: rng.between(1, 8),
-    urban_density: rng.between(1, 400),
-  }
-}
 
 // A cell may be anything from a quarter of a block to a few blocks wide.
 fn any_sizes(edit rng: Rng) -> (Int, Int) {
@@ -38,21 +29,13 @@ fn any_obstacle(edit rng: Rng) -> Ground {
 data Country { terrain: Terrain, start: Point, town_radius: Int, villages: List<Point> }
 
 fn Country.grow(self, options: Options, edit rng: Rng) -> Town {
-  Terrain { columns, cell_size, grounds } = @terrain
-  land = Land.new(columns, columns, cell_size, (column, row) => {
-    middle = @terrain.middle_of(row * columns + column)
+  land = land_of(@terrain, i => {
+    middle = @terrain.middle_of(i)
     is_town = middle.distance_squared(@start) < @town_radius * @town_radius
-    Cell {
-      density: if @villages.has(middle) { 200 } else if is_town { 100 } else { 0 },
-      ground: grounds[row * columns + column],
-    }
+    if @villages.has(middle) { 200 } else if is_town { 100 } else { 0 }
   })
 
   streets.grow(land, @start, edit rng, options)
-}
-
-fn has_road_near(town: Town, village: Point, block_size: Int) -> Bool {
-  town.junctions.any(point => point.distance_squared(village) < 9 * block_size * block_size)
 }
 
 test "a road follows a winding strip that's only just wide enough" (seed: Int) {
@@ -85,7 +68,7 @@ test "a village gets its detour even if it had no country road of its own" (seed
   })
 
   country = Country { terrain, start: bends[0], town_radius: 0, villages }
-  town = country.grow(any_options(edit rng, block_size), edit rng)
+  town = country.grow(any_options(edit rng, block_size, map_blocks * block_size), edit rng)
   for village in villages {
     if village.distance_squared(end) <= 8 * block_size * block_size {
       expect has_road_near(town, village, block_size)
@@ -132,7 +115,7 @@ fn expect_road_along_strip(seed: Int) {
     villages: [village],
   }
 
-  town = country.grow(any_options(edit rng, block_size), edit rng)
+  town = country.grow(any_options(edit rng, block_size, map_blocks * block_size), edit rng)
   expect has_road_near(town, village, block_size)
 }
 
@@ -163,7 +146,7 @@ fn expect_no_strip_left(seed: Int) {
   // A village that touched the town would be part of it.
   gap = town_radius + 2 * cell_size
   villages = spots.filter(spot => terrain.is_dry(spot) and spot.distance_squared(start) > gap * gap)
-  options = any_options(edit rng, block_size)
+  options = any_options(edit rng, block_size, map_blocks * block_size)
   town = Country { terrain, start, town_radius, villages }.grow(options, edit rng)
 
   missed = villages.filter(village => not has_road_near(town, village, block_size))

@@ -2,6 +2,7 @@
 
 import random
 import streets { Accepted, Cell, Ground, Land, Options, Point, Rejected, Town }
+import ./maps { land_of }
 import ./model { Terrain, at }
 
 // The south half of the map is a hillside.
@@ -11,9 +12,7 @@ fn hilly_terrain() -> Terrain {
 }
 
 fn hilly_town() -> Town {
-  grounds = hilly_terrain().grounds
-  land =
-    Land.new(30, 30, 20, (column, row) => Cell { density: 60, ground: grounds[row * 30 + column] })
+  land = land_of(hilly_terrain(), _ => 60)
   var rng = random.new(2)
   streets.grow(land, at(100, 100), edit rng, Options { style: :grid(15.0) })
 }
@@ -45,8 +44,7 @@ test "a level stretch is too steep if a half of the road that it would split is"
   grounds =
     List.filled_by(1600, i => Ground.slope(if i % 5 == 3 and i / 40 % 5 == 3 { 30 } else { 0 }))
   terrain = Terrain { columns: 40, cell_size: 1, grounds }
-  land =
-    Land.new(40, 40, 1, (column, row) => Cell { density: 60, ground: grounds[row * 40 + column] })
+  land = land_of(terrain, _ => 60)
   var rng = random.new(3)
   town = streets.grow(land, at(20, 20), edit rng, Options { style: :grid(45.0), block_size: 6 })
   entry = town.rejected[118]

@@ -1,0 +1,27 @@
+// Helpers for the tests that grow a town toward its villages.
+
+import random { Rng }
+import streets { Limits, Options, Point, Town }
+import ./model { at }
+
+// strips.tests pins some rare seeds, which depend on what's drawn here and in what order.
+pub fn any_options(
+  edit rng: Rng,
+  block_size: Int,
+  map_side: Int,
+  widest_spacing: Int = 8,
+) -> Options {
+  center = at(rng.below(map_side), rng.below(map_side))
+  Options {
+    style: if rng.chance(0.5) { :grid(360.0 * rng.float()) } else { :radial(center) },
+    limits: Limits { longest_bridge: if rng.chance(0.5) { 0 } else { rng.below(4 * block_size) } },
+    block_size,
+    main_spacing: rng.between(1, widest_spacing),
+    urban_density: rng.between(1, 400),
+  }
+}
+
+// Says whether a town has a junction less than three blocks from a village.
+pub fn has_road_near(town: Town, village: Point, block_size: Int = 80) -> Bool {
+  town.junctions.any(point => point.distance_squared(village) < 9 * block_size * block_size)
+}
