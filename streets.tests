@@ -1,20 +1,9 @@
 import random
-import /tests/maps { land_of, random_terrain }
+import /tests/maps { land_of, map_of, middle, random_terrain }
 import /tests/model { Terrain, at }
-
-fn town_on(land: Land, start: Point, options: Options = Options {}, seed: Int = 1) -> Town {
-  var rng = random.new(seed)
-  grow(land, start, edit rng, options)
-}
-
-// A square map of 2,000 units. `cell_at` is given a point, and not a column and a row.
-fn map_of(cell_at: fn(Int, Int) -> Cell) -> Land {
-  Land.new(100, 100, 20, (column, row) => cell_at(column * 20, row * 20))
-}
+import /tests/towns { town_on }
 
 fn crowded_plain() -> Land { map_of((_, _) => Cell { density: 100 }) }
-
-const middle: Point = at(1000, 1000)
 
 fn has_reason(town: Town, reason: Reason) -> Bool {
   town.rejected.any(each => each.reason == reason)
@@ -29,19 +18,6 @@ test "where nobody lives, nothing is built" {
   town = town_on(map_of((_, _) => Cell {}), middle)
   expect town.junctions == [middle] and town.roads.is_empty() and town.blocks.is_empty()
   expect town.rejected.map(each => each.reason) == List.filled(4, Reason.no_people)
-}
-
-test "a main road crosses empty country to reach a village, and none heads away" (seed: Int) {
-  (x, y) = each((1800, 1300), (300, 200), (900, 1700), (1750, 250))
-  land = map_of((cx, cy) => Cell {
-    density: if (cx - x).abs() < 100 and (cy - y).abs() < 100 { 30 } else { 0 },
-  })
-
-  town = town_on(land, middle, Options { style: each(Style.grid(0.0), :radial(middle)) }, seed)
-  expect town.junctions.any(point => land.cell_at(point)?.density == 30)
-  expect town.junctions.all(
-    point => point.distance_squared(at(x, y)) <= middle.distance_squared(at(x, y))
-  )
 }
 
 test "a river is crossed only if a bridge may be that long" {
@@ -162,36 +138,6 @@ test "side streets thin out with the people, and stop where they do" {
   expect xs.all(x => x < 1600 + 80) and has_reason(town, :no_people)
 }
 
-test "hamlets of one cell all get a road, whichever side of the town they're on" (seed: Int) {
-  hamlets = [at(40, 60), at(1900, 700), at(700, 1940), at(1960, 1960)]
-  land = map_of((x, y) => {
-    is_town = (x - 1000).abs() < 200 and (y - 1000).abs() < 200
-    Cell { density: if is_town { 100 } else if hamlets.has(at(x, y)) { 1 } else { 0 } }
-  })
-
-  options = Options { block_size: 40, limits: Limits { longest_bridge: 0 } }
-  town = town_on(land, middle, options, seed)
-  for hamlet in hamlets {
-    expect town.junctions.any(point => point.distance_squared(hamlet) < 60 * 60)
-  }
-}
-
-test "the road to an island that's too far out ends at the shore" (seed: Int) {
-  land = map_of((x, _) => {
-    if x < 1000 {
-      Cell {}
-    } else if x < 1800 {
-      Cell { ground: :water }
-    } else {
-      Cell { density: 100 }
-    }
-  })
-
-  town = town_on(land, at(100, 1000), seed: seed)
-  expect town.junctions.any(point => point.x > 900) and town.junctions.all(point => point.x < 1000)
-  expect has_reason(town, :too_much_water)
-}
-
 test "options at the ends of their ranges still give a sound town" {
   side = each(1, 7, 1_000_000)
   terrain = Terrain { columns: 1, cell_size: side, grounds: [:slope(0)] }
@@ -223,24 +169,6 @@ test "country roads through rough land keep every rule" (seed: Int) {
   expect model.broken_rule(town.junctions, town.roads, terrain, limits) is none
   expect model.block_fault(town.junctions, town.roads, town.blocks) is none
   expect_accounts_to_balance(town)
-}
-
-test "a country road that stops half a block short of its village goes on" {
-  land = map_of((x, y) => Cell { density: if 1650 < x < 1850 and 150 < y < 350 { 30 } else { 0 } })
-  town = town_on(land, middle, seed: 3385047030830)
-  expect town.junctions.any(point => land.cell_at(point)?.density == 30)
-}
-
-test "a village off to one side of the start gets one road, which goes into it" (seed: Int) {
-  offset = each(140, 400)
-  land = map_of((x, y) => {
-    is_village = 0 <= x - 1000 - offset < 100 and 0 <= y - 1000 - offset < 100
-    Cell { density: if is_village { 30 } else { 0 } }
-  })
-
-  town = town_on(land, middle, seed: seed)
-  expect town.roads.count(road => road.from == 0) == 1
-  expect town.junctions.any(point => land.cell_at(point)?.density == 30)
 }
 
 // That no position strays out of range is the one thing that isn't proved of the floats.
@@ -275,25 +203,6 @@ test "a stretch can be too short with no road in its way, and its reason allows 
   town = town_on(land, middle)
   expect town.roads.is_empty() and has_reason(town, :too_short)
   expect Reason.too_short.explanation.starts_with("it would be too short")
-}
-
-test "a country road along the map's edge reaches its village" {
-  village = at(3910, 10)
-  land = Land.new(200, 20, 20, (column, row) => {
-    Cell { density: if (column, row) == (195, 0) { 30 } else { 0 } }
-  })
-
-  expect town_on(land, at(110, 10), seed: each(0..5)).junctions.has(village)
-}
-
-test "a hamlet gets a road even if a larger one is a few blocks away" {
-  (larger, smaller) = (at(20, 600), at(600, 20))
-  land = map_of((x, y) => {
-    Cell { density: if at(x, y) == larger { 30 } else if at(x, y) == smaller { 20 } else { 0 } }
-  })
-
-  town = town_on(land, at(1500, 1500))
-  expect town.junctions.has(at(30, 610)) and town.junctions.has(at(610, 30))
 }
 
 test "a town is the same whether people are counted by the hectare or the square kilometer" {

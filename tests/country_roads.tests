@@ -2,8 +2,9 @@
 
 import random
 import streets { Cell, Ground, Land, Limits, Options, Point, Town }
+import ./maps { map_of }
 import ./model { at }
-import ./towns { has_road_near }
+import ./towns { has_road_near, town_on }
 
 const hillside: Ground = :tilt(0, 40)
 const village: Point = at(1010, 1810)
@@ -18,10 +19,7 @@ fn long_valley(ground: Ground, is_level: fn(Int, Int) -> Bool) -> Land {
   })
 }
 
-fn town_in(valley: Land, seed: Int) -> Town {
-  var rng = random.new(seed)
-  streets.grow(valley, at(200, 700), edit rng)
-}
+fn town_in(valley: Land, seed: Int) -> Town { town_on(valley, at(200, 700), seed: seed) }
 
 test "a country road doesn't run on past its village, along a hillside, a shore or a cliff" {
   valley = long_valley(each(hillside, :water, :slope(30)), (_, _) => false)
@@ -39,14 +37,29 @@ test "a village gets its detour, once the road along the hillside has given up" 
   }
 }
 
+test "the road to an island that's too far out ends at the shore" (seed: Int) {
+  land = map_of((x, _) => {
+    if x < 1000 {
+      Cell {}
+    } else if x < 1800 {
+      Cell { ground: :water }
+    } else {
+      Cell { density: 100 }
+    }
+  })
+
+  town = town_on(land, at(100, 1000), seed: seed)
+  expect town.junctions.any(point => point.x > 900) and town.junctions.all(point => point.x < 1000)
+  expect town.rejected.any(each => each.reason == :too_much_water)
+}
+
 // A block of 1 is too short for a gentle turn, so a road can miss its village even on a plain.
 test "a country road that misses its village ends eight stretches on, and another gets there" {
   land = Land.new(60, 60, 1, (column, row) => {
     Cell { density: if (column, row) == (15, 19) { 50 } else { 0 } }
   })
 
-  var rng = random.new(4)
-  town = streets.grow(land, at(5, 5), edit rng, Options { block_size: 1 })
+  town = town_on(land, at(5, 5), Options { block_size: 1 }, seed: 4)
   expect town.junctions[..23].find_min_by(point => point.distance_squared(at(15, 19))) == 14
   expect town.junctions[14] == at(11, 19) and town.junctions[22] == at(11, 27)
   expect not town.roads.any(road => road.from == 22)
@@ -69,8 +82,7 @@ fn town_across_lake(smaller: (Int, Int)?) -> Town {
     }
   })
 
-  var rng = random.new(1)
-  streets.grow(land, at(100, 200), edit rng)
+  town_on(land, at(100, 200))
 }
 
 fn count_too_wet(town: Town) -> Int { town.rejected.count(each => each.reason == :too_much_water) }

@@ -4,7 +4,7 @@ import random
 import /src/geometry { Point }
 import /src/land { Cell, Density, Ground, Land }
 import /src/network { Kind, Road }
-import ./model { Terrain }
+import ./model { Terrain, at }
 
 // Makes a map of 10-unit cells, where ~ is water, ^ is a cliff, and / rises along x.
 pub fn drawn(rows: [Str]) -> Land {
@@ -17,6 +17,14 @@ pub fn drawn(rows: [Str]) -> Land {
     },
   })
 }
+
+// Makes a square map of 2,000 units. `cell_at` is given a point, and not a column and a row.
+pub fn map_of(cell_at: fn(Int, Int) -> Cell) -> Land {
+  Land.new(100, 100, 20, (column, row) => cell_at(column * 20, row * 20))
+}
+
+// The middle of that map.
+pub const middle: Point = at(1000, 1000)
 
 // Makes a square map, where `roughness` is the share of the cells that aren't level land.
 pub fn random_terrain(edit rng: random.Rng, side: Int, cell_size: Int, roughness: F64) -> Terrain {

@@ -1,8 +1,13 @@
-// Helpers for the tests that grow a town toward its villages.
+// Helpers for the tests that grow a town.
 
 import random { Rng }
-import streets { Limits, Options, Point, Town }
+import streets { Land, Limits, Options, Point, Town }
 import ./model { at }
+
+pub fn town_on(land: Land, start: Point, options: Options = Options {}, seed: Int = 1) -> Town {
+  var rng = random.new(seed)
+  streets.grow(land, start, edit rng, options)
+}
 
 // strips.tests pins some rare seeds, which depend on what's drawn here and in what order.
 pub fn any_options(
