@@ -2,12 +2,12 @@
 // narrow one, whether most of its main roads run the branch's way or none does.
 
 import random
-import unix
 import /src/geometry { Point }
 import /src/land { Cell, Land }
 import /src/network { Limits, Network }
 import /src/steering
 import /src/vector
+import ./stopwatch { Stopwatch }
 
 const block_size = 80
 const map_blocks = 400
@@ -35,14 +35,14 @@ fn comb(land: Land) -> Network {
 fn deciding_time(network: Network, degrees: F64, district_blocks: F64) -> F64 {
   var rng = random.new(1), served = 0
   (course, district) = (vector.heading(degrees), district_blocks * F64(block_size))
-  began = unix.Process.read_clock(:thread)
+  stopwatch = Stopwatch.start()
   for _ in 0..50_000 {
     start = Point { x: rng.between(12_000, 20_000), y: rng.between(12_000, 20_000) }
     if steering.has_parallel_main_road(network, start, course, district) { served += 1 }
   }
 
   if served != (if degrees == 0.0 { 50_000 } else { 0 }) { panic("the roads only run eastward") }
-  F64(unix.Process.read_clock(:thread) - began)
+  stopwatch.seconds()
 }
 
 fn main() -> u8 {

@@ -3,7 +3,7 @@
 
 import random
 import streets { Cell, Ground, Land, Options, Point }
-import unix
+import ./stopwatch { Stopwatch }
 
 const side = 1500
 const most_slowdown = 8.0
@@ -28,13 +28,12 @@ fn land_of(barrier: Barrier) -> Land {
   })
 }
 
-// This counts CPU time, so other work on the machine makes little difference.
 fn growing_time(barrier: Barrier, block_size: Int) -> F64 {
   land = land_of(barrier)
   var rng = random.new(1)
-  began = unix.Process.read_clock(:thread)
+  stopwatch = Stopwatch.start()
   _ = streets.grow(land, Point { x: 10, y: 10 }, edit rng, Options { block_size })
-  F64(unix.Process.read_clock(:thread) - began)
+  stopwatch.seconds()
 }
 
 fn main() -> u8 {

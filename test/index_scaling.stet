@@ -2,9 +2,9 @@
 // as crowded, however long the roads are and however wide the search is.
 
 import random { Rng }
-import unix
 import /src/geometry { Bounds, Point }
 import /src/index { Index }
+import ./stopwatch { Stopwatch }
 
 const bucket_size = 100
 const most_slowdown = 6.0
@@ -33,13 +33,13 @@ fn filled_index(map_items: Int, item_buckets: Int) -> Index {
 fn search_time(index: Index, item_buckets: Int, search_buckets: Int) -> F64 {
   corner = small_map * item_buckets * bucket_size
   var rng = random.new(2), found = 0
-  began = unix.Process.read_clock(:thread)
+  stopwatch = Stopwatch.start()
   for _ in 0..50_000 {
     found += index.overlapping(any_square(edit rng, corner, search_buckets)).size
   }
 
   if found == 0 { panic("the searches find something") }
-  F64(unix.Process.read_clock(:thread) - began)
+  stopwatch.seconds()
 }
 
 fn main() -> u8 {

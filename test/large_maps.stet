@@ -2,16 +2,15 @@
 
 import random
 import streets { Cell, Land, Options, Point, Town }
-import unix
+import ./stopwatch { Stopwatch }
 
 const most_seconds = 10.0
 
-// This counts CPU time, so other work on the machine makes little difference.
 fn timed_town(land: Land, options: Options) -> (Town, F64) {
   var rng = random.new(1)
-  began = unix.Process.read_clock(:thread)
+  stopwatch = Stopwatch.start()
   town = streets.grow(land, Point { x: 10, y: 10 }, edit rng, options)
-  (town, F64(unix.Process.read_clock(:thread) - began) / 1.0e9)
+  (town, stopwatch.seconds())
 }
 
 // The river is too wide to bridge, and there are nearly a million villages beyond it.

@@ -3,7 +3,7 @@
 
 import random
 import streets { Block, Cell, Land, LotOptions, Point, Road, Town }
-import unix
+import ./stopwatch { Stopwatch }
 
 // The large map has 64 times the area. Its slower memory alone can double a site's time.
 const default_side = 20_000
@@ -60,18 +60,17 @@ fn add_block(edit town: Town, points: [(Int, Int)], take holes: List<List<Size>>
   town.blocks.push(Block { outline, holes, area: 0.0 })
 }
 
-// This counts CPU time, so other work on the machine makes little difference.
 fn time_per_site(plan: Plan, side: Int, options: LotOptions) -> F64 {
   land = Land.new(side / 20, side / 20, 20, (_, _) => Cell { density: 60 })
   town = town_of(plan, land)
-  began = unix.Process.read_clock(:thread)
+  stopwatch = Stopwatch.start()
   layout = streets.lay_out(land, town, options)
-  time = unix.Process.read_clock(:thread) - began
+  seconds = stopwatch.seconds()
 
   sites = layout.lots.size + layout.refused.size
-  Console.print("{plan}: {town.blocks.size} blocks, {sites} sites, {time / 1_000_000} ms")
+  Console.print("{plan}: {town.blocks.size} blocks, {sites} sites, {seconds.to_fixed(3)} s")
   if layout.lots.size < sites / 3 { panic("many of the sites are lots") }
-  F64(time) / F64(sites)
+  seconds / F64(sites)
 }
 
 fn main() -> u8 {

@@ -3,7 +3,7 @@
 
 import random
 import streets { Cell, Land, Limits, Options, Point }
-import unix
+import ./stopwatch { Stopwatch }
 
 // The large map has 64 times the area. Its slower memory alone can double a proposal's time.
 const small_side = 250
@@ -29,15 +29,14 @@ fn land_of(region: Region, side: Int) -> Land {
   })
 }
 
-// This counts CPU time, so other work on the machine makes little difference.
 fn time_per_proposal(region: Region, side: Int, main_spacing: Int) -> F64 {
   land = land_of(region, side)
   long_bridges = Limits { longest_bridge: 6000, longest_side_bridge: 6000 }
   limits = if region == :lakes { long_bridges } else { Limits {} }
   var rng = random.new(1)
-  began = unix.Process.read_clock(:thread)
+  stopwatch = Stopwatch.start()
   town = streets.grow(land, Point { x: 10, y: 10 }, edit rng, Options { limits, main_spacing })
-  F64(unix.Process.read_clock(:thread) - began) / F64(town.accepted.size + town.rejected.size)
+  stopwatch.seconds() / F64(town.accepted.size + town.rejected.size)
 }
 
 fn main() -> u8 {
