@@ -10,8 +10,8 @@ import ./vector { Vector }
 
 pub type Steps = Int where it >= 0
 
-// The sort of road that a bud would grow.
-pub type Role = side_street | main_road | country_road(CountryRoad)
+// The sort of road that a bud would grow. The box keeps the other buds small and quick.
+pub type Role = side_street | main_road | country_road(Box<CountryRoad>)
 
 // A place where a road may grow. Earlier times go first, so the town spreads outward.
 pub data Bud {
@@ -99,7 +99,7 @@ pub fn Buds.add_country_road(edit self, take road: CountryRoad, network: Network
 
   from = road.origin
   course = vector.direction(network.junctions[from], road.village)
-  @add(Bud { from, role: :country_road(road), time: 0.0, course })
+  @add(Bud { from, role: :country_road(Box.of(road)), time: 0.0, course })
 }
 
 pub fn Buds.is_empty(self) -> Bool { @waiting.is_empty() }
