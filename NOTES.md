@@ -35,7 +35,6 @@ Of any town, grown or drawn by hand:
   of a single water cell is dry.
 
 ### Growth
-- The same map, start, options and random numbers give the same town.
 - A stretch snaps to a road or a junction within 0.4 of a block. It's rejected if it would be
   shorter than that, or meet another road at less than 35 degrees.
 - A new junction on an old road is rounded to whole numbers, so that road may bend slightly. The
@@ -50,15 +49,8 @@ Of any town, grown or drawn by hand:
 - A block is any ground that roads enclose, so it may be farmland, or the river between two bridges.
   Dead ends aren't part of its outline.
 
-### Villages
-- A village is a group of populated cells that lie side by side, and its distance is to the middle
-  of its densest cell. A wide one counts as a village in each square of eight blocks that it's in.
-  So a dense spot in thinly populated country is a village only if it's the densest in its square.
-- When the town stops growing, a country road sets out for each village that has no streets within
-  three blocks, densest first. It heads straight there, so it may end at a shore or a cliff.
-- After all of those, each village that still has no junction within three blocks gets a detour, if
-  there's a way. It's ordinary main road, from the junction that's about the nearest over open
-  ground, and it doesn't stray far beyond the shortest way.
+### Detours
+- A detour leaves from the junction that's about the nearest over open ground.
 - A detour goes into its village, unless that's much further than stopping within three blocks. A
   road that goes on toward the village from its end is held to rule 10.
 

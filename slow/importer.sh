@@ -1,6 +1,7 @@
 #!/bin/sh
 # A program that imports the package proves its guards again, without proofs/found/. This checks
-# that the README's example gets through that. Run it from the package's top folder.
+# that the README's example gets through that, and prints what the README shows. Run it from the
+# package's top folder.
 set -eu
 
 package=$PWD
@@ -10,6 +11,13 @@ cd "$user"
 
 stet new . tool empty
 stet add "$package" my/streets
-awk '/^```/ { is_code = /stet/; next } is_code' "$package/README.md" > src/main.stet
-stet run src/main.stet
+
+# Prints the README's fenced block in one language.
+block() {
+  awk -v name="$1" '/^```/ { is_in = substr($0, 4) == name; next } is_in' "$package/README.md"
+}
+
+block stet > src/main.stet
+stet run src/main.stet > printed.txt
+block text | diff - printed.txt
 stet prove
