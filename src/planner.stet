@@ -47,14 +47,10 @@ pub spec fn Planner.is_objection(
     }
     :no_people => not steering.has_people_ahead(@census, start, course, length)
     :already_served => {
+      district = F64(@options.main_spacing) * length
       bud.kind() == :main
         and bud.heading is none
-        and steering.has_parallel_main_road(
-          network,
-          start,
-          course,
-          F64(@options.main_spacing) * length,
-        )
+        and steering.has_parallel_main_road(network, start, course, district)
     }
     else => false
   }
